@@ -1,0 +1,3 @@
+# Interrupt Latency Auditor
+
+An HTTP service that finds the worst latency of each interrupt line in a board's trace.

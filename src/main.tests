@@ -1,0 +1,51 @@
+// These tests run the real server on a simulated network, disk and clock.
+import server/access_test { Customer }
+import server/request_search
+import server/scenarios { TestClient, anonymous, as_user, day, kill, start, wait }
+
+fn with_server(scenario: fn()) { scenarios.run(main, scenario) }
+
+fn sign_up(name: Str) -> TestClient {
+  as_user(name).with_login(anonymous().post("/join", "name={name}&password={name}+password", :form))
+}
+
+fn log_in(name: Str) -> TestClient {
+  as_user(name)
+    .with_login(anonymous().post("/login", "name={name}&password={name}+password", :form))
+}
+
+test "an engineer who signs up starts a team, which survives a crash" with scenarios {
+  with_server(() => {
+    ann = sign_up("ann")
+    _ = sign_up("bo")
+    kill()
+    start([])
+    team = ann.get("/team")
+    expect team.int_at("engineers.size") == 1 and team.text_at("engineers.0.name") == "ann"
+  })
+}
+
+test "an old session needs the password to delete the account" with scenarios {
+  with_server(() => {
+    ann = sign_up("ann")
+    wait(day)
+    expect ann.delete("/me").status() == 403
+    expect ann.call("DELETE", "/me", `{"password":"ann password"}`).status() == 204
+  })
+}
+
+// Creates one team for the tests below, which find each route by themselves.
+fn set_up_team(name: Str) -> Customer {
+  (engineer, spare) = (sign_up(name), log_in(name))
+  Customer { people: [engineer], leavers: [(spare, spare.new_request("POST", "/logout", ""))] }
+}
+
+test "each route keeps teams apart" with scenarios {
+  set_time_limit(5m)
+  access_test.run(with_server, set_up_team)
+}
+
+// This fails if a generated request breaks a rule in state.stet, causes a panic or gets a 500.
+test "no sequence of requests breaks a rule" (seed: request_search.Seed) with scenarios {
+  request_search.run(with_server, seed, set_up_team)
+}
