@@ -1,0 +1,36 @@
+// A board's trace and its interrupt lines, whichever format they came in.
+
+// An instant or a span, in the trace's own ticks.
+pub type Time = Int where 0 <= it
+
+// Here a larger priority is always more urgent. A team's table may count the other way.
+pub data Line { name: Text, priority: Int, budget: Time }
+
+// A line is named by its position in `Trace.lines`. A mask with a level holds back the lines at
+// that priority and below, and one without holds back them all.
+pub type Action = raise(Size) | enter(Size) | exit(Size) | mask(Int?) | unmask
+
+pub fn Action.line(self) -> Size? {
+  match self {
+    :raise(line) | :enter(line) | :exit(line) => line
+    :mask(_) | :unmask => none
+  }
+}
+
+// `row` is where the event is in its file, for a person to find it.
+pub data Event { time: Time, action: Action, row: Size }
+
+pub type Trace { pub readonly lines: List<Line>, pub readonly events: List<Event> = [] }
+  claim every event in @events { if event.action.line() is some(line) { line < @lines.size } }
+  claim every j in 0..@events.size { every i in 0..j { @events[i].time <= @events[j].time } }
+
+pub fn Trace.new(take lines: List<Line>) -> Trace { Trace { lines } }
+
+// Returns false, and adds nothing, if the event is earlier than the last one.
+pub fn Trace.add(edit self, event: Event) -> Bool {
+  require if event.action.line() is some(line) { line < @lines.size }
+
+  if @events.last() is some(last) and event.time < last.time { return false }
+  @events.push(event)
+  true
+}
