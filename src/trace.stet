@@ -34,3 +34,10 @@ pub fn Trace.add(edit self, event: Event) -> Bool {
   @events.push(event)
   true
 }
+
+// The time of the event at `index`. One past the last event stands for the end of the trace.
+pub fn Trace.time_at(self, index: Size) -> Time {
+  require index <= @events.size, @events.size > 0
+
+  @events[min(index, @events.size - 1)].time
+}

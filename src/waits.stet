@@ -1,0 +1,103 @@
+// Finds the times when each line was pending.
+import ./trace { Time, Trace }
+
+// A line is pending from a raise until its next entry, and further raises in between join that
+// wait. `raised` and `until` are events' indexes. If the handler never starts, `until` is the
+// number of events, and the wait lasts to the end of the trace.
+pub data Wait { raised: Size, until: Size, start: Time, end: Time } where start <= end
+
+pub fn Wait.latency(self) -> Time { @end - @start }
+
+pub spec fn is_raise(trace: Trace, line: Int, index: Int) -> Bool {
+  0 <= index < trace.events.size and trace.events[index].action is :raise(raised) and raised == line
+}
+
+pub spec fn is_entry(trace: Trace, line: Int, index: Int) -> Bool {
+  0 <= index < trace.events.size
+    and trace.events[index].action is :enter(entered)
+    and entered == line
+}
+
+// The line is raised at `raised`, and isn't entered before `until`.
+pub spec fn stays_pending(trace: Trace, line: Int, raised: Int, until: Int) -> Bool {
+  is_raise(trace, line, raised)
+    and raised < until <= trace.events.size
+    and every i in raised..until { not is_entry(trace, line, i) }
+}
+
+pub spec fn is_wait_of(trace: Trace, line: Int, wait: Wait) -> Bool {
+  stays_pending(trace, line, wait.raised, wait.until)
+    and (wait.until == trace.events.size or is_entry(trace, line, wait.until))
+    and wait.start == trace.events[wait.raised].time
+    and wait.end == trace.events[min(wait.until, trace.events.size - 1)].time
+}
+
+pub spec fn covers(waits: [Wait], index: Int) -> Bool {
+  any wait in waits { wait.raised <= index < wait.until }
+}
+
+// Returns each line's waits, in order.
+pub fn by_line(trace: Trace) -> List<List<Wait>> {
+  claim result.size == trace.lines.size
+  claim every line, waits in result {
+    every wait in waits { is_wait_of(trace, line, wait) }
+  }
+
+  claim every line, waits in result {
+    every i in 0..trace.events.size {
+      if is_raise(trace, line, i) { covers(waits, i) }
+    }
+  }
+
+  var found = List.filled(trace.lines.size, List<Wait>())
+  var pending: List<Size?> = List.filled(trace.lines.size, none)
+  for index, event in trace.events {
+    invariant every line, waits in found {
+      every wait in waits { is_wait_of(trace, line, wait) }
+    }
+
+    invariant every line, since in pending {
+      if since is some(raised) { stays_pending(trace, line, raised, index) }
+    }
+
+    invariant every line, waits in found {
+      every i in 0..index {
+        if is_raise(trace, line, i) {
+          covers(waits, i) or pending[line] is some(raised) and raised <= i
+        }
+      }
+    }
+
+    match event.action {
+      :raise(line) => pending[line] = pending[line] else index
+      :enter(line) => if pending[line].take() is some(raised) {
+        found[line].push(wait_between(trace, raised, index))
+      }
+      :exit(_) | :mask(_) | :unmask => {}
+    }
+  }
+
+  for line, since in pending {
+    invariant every other, waits in found {
+      every wait in waits { is_wait_of(trace, other, wait) }
+    }
+
+    invariant every other, waits in found {
+      every i in 0..trace.events.size {
+        if is_raise(trace, other, i) {
+          covers(waits, i) or other >= line and pending[other] is some(raised) and raised <= i
+        }
+      }
+    }
+
+    if since is some(raised) {
+      found[line].push(wait_between(trace, raised, trace.events.size))
+    }
+  }
+
+  found
+}
+
+fn wait_between(trace: Trace, raised: Size, until: Size) -> Wait {
+  Wait { raised, until, start: trace.time_at(raised), end: trace.time_at(until) }
+}
