@@ -1,0 +1,99 @@
+// Finds the masked windows of a trace, and charges them to the lines that they delayed.
+import ./trace { Action, Time, Trace }
+import ./waits { Wait }
+
+// Masking is a switch, and doesn't nest. A window lasts until an unmask, a mask at another level or
+// the end of the trace. `opened` and `until` are events' indexes, as in a Wait.
+pub data Window { opened: Size, until: Size, start: Time, end: Time, level: Int? }
+  where start <= end
+
+// `window` is a position in the list of windows, and `delay` is how long it held one line back.
+pub data Charge { window: Size, delay: Time }
+
+fn ends_window(action: Action, level: Int?) -> Bool {
+  match action {
+    :unmask => true
+    :mask(new_level) => new_level != level
+    :raise(_) | :enter(_) | :exit(_) => false
+  }
+}
+
+// The event at `opened` sets this mask, and nothing lifts or changes it before `until`.
+spec fn stays_masked(trace: Trace, level: Int?, opened: Int, until: Int) -> Bool {
+  0 <= opened < until <= trace.events.size
+    and trace.events[opened].action == :mask(level)
+    and every i in opened..until {
+      trace.events[i].action is not :unmask
+        and if trace.events[i].action is :mask(other) { other == level }
+    }
+}
+
+pub spec fn is_window_of(trace: Trace, window: Window) -> Bool {
+  stays_masked(trace, window.level, window.opened, window.until)
+    and not stays_masked(trace, window.level, window.opened, window.until + 1)
+    and window.start == trace.events[window.opened].time
+    and window.end == trace.events[min(window.until, trace.events.size - 1)].time
+}
+
+// Returns the windows in order. No two of them overlap.
+pub fn windows_of(trace: Trace) -> List<Window> {
+  claim every window in result { is_window_of(trace, window) }
+
+  var windows = List<Window>(), open: (Size, Int?)? = none
+  for index, event in trace.events {
+    invariant every window in windows { is_window_of(trace, window) }
+    invariant if open is some((opened, level)) { stays_masked(trace, level, opened, index) }
+
+    if open is some((opened, level)) and ends_window(event.action, level) {
+      windows.push(window_between(trace, opened, index, level))
+      open = none
+    }
+
+    if open is none and event.action is :mask(level) { open = (index, level) }
+  }
+
+  if open is some((opened, level)) {
+    windows.push(window_between(trace, opened, trace.events.size, level))
+  }
+
+  windows
+}
+
+fn window_between(trace: Trace, opened: Size, until: Size, level: Int?) -> Window {
+  Window { opened, until, start: trace.time_at(opened), end: trace.time_at(until), level }
+}
+
+// The window masks this priority, and shares some time with the wait. Touching isn't enough.
+pub spec fn delays(window: Window, wait: Wait, priority: Int) -> Bool {
+  max(window.start, wait.start) < min(window.end, wait.end)
+    and if window.level is some(level) { priority <= level }
+}
+
+// Returns one charge for each window that delayed a line with these waits and this priority. The
+// windows and the waits each have to be in order.
+pub fn charges(windows: [Window], waits: [Wait], priority: Int) -> List<Charge> {
+  claim every charge in result {
+    charge.window < windows.size
+      and any wait in waits { delays(windows[charge.window], wait, priority) }
+  }
+
+  var found = List<Charge>()
+  for wait in waits {
+    first = windows.partition_point(window => window.end <= wait.start)
+    for at in first..windows.size {
+      window = windows[at]
+      if window.start >= wait.end { break }
+      delay = min(window.end, wait.end) - max(window.start, wait.start)
+      if delay <= 0 or (window.level is some(level) and priority > level) { continue }
+
+      // A window spans two waits of a line if its handler started despite the mask.
+      if edit found.last() is some(last) and last.window == at {
+        last.delay += delay
+      } else {
+        found.push(Charge { window: at, delay })
+      }
+    }
+  }
+
+  found
+}
