@@ -1,0 +1,53 @@
+// How a team's text file is cut into rows and cells.
+import json { Json }
+
+const possible_separators = ascii_set(",;:| \t")
+
+pub type Separator = Text
+  where it.size == 1 and possible_separators.has(it[0]), "must be one of , ; : | space or tab"
+
+// Columns count from 1.
+pub type Column = Int where 1 <= it <= 1_000
+
+pub type CommentMark = Text where it.size <= 100
+
+// A separator of one space stands for any run of spaces and tabs. `skip_rows` is for a header. An
+// empty `comment` means that the file has no comments.
+pub data Layout is Json {
+  separator: Separator = ",",
+  skip_rows: Size = 0,
+  comment: CommentMark = "#",
+}
+
+// Visits each row that holds a record, along with its number in the file, which counts from 1.
+pub fn Layout.each_row<E>(self, file: [u8], visit: fn(Size, Str) fails E) fails E {
+  // A serial log may have stray bytes. They matter only in a cell that's used, which is then
+  // refused.
+  text = file.utf8_lossy()
+  var number: Size = 0
+  for row in text.trim_prefix("\u{feff}").split('\n') {
+    number += 1
+    is_comment = not @comment.is_empty() and row.trim_start().starts_with(@comment)
+    if number > @skip_rows and not is_comment and not row.is_blank() { visit(number, row) }
+  }
+}
+
+// Returns a cell without the spaces and quotes around it. One that the row lacks is empty.
+pub fn Layout.cell(self, row: Str, column: Column) -> Str {
+  if @separator == " " { return row.words().get(column - 1) else "" }
+
+  var current = 1, start = 0, is_quoted = false
+  for at, byte in row.bytes {
+    if byte == '"' { is_quoted = not is_quoted }
+    if byte != @separator[0] or is_quoted { continue }
+    if current == column { return unquoted(row[start..at]) }
+    current += 1
+    start = at + 1
+  }
+
+  if current == column { unquoted(row[start..]) } else { "" }
+}
+
+fn unquoted(cell: Str) -> Str {
+  cell.trim().strip_prefix(`"`)?.strip_suffix(`"`) else cell.trim()
+}
