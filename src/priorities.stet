@@ -1,0 +1,89 @@
+// Reads a priority table in a team's format, and the budget fields that come with it.
+import json { Json }
+import ./layout { Column, Layout }
+import ./rejection { Rejection, quoted }
+import ./trace { Line }
+import ./units { Unit }
+
+// This is enough for an NVIC, a GIC or a PLIC.
+pub const max_lines = 1_024
+pub const max_name_bytes = 100
+
+// Which end of a team's priority numbers wins. On a Cortex-M it's the smallest.
+pub type MostUrgent = largest | smallest
+
+// Converts a team's number to a `Line.priority`, or back again.
+pub fn MostUrgent.convert(self, priority: Int) -> Int {
+  match self {
+    :largest => priority
+    :smallest => -priority
+  }
+}
+
+pub fn MostUrgent.parse(self, text: Str) -> Int? { @convert(try i32.of(try text.to_int())) }
+
+pub data TableColumns { line: Column = 1, priority: Column = 2, budget: Column = 3 }
+
+pub data TableFormat is Json {
+  layout: Layout = Layout {},
+  columns: TableColumns = TableColumns {},
+  unit: Unit = :us,
+  most_urgent: MostUrgent = :largest,
+}
+
+// Each of `budgets` is like "UART=12.5", and replaces that line's budget.
+pub fn TableFormat.read(self, file: [u8], budgets: [Text]) -> List<Line> {
+  var lines = List<Line>()
+  @layout.each_row(file, (number, row) => {
+    line = @read_line(number, row)
+    if lines.size == max_lines { fail bad_row(number, "there are over {max_lines} lines") }
+    if lines.any(other => other.name == line.name) {
+      fail bad_row(number, "{quoted(line.name)} is listed twice")
+    }
+
+    lines.push(line)
+  })
+
+  if lines.is_empty() {
+    fail Rejection { source: :priorities, reason: "it lists no lines" }
+  }
+
+  @replace_budgets(edit lines, budgets)
+  lines
+}
+
+fn TableFormat.read_line(self, number: Size, row: Str) -> Line {
+  name = @layout.cell(row, @columns.line)
+  if not 1 <= name.size <= max_name_bytes {
+    fail bad_row(number, "a line's name must have 1 to {max_name_bytes} bytes")
+  }
+
+  priority_cell = @layout.cell(row, @columns.priority)
+  priority = @most_urgent.parse(priority_cell)
+    else fail bad_row(number, "{quoted(priority_cell)} isn't a priority")
+
+  budget_cell = @layout.cell(row, @columns.budget)
+  budget = @unit.parse(budget_cell)
+    else fail bad_row(number, "{quoted(budget_cell)} isn't a budget in {@unit}")
+
+  Line { name, priority, budget }
+}
+
+fn TableFormat.replace_budgets(self, edit lines: List<Line>, budgets: [Text]) {
+  var replaced = Set<Size>()
+  for field in budgets {
+    (name, value) = field.cut_last('=')
+    budget = @unit.parse(value?.trim() else "")
+      else fail bad_budget("{quoted(field)} isn't LINE=BUDGET, with a budget in {@unit}")
+
+    at = lines.find_where(line => line.name == name.trim())
+      else fail bad_budget("{quoted(name)} isn't in the priority table")
+
+    if replaced.has(at) { fail bad_budget("{quoted(name)} is given twice") }
+    replaced.add(at)
+    lines[at].budget = budget
+  }
+}
+
+fn bad_row(row: Size, reason: Str) -> Rejection { Rejection { source: :priorities, row, reason } }
+fn bad_budget(reason: Str) -> Rejection { Rejection { source: :budget, reason } }

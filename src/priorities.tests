@@ -1,0 +1,45 @@
+test "a table is read, and a budget field replaces one budget" {
+  lines =
+    TableFormat {}.read("# line, priority, budget\nUART, 1, 50\nTimer 2, -3, 0.5\n", ["UART = 7"])
+  expect lines == [
+    Line { name: "UART", priority: 1, budget: 7_000 },
+    Line { name: "Timer 2", priority: -3, budget: 500 },
+  ]
+}
+
+test "a team can have its own columns, unit and order of priorities" {
+  format = TableFormat {
+    layout: Layout { separator: " ", skip_rows: 1 },
+    columns: TableColumns { priority: 1, budget: 2, line: 4 },
+    unit: :cycles,
+    most_urgent: :smallest,
+  }
+
+  [nmi, uart] =
+    format.read("prio max vec name\n0 12 2 NMI\n5 900 37 UART", []) else panic("two lines")
+  expect nmi.priority > uart.priority and uart.name == "UART" and uart.budget == 900
+}
+
+fn refusal(file: Str, budgets: [Text]) -> Text {
+  _ = TableFormat {}.read(file, budgets) catch e { return e.message() }
+  "none"
+}
+
+test refusal {
+  "# nothing", []         => "Priority table: it lists no lines."
+  "A,1,5\n\nA,2,5", []    => `Priority table, row 3: "A" is listed twice.`
+  ",1,5", []              => "Priority table, row 1: a line's name must have 1 to 100 bytes."
+  "A,high,5", []          => `Priority table, row 1: "high" isn't a priority.`
+  "A,2147483648,5", []    => `Priority table, row 1: "2147483648" isn't a priority.`
+  "A,1", []               => `Priority table, row 1: "" isn't a budget in us.`
+  "A,1,5", ["A"]          => `Budget field: "A" isn't LINE=BUDGET, with a budget in us.`
+  "A,1,5", ["B=1"]        => `Budget field: "B" isn't in the priority table.`
+  "A,1,5", ["A=1", "A=2"] => `Budget field: "A" is given twice.`
+}
+
+fn table_of(count: Size) -> Text { List.filled_by(count, i => "IRQ{i},1,5").join("\n") }
+
+test "a table has at most 1,024 lines" {
+  expect refusal(table_of(1_024), []) == "none"
+  expect refusal(table_of(1_025), []) == "Priority table, row 1025: there are over 1024 lines."
+}
