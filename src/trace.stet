@@ -21,8 +21,12 @@ pub fn Action.line(self) -> Size? {
 pub data Event { time: Time, action: Action, row: Size }
 
 pub type Trace { pub readonly lines: List<Line>, pub readonly events: List<Event> = [] }
-  claim every event in @events { if event.action.line() is some(line) { line < @lines.size } }
-  claim every j in 0..@events.size { every i in 0..j { @events[i].time <= @events[j].time } }
+  claim every event in @events {
+    if event.action.line() is some(line) { line < @lines.size }
+  }
+  claim every j in 0..@events.size {
+    every i in 0..j { @events[i].time <= @events[j].time }
+  }
 
 pub fn Trace.new(take lines: List<Line>) -> Trace { Trace { lines } }
 
