@@ -2,6 +2,7 @@
 import cores
 import settings
 import system
+import server/attachments
 import server/auth
 import server/config
 import server/http
@@ -10,14 +11,20 @@ import server/private_rows
 import server/saved_state
 import ./access
 import ./accounts
+import ./audits
 import ./state { database }
 import ./teams
+import ./uploads
 
-claim never uses private_rows.read_as except [access.viewer_for]
+// A team's rows can only be read for one of its engineers. That takes this claim and those in
+// access.stet.
+claim never uses private_rows.read_as except [access.viewer_for, access.writer_for]
 
 fn add_routes(edit router: http.Router<Text>) {
   accounts.add_routes(edit router)
   teams.add_routes(edit router)
+  uploads.add_routes(edit router)
+  audits.add_routes(edit router)
   router.health("/healthz", () => true)
 }
 
@@ -28,7 +35,10 @@ fn sign_in(request: http.SignInRequest) -> auth.SignIn<Text> {
 }
 
 // Sessions are cookies, since a browser has to open the results page and its event stream.
-const store_options = saved_state.Options { members: members.Options { token_transport: :cookie } }
+const store_options = saved_state.Options {
+  members: members.Options { token_transport: :cookie },
+  files: attachments.Options { max_bytes_per_owner: 8 << 30 },
+}
 
 // HOSTS lists the names that the server answers to, and DATA is the folder for its data.
 fn main() {

@@ -1,18 +1,10 @@
-// These tests run the real server on a simulated network, disk and clock.
+// Tests of accounts, and of all the routes together.
 import server/access_test { Customer }
 import server/request_search
-import server/scenarios { TestClient, anonymous, as_user, day, kill, start, wait }
+import server/scenarios { day, kill, start, wait }
+import ./scenes { log_in, send_files, sign_up }
 
 fn with_server(scenario: fn()) { scenarios.run(main, scenario) }
-
-fn sign_up(name: Str) -> TestClient {
-  as_user(name).with_login(anonymous().post("/join", "name={name}&password={name}+password", :form))
-}
-
-fn log_in(name: Str) -> TestClient {
-  as_user(name)
-    .with_login(anonymous().post("/login", "name={name}&password={name}+password", :form))
-}
 
 test "an engineer who signs up starts a team, which survives a crash" with scenarios {
   with_server(() => {
@@ -37,6 +29,7 @@ test "an old session needs the password to delete the account" with scenarios {
 // Creates one team for the tests below, which find each route by themselves.
 fn set_up_team(name: Str) -> Customer {
   (engineer, spare) = (sign_up(name), log_in(name))
+  _ = send_files(engineer, "1,raise,{name}", "{name},1,5")
   Customer { people: [engineer], leavers: [(spare, spare.new_request("POST", "/logout", ""))] }
 }
 

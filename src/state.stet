@@ -1,6 +1,9 @@
 // The stored data, and the rules that every change to it follows.
+import server/attachments
+import server/private_rows { Private }
 import server/saved_state { Tx }
 import server/store
+import ./formats { Format }
 
 // An engineer's place in a team. Everyone has exactly one.
 pub data Seat { team: Text }
@@ -10,8 +13,24 @@ pub SeatIndexes is store.Indexes<Text, Seat> {
   fn add_keys(edit self, _engineer: Text, seat: Seat) { @team.add(seat.team) }
 }
 
+pub data Upload { name: Text, file: attachments.File }
+
+// All that an audit is worked out from.
+pub data Audit {
+  uploaded_at: Moment,
+  trace: Upload,
+  priorities: Upload,
+  budgets: List<Text>,
+  format: Format,
+}
+
+// A team's id, and then the audit's own.
+pub type AuditKey = (Text, Text)
+
+// A `Private` row belongs to a team, and only access.stet can look inside it.
 pub type State {
   seats: store.Table<Text, Seat, store.InMemory, SeatIndexes> = store.Table(),  // by engineer
+  pub audits: store.Table<AuditKey, Private<Audit>> = store.Table(),
 }
 
 pub State is store.Tables
@@ -28,19 +47,38 @@ pub fn State.start_team(edit self, edit tx: Tx, engineer: Str) {
   @seats.put(engineer, Seat { team: tx.new_id() })
 }
 
-// Runs after an account has been deleted. The library calls it as that member.
+// Runs after an account has been deleted, and the library calls it as that member. A team's data
+// goes with its last engineer.
 pub fn State.remove_member(edit self, edit tx: Tx, _member_id: Str) {
-  State { seats: _ } = self  // A new table won't compile until it's listed here.
+  State { seats: _, audits: _ } = self  // A new table won't compile until it's listed here.
+  team = @team_of(tx.user_id) else return
   @seats.remove(tx.user_id)
+  if @seats.count_by(it => it.team, team) > 0 { return }
+  _ = @audits.remove_range(:under(team))
 }
 
 pub State is saved_state.Stored {
   keeps_members = true
+  keeps_files = true
 
   fn rules(before: State, after: State, edit tx: Tx) {
-    State { seats } = after  // A new table won't compile until it's listed here.
+    State { seats, audits } = after  // A new table won't compile until it's listed here.
+    own_team = before.team_of(tx.user_id)
 
     only_own_seat = seats.all_changes(before.seats, (engineer, _, _) => engineer == tx.user_id)
     tx.guard_rule("an engineer can change only their own seat", only_own_seat)
+
+    only_own_audits = audits.all_changes(before.audits, ((team, _), old_row, new_row) => {
+      own_team == team and (new_row is none or old_row is none and new_row?.owner == team)
+    })
+
+    tx.guard_rule("only its team adds or removes an audit, and nobody edits one", only_own_audits)
+
+    audit_count = own_team.map(team => audits.count_under(team)) else 0
+    tx.guard_rule(
+      "a team keeps at most 1,000 audits",
+      audit_count <= 1_000,
+      message: "Your team has 1,000 audits, so delete some first.",
+    )
   }
 }

@@ -1,13 +1,25 @@
 // These tests break each rule in `State.rules` on purpose. The routes never do, so nothing else
 // would notice if a rule were weakened or removed.
 
-// Ann and Al are in the red team, and Bo is in the blue one.
+fn audit_of(team: Str, name: Str = "trace") -> Private<Audit> {
+  upload = Upload { name, file: attachments.fake_file() }
+  Private(team, Audit {
+    uploaded_at: Moment.epoch(),
+    trace: upload,
+    priorities: upload,
+    budgets: [],
+    format: Format {},
+  })
+}
+
+// Ann and Al are in the red team, which has one audit, and Bo is in the blue one.
 fn two_teams() -> State {
   var state = State {}
   for (engineer, team) in [("ann", "red"), ("al", "red"), ("bo", "blue")] {
     state.seats.insert(engineer, Seat { team })
   }
 
+  state.audits.insert(("red", "0"), audit_of("red"))
   state
 }
 
@@ -22,4 +34,35 @@ fn is_allowed(user_id: Str, make_edit: fn(edit State)) -> Bool {
 test "an engineer can change only their own seat" {
   expect is_allowed("ann", state => state.seats.remove("ann"))
   expect not is_allowed("bo", state => state.seats.remove("ann"))
+}
+
+test "only its team adds or removes an audit, and nobody edits one" {
+  expect is_allowed("al", state => state.audits.remove(("red", "0")))
+  expect not is_allowed(each("bo", ""), state => state.audits.remove(("red", "0")))
+  expect not is_allowed("bo", state => state.audits.insert(("red", "1"), audit_of("red")))
+  expect not is_allowed("bo", state => state.audits.insert(("blue", "1"), audit_of("red")))
+  expect not is_allowed("ann", state => state.audits.put(("red", "0"), audit_of("red", "other")))
+}
+
+fn add_audits(edit state: State, count: Size) {
+  audit = audit_of("red")
+  for id in 1..=count { state.audits.insert(("red", "{id}"), audit) }
+}
+
+test "a team keeps at most 1,000 audits" {
+  expect is_allowed("ann", state => add_audits(edit state, 999))
+  expect not is_allowed("ann", state => add_audits(edit state, 1_000))
+}
+
+fn remove_account(edit state: State, engineer: Str) {
+  var tx = saved_state.fake_tx(engineer, Moment.epoch())
+  state.remove_member(edit tx, engineer)
+}
+
+test "a team's audits go with its last engineer" {
+  var state = two_teams()
+  for engineer in ["bo", "ann"] { remove_account(edit state, engineer) }
+  expect state.audits.size() == 1
+  remove_account(edit state, "al")
+  expect state.audits.size() == 0
 }

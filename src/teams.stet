@@ -13,7 +13,7 @@ data TeamReply is Json { engineers: List<Engineer> }
 fn show(caller: SignedIn<Text>, request: Request) -> TeamReply {
   accounts = database.members()
   database.read(request, state => {
-    ids = state.engineers_of(access.viewer_for(state, caller.id).team())
+    ids = state.engineers_of(access.viewer_for(state, caller).team())
 
     // A deleted account keeps its seat for a moment.
     TeamReply {

@@ -1,0 +1,35 @@
+// Steps that the scenario tests share. Those run the real server on a simulated network, disk and
+// clock.
+import multipart
+import server/scenarios { Reply, TestClient, anonymous, as_user }
+
+pub const example_trace: Str = embed "../examples/trace.csv"
+pub const example_table: Str = embed "../examples/priorities.csv"
+
+pub fn sign_up(name: Str) -> TestClient {
+  as_user(name).with_login(anonymous().post("/join", "name={name}&password={name}+password", :form))
+}
+
+pub fn log_in(name: Str) -> TestClient {
+  as_user(name)
+    .with_login(anonymous().post("/login", "name={name}&password={name}+password", :form))
+}
+
+pub fn post_form(client: TestClient, parts: [multipart.Part]) -> Reply {
+  form = multipart.encode(parts) catch _ { panic("a test's form is valid") }
+  client.with_header("content-type", form.content_type)
+    .call_with_bytes("POST", "/audits", form.body)
+}
+
+pub fn send_files(
+  client: TestClient,
+  trace: Str = example_trace,
+  table: Str = example_table,
+  budget: Str = "",
+) -> Reply {
+  post_form(client, [
+    :file("trace", "{client.name}.trace", "text/csv", trace),
+    :file("priorities", "{client.name}.table", "text/csv", table),
+    :field("budget", budget),
+  ])
+}

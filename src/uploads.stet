@@ -1,0 +1,120 @@
+// Takes in a trace and a priority table, and gives them back on request.
+import error
+import json { Json }
+import multipart
+import server/attachments
+import server/http { Accepted, Reply, Request, Response, SignedIn }
+import server/private_rows { Private }
+import server/rules
+import server/verbs { Verbs }
+import ./access
+import ./formats { Format }
+import ./rejection { Rejection }
+import ./state { Audit, Upload, database }
+
+const max_trace_bytes = 32 << 20
+const max_table_bytes = 1 << 20
+const max_budget_bytes = 200
+const max_name_bytes = 200
+
+pub fn add_routes(edit router: http.Router<Text>) {
+  // The last MiB is for the form's fields and headers.
+  max_body = max_trace_bytes + max_table_bytes + (1 << 20)
+  router.with(http.Options { max_body, cpu: 2s }, group => group.write("POST /audits", upload))
+  router.stream("GET /audits/:id/trace", download_trace)
+  router.stream("GET /audits/:id/priorities", download_priorities)
+}
+
+data Queued is Json { id: Text }
+
+fn upload(caller: SignedIn<Text>, form: multipart.Form) -> Response {
+  trace = file_in(form, "trace", max_trace_bytes)
+  priorities = file_in(form, "priorities", max_table_bytes)
+  budgets = budgets_in(form)
+  team: Text = access.viewer_for(database.state(), caller).team()
+  format = Format {}
+
+  // The table is small, so a mistake in it needn't wait for its turn in the queue.
+  _ = format.priorities.read(priorities.content, budgets) catch e { return refusal(e) }
+
+  contents = [trace.content[..], priorities.content[..]]
+  folder = database.upload_folder()
+  id = attachments.create_many(
+    rules.caller(caller),
+    team,
+    folder,
+    contents,
+    database,
+    (state, tx, files) => {
+      viewer = access.writer_for(state, tx)
+      if viewer.team() != team { fail error.conflict("your team changed during the upload") }
+      new_id = tx.new_id()
+      audit = Audit {
+        uploaded_at: tx.now,
+        trace: Upload { name: name_of(trace), file: files[0] },
+        priorities: Upload { name: name_of(priorities), file: files[1] },
+        budgets,
+        format,
+      }
+
+      state.audits.insert(viewer.key(new_id), Private(team, audit))
+      new_id
+    },
+  )
+
+  Accepted(Queued { id }).respond()
+}
+
+fn file_in(form: multipart.Form, field: Literal, max_bytes: Int) -> read multipart.UploadedFile {
+  file = form.file(field) else fail error.bad_request("the form needs a file called {field}")
+  if file.content.size > max_bytes {
+    fail error.new(413, "the {field} file may have at most {max_bytes} bytes")
+  }
+
+  file
+}
+
+fn name_of(file: multipart.UploadedFile) -> Str {
+  file.header.client_file_name.first_bytes(max_name_bytes)
+}
+
+// A field may hold several budgets, one in each row, as a text area sends them.
+fn budgets_in(form: multipart.Form) -> List<Text> {
+  var budgets = List<Text>()
+  for field in form.fields.get_all("budget") {
+    for row in field.split('\n') {
+      error.check(
+        row.size <= max_budget_bytes,
+        "a budget may have at most {max_budget_bytes} bytes",
+      )
+      if not row.is_blank() { budgets.push(row.trim()) }
+    }
+  }
+
+  budgets
+}
+
+// This has the shape of the server's other errors. It quotes the team's file, so it isn't logged.
+data Refusal is Json { error: Text = "bad_priorities", message: Text }
+
+fn refusal(rejection: Rejection) -> Response {
+  http.json(422, json.encode(Refusal { message: rejection.message() }))
+}
+
+fn download_trace(caller: SignedIn<Text>, edit out: http.Stream, request: Request, id: Str) {
+  send(request, audit_for(caller, id).trace, edit out)
+}
+
+fn download_priorities(caller: SignedIn<Text>, edit out: http.Stream, request: Request, id: Str) {
+  send(request, audit_for(caller, id).priorities, edit out)
+}
+
+fn audit_for(caller: SignedIn<Text>, id: Str) -> Audit {
+  state = database.state()
+  access.viewer_for(state, caller).audit(state, id)
+}
+
+fn send(request: Request, upload: Upload, edit out: http.Stream) {
+  folder = database.upload_folder()
+  attachments.send(request, folder, upload.file, "application/octet-stream", upload.name, edit out)
+}

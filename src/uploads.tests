@@ -1,0 +1,48 @@
+import tasks
+import server/scenarios { becomes_true, count_files_containing, kill, start }
+import ./main
+import ./scenes { example_table, example_trace, post_form, send_files, sign_up }
+
+with scenarios
+
+test "both files stay attached to their audit until it's deleted" {
+  scenarios.run(main.main, () => {
+    ann = sign_up("ann")
+    queued = send_files(ann)
+    expect queued.status() == 202
+    id = queued.text_at("id")
+    kill()
+    start([])
+    expect ann.get("/audits").text_at("audits.0.id") == id
+    expect ann.get("/audits/{id}/trace").body == example_trace
+    expect ann.get("/audits/{id}/priorities").body == example_table
+    expect count_files_containing(example_trace) == 1
+
+    expect ann.delete("/audits/{id}").status() == 204
+    expect ann.get("/audits/{id}/trace").status() == 404
+    expect becomes_true(1m, () => count_files_containing(example_trace) == 0)
+  })
+}
+
+test "a missing file, a bad table or a bad budget is refused at once" {
+  scenarios.run(main.main, () => {
+    ann = sign_up("ann")
+    expect post_form(ann, [:file("trace", "a.csv", "", example_trace)]).status() == 400
+    expect send_files(ann, budget: "x".repeat(201)).status() == 400
+
+    bad_table = send_files(ann, table: "A,1,5\nB,2")
+    expect bad_table.status() == 422 and bad_table.contains("row 2")
+    expect send_files(ann, budget: "SYSTICK=1\r\nSPI=1").status() == 422
+    expect ann.get("/audits").int_at("audits.size") == 0
+  })
+}
+
+test "when two requests delete the same audit, only one succeeds" {
+  scenarios.run(main.main, () => {
+    ann = sign_up("ann")
+    id = send_files(ann).text_at("id")
+    statuses =
+      simulate(only: [], () => tasks.map_index(2, _ => ann.delete("/audits/{id}").status()))
+    expect statuses.has(204) and statuses.has(404)
+  })
+}
