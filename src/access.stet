@@ -2,9 +2,11 @@
 // another's. Handlers look inside rows only through these functions.
 import error
 import server/http { SignedIn }
+import server/jobs
 import server/private_rows { Private, Reader }
 import server/saved_state { Tx }
-import ./state { Audit, AuditKey, State }
+import ./queue { QueuedAudit }
+import ./state { Audit, AuditKey, Outcome, State }
 
 // Who is asking. The field is private, so that handlers can't read a row themselves.
 pub check Viewer { reader: Reader }
@@ -40,4 +42,15 @@ pub fn Viewer.open<T>(self, stored: Private<T>) -> read T? {
 pub fn Viewer.audit(self, state: State, id: Str) -> Audit {
   stored = error.found(state.audits.get(@key(id)))
   error.found(@open(stored))
+}
+
+pub fn Viewer.outcome(self, state: State, id: Str) -> Outcome? {
+  stored = try state.outcomes.get(@key(id))
+  @open(stored)
+}
+
+// A job may read just the audit that it was queued for.
+pub fn audit_for_job(state: State, job: jobs.Job<QueuedAudit>) -> Audit? {
+  stored = try state.audits.get((job.value.team, job.value.id))
+  stored.read(private_rows.read_as(job.value.team))
 }

@@ -12,19 +12,25 @@ import server/saved_state
 import ./access
 import ./accounts
 import ./audits
+import ./queue
 import ./state { database }
 import ./teams
 import ./uploads
 
-// A team's rows can only be read for one of its engineers. That takes this claim and those in
-// access.stet.
-claim never uses private_rows.read_as except [access.viewer_for, access.writer_for]
+// A team's rows can only be read for one of its engineers, or for a job that one of them queued.
+// That takes this claim and those in access.stet.
+claim never uses private_rows.read_as except [
+  access.viewer_for,
+  access.writer_for,
+  access.audit_for_job,
+]
 
 fn add_routes(edit router: http.Router<Text>) {
   accounts.add_routes(edit router)
   teams.add_routes(edit router)
   uploads.add_routes(edit router)
   audits.add_routes(edit router)
+  queue.add_worker(edit router)
   router.health("/healthz", () => true)
 }
 

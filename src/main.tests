@@ -1,8 +1,9 @@
 // Tests of accounts, and of all the routes together.
 import server/access_test { Customer }
 import server/request_search
-import server/scenarios { day, kill, start, wait }
-import ./scenes { log_in, send_files, sign_up }
+import server/scenarios { anonymous, day, kill, start, wait }
+import server/two_worlds
+import ./scenes { ended, log_in, send_files, sign_up }
 
 fn with_server(scenario: fn()) { scenarios.run(main, scenario) }
 
@@ -29,7 +30,7 @@ test "an old session needs the password to delete the account" with scenarios {
 // Creates one team for the tests below, which find each route by themselves.
 fn set_up_team(name: Str) -> Customer {
   (engineer, spare) = (sign_up(name), log_in(name))
-  _ = send_files(engineer, "1,raise,{name}", "{name},1,5")
+  _ = ended(engineer, send_files(engineer, "1,raise,{name}", "{name},1,5").text_at("id"))
   Customer { people: [engineer], leavers: [(spare, spare.new_request("POST", "/logout", ""))] }
 }
 
@@ -41,4 +42,13 @@ test "each route keeps teams apart" with scenarios {
 // This fails if a generated request breaks a rule in state.stet, causes a panic or gets a 500.
 test "no sequence of requests breaks a rule" (seed: request_search.Seed) with scenarios {
   request_search.run(with_server, seed, set_up_team)
+}
+
+// This runs in two worlds, and Ann uploads in only one. It fails if Bo or a guest sees a
+// difference.
+test "nobody else can tell that a team has an audit" with scenarios {
+  two_worlds.run(with_server, worlds => {
+    (ann, bo) = (set_up_team("ann").people[0], set_up_team("bo").people[0])
+    _ = worlds.secretly(owner: ann, outsiders: [bo, anonymous()], () => send_files(ann))
+  })
 }

@@ -1,7 +1,7 @@
 // Steps that the scenario tests share. Those run the real server on a simulated network, disk and
 // clock.
 import multipart
-import server/scenarios { Reply, TestClient, anonymous, as_user }
+import server/scenarios { Reply, TestClient, anonymous, as_user, becomes_true }
 
 pub const example_trace: Str = embed "../examples/trace.csv"
 pub const example_table: Str = embed "../examples/priorities.csv"
@@ -32,4 +32,10 @@ pub fn send_files(
     :file("priorities", "{client.name}.table", "text/csv", table),
     :field("budget", budget),
   ])
+}
+
+// Waits for an audit to end, and returns it.
+pub fn ended(client: TestClient, id: Str) -> Reply {
+  expect becomes_true(15m, () => client.get("/audits/{id}").text_at("status") != "queued")
+  client.get("/audits/{id}")
 }

@@ -4,6 +4,8 @@ import server/private_rows { Private }
 import server/saved_state { Tx }
 import server/store
 import ./formats { Format }
+import ./rejection { Rejection }
+import ./report { Report }
 
 // An engineer's place in a team. Everyone has exactly one.
 pub data Seat { team: Text }
@@ -24,6 +26,9 @@ pub data Audit {
   format: Format,
 }
 
+// How an audit ended. One that has no outcome is still queued. `failed` is the server's own fault.
+pub type Outcome = done(Report) | rejected(Rejection) | failed
+
 // A team's id, and then the audit's own.
 pub type AuditKey = (Text, Text)
 
@@ -31,6 +36,7 @@ pub type AuditKey = (Text, Text)
 pub type State {
   seats: store.Table<Text, Seat, store.InMemory, SeatIndexes> = store.Table(),  // by engineer
   pub audits: store.Table<AuditKey, Private<Audit>> = store.Table(),
+  pub outcomes: store.Table<AuditKey, Private<Outcome>> = store.Table(),
 }
 
 pub State is store.Tables
@@ -50,19 +56,23 @@ pub fn State.start_team(edit self, edit tx: Tx, engineer: Str) {
 // Runs after an account has been deleted, and the library calls it as that member. A team's data
 // goes with its last engineer.
 pub fn State.remove_member(edit self, edit tx: Tx, _member_id: Str) {
-  State { seats: _, audits: _ } = self  // A new table won't compile until it's listed here.
+  // A new table won't compile until it's listed here.
+  State { seats: _, audits: _, outcomes: _ } = self
   team = @team_of(tx.user_id) else return
   @seats.remove(tx.user_id)
   if @seats.count_by(it => it.team, team) > 0 { return }
   _ = @audits.remove_range(:under(team))
+  _ = @outcomes.remove_range(:under(team))
 }
 
 pub State is saved_state.Stored {
   keeps_members = true
   keeps_files = true
+  keeps_jobs = true
 
   fn rules(before: State, after: State, edit tx: Tx) {
-    State { seats, audits } = after  // A new table won't compile until it's listed here.
+    // A new table won't compile until it's listed here.
+    State { seats, audits, outcomes } = after
     own_team = before.team_of(tx.user_id)
 
     only_own_seat = seats.all_changes(before.seats, (engineer, _, _) => engineer == tx.user_id)
@@ -73,6 +83,18 @@ pub State is saved_state.Stored {
     })
 
     tx.guard_rule("only its team adds or removes an audit, and nobody edits one", only_own_audits)
+
+    // A job's change has no user.
+    set_once = outcomes.all_changes(before.outcomes, (key, old_row, new_row) => match new_row {
+      some(row) => old_row is none and tx.user_id == "" and audits.has(key) and row.owner == key.0
+      none => not audits.has(key)
+    })
+
+    tx.guard_rule("only the queue sets an outcome, and it never changes", set_once)
+
+    none_left =
+      audits.all_changes(before.audits, (key, _, _) => audits.has(key) or not outcomes.has(key))
+    tx.guard_rule("an outcome is deleted with its audit", none_left)
 
     audit_count = own_team.map(team => audits.count_under(team)) else 0
     tx.guard_rule(

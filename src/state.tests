@@ -12,7 +12,10 @@ fn audit_of(team: Str, name: Str = "trace") -> Private<Audit> {
   })
 }
 
-// Ann and Al are in the red team, which has one audit, and Bo is in the blue one.
+fn failure_of(team: Str) -> Private<Outcome> { Private(team, Outcome.failed) }
+
+// Ann and Al are in the red team, and Bo is in the blue one. Red has a queued audit and one that
+// has ended.
 fn two_teams() -> State {
   var state = State {}
   for (engineer, team) in [("ann", "red"), ("al", "red"), ("bo", "blue")] {
@@ -20,6 +23,8 @@ fn two_teams() -> State {
   }
 
   state.audits.insert(("red", "0"), audit_of("red"))
+  state.audits.insert(("red", "ended"), audit_of("red"))
+  state.outcomes.insert(("red", "ended"), failure_of("red"))
   state
 }
 
@@ -44,14 +49,29 @@ test "only its team adds or removes an audit, and nobody edits one" {
   expect not is_allowed("ann", state => state.audits.put(("red", "0"), audit_of("red", "other")))
 }
 
+test "only the queue sets an outcome, and it never changes" {
+  expect is_allowed("", state => state.outcomes.insert(("red", "0"), failure_of("red")))
+  expect not is_allowed("ann", state => state.outcomes.insert(("red", "0"), failure_of("red")))
+  expect not is_allowed("", state => state.outcomes.insert(("red", "0"), failure_of("blue")))
+  expect not is_allowed("", state => state.outcomes.insert(("red", "1"), failure_of("red")))
+  expect not is_allowed(each("", "ann"), state => state.outcomes.remove(("red", "ended")))
+
+  other = Private("red", Outcome.rejected(Rejection { source: :trace, reason: "" }))
+  expect not is_allowed("", state => state.outcomes.put(("red", "ended"), other))
+}
+
+test "an outcome is deleted with its audit" {
+  expect not is_allowed("ann", state => state.audits.remove(("red", "ended")))
+}
+
 fn add_audits(edit state: State, count: Size) {
   audit = audit_of("red")
   for id in 1..=count { state.audits.insert(("red", "{id}"), audit) }
 }
 
 test "a team keeps at most 1,000 audits" {
-  expect is_allowed("ann", state => add_audits(edit state, 999))
-  expect not is_allowed("ann", state => add_audits(edit state, 1_000))
+  expect is_allowed("ann", state => add_audits(edit state, 998))
+  expect not is_allowed("ann", state => add_audits(edit state, 999))
 }
 
 fn remove_account(edit state: State, engineer: Str) {
@@ -62,7 +82,7 @@ fn remove_account(edit state: State, engineer: Str) {
 test "a team's audits go with its last engineer" {
   var state = two_teams()
   for engineer in ["bo", "ann"] { remove_account(edit state, engineer) }
-  expect state.audits.size() == 1
+  expect state.audits.size() == 2
   remove_account(edit state, "al")
-  expect state.audits.size() == 0
+  expect state.audits.size() == 0 and state.outcomes.size() == 0
 }

@@ -9,6 +9,7 @@ import server/rules
 import server/verbs { Verbs }
 import ./access
 import ./formats { Format }
+import ./queue
 import ./rejection { Rejection }
 import ./state { Audit, Upload, database }
 
@@ -58,6 +59,7 @@ fn upload(caller: SignedIn<Text>, form: multipart.Form) -> Response {
       }
 
       state.audits.insert(viewer.key(new_id), Private(team, audit))
+      queue.add(edit tx, team, new_id)
       new_id
     },
   )

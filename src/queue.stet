@@ -1,0 +1,86 @@
+// Runs audits in the background. The queue is saved along with the audits, so a restart loses none.
+import cores
+import error
+import json { Json }
+import logging
+import tasks
+import server/attachments
+import server/blobs
+import server/http
+import server/jobs
+import server/private_rows { Private }
+import server/saved_state { Tx }
+import ./access
+import ./report
+import ./state { Audit, Outcome, State, database }
+
+pub data QueuedAudit { team: Text, id: Text }
+pub QueuedAudit is Json { is_saved = true }
+
+data Audits {}
+
+Audits is jobs.Queue {
+  name = "audits"
+  Value = QueuedAudit
+}
+
+// Teams take turns, and no team can have both workers.
+const options = jobs.Options {
+  max_concurrent: 2,
+  max_concurrent_per_owner: 1,
+  give_up: :after(1h),
+  try_timeout: 10m,
+  limits: tasks.Limits { cpu: :total(3m) },
+}
+
+pub fn add_worker(edit router: http.Router<Text>) {
+  router.background(() => Audits {}.run(database, :exact, work, save, options))
+}
+
+// Call this in the change that saves the audit.
+pub fn add(edit tx: Tx, team: Str, id: Str) {
+  Audits {}.add(edit tx, team, QueuedAudit { team, id })
+}
+
+// Returns none if the audit was deleted while it waited.
+fn work(job: jobs.Job<QueuedAudit>) -> Outcome? {
+  audit = try access.audit_for_job(database.state(), job)
+
+  // The queue doesn't tell the audit when it gives up, so the last try has to end with an outcome,
+  // even after a panic. Its CPU limit is below the queue's for that reason.
+  tasks.isolated(limits: tasks.Limits { cpu: :total(2m) }, () => outcome_of(audit)) catch e {
+    failure = match e {
+      tasks.StopReport(stop) => error.other("the audit was stopped: {stop.reason}")
+      error.Error(other) => other
+    }
+
+    if not job.is_last_try { fail failure }
+    logging.error("audit failed", [("id", "{job.value.id}"), ("cause", failure.detail())])
+    Outcome.failed
+  }
+}
+
+fn outcome_of(audit: Audit) -> Outcome {
+  (trace, priorities) = (contents(audit.trace.file), contents(audit.priorities.file))
+  outcome = cores.compute(() => {
+    Outcome.done(report.of_files(audit.format, trace, priorities, audit.budgets)) catch rejection {
+      Outcome.rejected(rejection)
+    }
+  })
+
+  outcome else fail error.unavailable("the audit was interrupted")
+}
+
+fn contents(file: attachments.File) -> List<u8> {
+  var bytes = List<u8>()
+  bytes.reserve(file.blob.size)
+  blobs.read(database.upload_folder(), file.blob, 0, file.blob.size, chunk => bytes.extend(chunk))
+  bytes
+}
+
+fn save(edit state: State, edit _tx: Tx, queued: QueuedAudit, outcome: Outcome?) {
+  key = (queued.team, queued.id)
+  if outcome is some(ended) and state.audits.has(key) {
+    state.outcomes.insert(key, Private(queued.team, ended))
+  }
+}

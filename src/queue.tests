@@ -1,0 +1,79 @@
+import server/scenarios { power_loss, set_disk_fault, start, stored_rows, wait }
+import ./main
+import ./scenes { ended, send_files, sign_up }
+
+with scenarios
+
+test "an audit runs in the background, and flags the lines that are over budget" {
+  scenarios.run(main.main, () => {
+    ann = sign_up("ann")
+    audit = ended(ann, send_files(ann, budget: "UART_RX=12").text_at("id"))
+    expect audit.text_at("status") == "done" and audit.int_at("over_budget") == 2
+    expect audit.int_at("report.lines.0.worst.latency") == 6_750
+    expect [0, 1, 2].map(i => audit.json_at("report.lines.{i}.is_over_budget"))
+      == ["true", "false", "true"]
+    expect audit.int_at("report.costliest_window.opened.event_index") == 0
+    expect ann.get("/audits").int_at("audits.0.over_budget") == 2
+  })
+}
+
+test "a trace with an unmatched exit is rejected by the event's index" {
+  scenarios.run(main.main, () => {
+    ann = sign_up("ann")
+    audit = ended(ann, send_files(ann, "# log\n1,raise,SYSTICK\n2,exit,SYSTICK").text_at("id"))
+    expect audit.text_at("status") == "rejected" and audit.json_at("report") == "null"
+    expect audit.int_at("rejection.event_index") == 1 and audit.int_at("rejection.row") == 3
+  })
+}
+
+// This runs many times, with a crash, a power loss or a failed write at each step in turn.
+test "whatever fails, an audit that was accepted gets its result" {
+  set_time_limit(5m)
+  scenarios.run(main.main, () => {
+    teams = [sign_up("ann"), sign_up("bo")]
+    replies = simulate(() => {
+      sent = tasks.map_index(2, i => send_files(teams[i]))
+      wait(1s)
+      sent
+    })
+
+    for i, team in teams {
+      listed = team.get("/audits")
+      if replies[i].end is :status(202) { expect listed.contains(replies[i].text_at("id")) }
+
+      // One whose reply was lost may have been saved too.
+      if listed.int_at("audits.size") > 0 {
+        expect ended(team, listed.text_at("audits.0.id")).int_at("over_budget") == 1
+      }
+    }
+  })
+}
+
+test "an audit that's deleted as it runs leaves nothing behind" {
+  scenarios.run(main.main, () => {
+    ann = sign_up("ann")
+    simulate(only: [], () => {
+      id = send_files(ann).text_at("id")
+      expect ann.delete("/audits/{id}").status() == 204
+      wait(10s)
+    })
+
+    expect stored_rows("audits").is_empty() and stored_rows("outcomes").is_empty()
+  })
+}
+
+test "an audit whose files are lost ends as failed" {
+  scenarios.run(main.main, () => {
+    ann = sign_up("ann")
+    set_disk_fault(:slow(2s))  // so that the outcome isn't saved before the power fails
+    id = send_files(ann).text_at("id")
+    power_loss()
+    set_disk_fault(:ok)
+    scenarios.main_host()
+      .edit_disk(disk => disk.files.retain((path, _) => not path.contains("/blobs/")))
+    start([])
+    expect ann.get("/audits/{id}").text_at("status") == "queued"
+    wait(2h)
+    expect ann.get("/audits/{id}").text_at("status") == "failed"
+  })
+}
