@@ -5,6 +5,7 @@ import server/http { SignedIn }
 import server/jobs
 import server/private_rows { Private, Reader }
 import server/saved_state { Tx }
+import ./formats { Format }
 import ./queue { QueuedAudit }
 import ./state { Audit, AuditKey, Outcome, State }
 
@@ -36,6 +37,12 @@ pub fn Viewer.open<T>(self, stored: Private<T>) -> read T? {
   claim if result is not none { stored.owner == @reader.owner }
 
   stored.read(@reader)
+}
+
+// A team that hasn't described its files has the default format.
+pub fn Viewer.format(self, state: State) -> Format {
+  stored = state.formats.get(@team()) else return Format {}
+  error.found(@open(stored))
 }
 
 // Another team's audit gets 404, as if it didn't exist.

@@ -30,6 +30,8 @@ test "an old session needs the password to delete the account" with scenarios {
 // Creates one team for the tests below, which find each route by themselves.
 fn set_up_team(name: Str) -> Customer {
   (engineer, spare) = (sign_up(name), log_in(name))
+  format = `{"trace":{"unit":"cycles","words":{"ignored":["NAME"]}},"priorities":{"unit":"cycles"}}`
+  _ = engineer.put("/team/format", format.replace("NAME", name))
   _ = ended(engineer, send_files(engineer, "1,raise,{name}", "{name},1,5").text_at("id"))
   Customer { people: [engineer], leavers: [(spare, spare.new_request("POST", "/logout", ""))] }
 }

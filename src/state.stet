@@ -35,6 +35,7 @@ pub type AuditKey = (Text, Text)
 // A `Private` row belongs to a team, and only access.stet can look inside it.
 pub type State {
   seats: store.Table<Text, Seat, store.InMemory, SeatIndexes> = store.Table(),  // by engineer
+  pub formats: store.Table<Text, Private<Format>> = store.Table(),              // by team
   pub audits: store.Table<AuditKey, Private<Audit>> = store.Table(),
   pub outcomes: store.Table<AuditKey, Private<Outcome>> = store.Table(),
 }
@@ -57,10 +58,11 @@ pub fn State.start_team(edit self, edit tx: Tx, engineer: Str) {
 // goes with its last engineer.
 pub fn State.remove_member(edit self, edit tx: Tx, _member_id: Str) {
   // A new table won't compile until it's listed here.
-  State { seats: _, audits: _, outcomes: _ } = self
+  State { seats: _, formats: _, audits: _, outcomes: _ } = self
   team = @team_of(tx.user_id) else return
   @seats.remove(tx.user_id)
   if @seats.count_by(it => it.team, team) > 0 { return }
+  @formats.remove(team)
   _ = @audits.remove_range(:under(team))
   _ = @outcomes.remove_range(:under(team))
 }
@@ -72,11 +74,17 @@ pub State is saved_state.Stored {
 
   fn rules(before: State, after: State, edit tx: Tx) {
     // A new table won't compile until it's listed here.
-    State { seats, audits, outcomes } = after
+    State { seats, formats, audits, outcomes } = after
     own_team = before.team_of(tx.user_id)
 
     only_own_seat = seats.all_changes(before.seats, (engineer, _, _) => engineer == tx.user_id)
     tx.guard_rule("an engineer can change only their own seat", only_own_seat)
+
+    only_own_format = formats.all_changes(before.formats, (team, _, new_row) => {
+      own_team == team and (new_row is none or new_row?.owner == team)
+    })
+
+    tx.guard_rule("only its team changes a format", only_own_format)
 
     only_own_audits = audits.all_changes(before.audits, ((team, _), old_row, new_row) => {
       own_team == team and (new_row is none or old_row is none and new_row?.owner == team)

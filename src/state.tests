@@ -41,6 +41,12 @@ test "an engineer can change only their own seat" {
   expect not is_allowed("bo", state => state.seats.remove("ann"))
 }
 
+test "only its team changes a format" {
+  expect is_allowed("al", state => state.formats.put("red", Private("red", Format {})))
+  expect not is_allowed("bo", state => state.formats.put("red", Private("red", Format {})))
+  expect not is_allowed("bo", state => state.formats.put("blue", Private("red", Format {})))
+}
+
 test "only its team adds or removes an audit, and nobody edits one" {
   expect is_allowed("al", state => state.audits.remove(("red", "0")))
   expect not is_allowed(each("bo", ""), state => state.audits.remove(("red", "0")))

@@ -1,11 +1,19 @@
-// The routes for a team's engineers.
+// The routes for a team's engineers and its format.
 import json { Json }
-import server/http { Request, SignedIn }
+import server/http { Request, Response, SignedIn }
+import server/private_rows { Private }
 import server/verbs { Verbs }
 import ./access
+import ./formats { Format }
 import ./state { database }
 
-pub fn add_routes(edit router: http.Router<Text>) { router.read("GET /team", show) }
+pub fn add_routes(edit router: http.Router<Text>) {
+  router.read("GET /team", show)
+  router.read("GET /team/format", show_format)
+
+  // allow(mass-assignment): every field of a format is the team's to choose.
+  router.write("PUT /team/format", set_format)
+}
 
 data Engineer { id: Text, name: Text }
 data TeamReply is Json { engineers: List<Engineer> }
@@ -19,5 +27,18 @@ fn show(caller: SignedIn<Text>, request: Request) -> TeamReply {
     TeamReply {
       engineers: ids.filter_map(id => Engineer { id, name: (try accounts.get(id)).name }),
     }
+  })
+}
+
+fn show_format(caller: SignedIn<Text>, request: Request) -> Format {
+  database.read(request, state => access.viewer_for(state, caller).format(state))
+}
+
+// Audits that were already uploaded keep the format that they came in.
+fn set_format(caller: SignedIn<Text>, request: Request, format: Format) -> Response {
+  database.write(request, caller, (state, tx) => {
+    viewer = access.writer_for(state, tx)
+    state.formats.put(viewer.team(), Private(viewer.team(), format))
+    http.json_of(200, format)
   })
 }

@@ -32,8 +32,7 @@ fn upload(caller: SignedIn<Text>, form: multipart.Form) -> Response {
   trace = file_in(form, "trace", max_trace_bytes)
   priorities = file_in(form, "priorities", max_table_bytes)
   budgets = budgets_in(form)
-  team: Text = access.viewer_for(database.state(), caller).team()
-  format = Format {}
+  (team, format) = team_and_format(caller)
 
   // The table is small, so a mistake in it needn't wait for its turn in the queue.
   _ = format.priorities.read(priorities.content, budgets) catch e { return refusal(e) }
@@ -65,6 +64,12 @@ fn upload(caller: SignedIn<Text>, form: multipart.Form) -> Response {
   )
 
   Accepted(Queued { id }).respond()
+}
+
+fn team_and_format(caller: SignedIn<Text>) -> (Text, Format) {
+  state = database.state()
+  viewer = access.viewer_for(state, caller)
+  (viewer.team(), viewer.format(state))
 }
 
 fn file_in(form: multipart.Form, field: Literal, max_bytes: Int) -> read multipart.UploadedFile {
