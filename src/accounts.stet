@@ -19,11 +19,18 @@ pub fn add_routes(edit router: http.Router<Text>) {
   members.on_removed(edit router, database, State.remove_member)
 }
 
+// Someone who has no invitation starts a new team.
+data Join is http.Form { name: Text, password: account.Password, invitation: Text? }
+
 // server/members limits the rate of sign-ups and logins itself.
-fn join(_: Anyone<NoLimit>, request: Request) -> Response {
-  login = members.login_in(request, "name")
+fn join(_: Anyone<NoLimit>, request: Request, form: Join) -> Response {
+  login = members.Login(form.name, form.password)
   members.sign_up_and_log_in(request, login, database, (Draft { state, tx }, member) => {
-    state.start_team(edit tx, member.id)
+    match form.invitation {
+      some(code) => state.accept_invitation(member.id, code, tx.now)
+      none => state.start_team(edit tx, member.id)
+    }
+
     member.to_member().to_response(201)
   })
 }

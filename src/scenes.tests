@@ -39,3 +39,11 @@ pub fn ended(client: TestClient, id: Str) -> Reply {
   expect becomes_true(15m, () => client.get("/audits/{id}").text_at("status") != "queued")
   client.get("/audits/{id}")
 }
+
+pub fn new_invitation(client: TestClient) -> Text {
+  client.post("/team/invitations", "").text_at("invitation")
+}
+
+pub fn join(name: Str, invitation: Str) -> Reply {
+  anonymous().post("/join", "name={name}&password={name}+password&invitation={invitation}", :form)
+}

@@ -1,4 +1,6 @@
 // The stored data, and the rules that every change to it follows.
+import error
+import sha256
 import server/attachments
 import server/private_rows { Private }
 import server/saved_state { Tx }
@@ -13,6 +15,14 @@ pub data SeatIndexes { team: store.Index<Text> }
 
 pub SeatIndexes is store.Indexes<Text, Seat> {
   fn add_keys(edit self, _engineer: Text, seat: Seat) { @team.add(seat.team) }
+}
+
+// An invitation is stored under the hash of its code, and works once.
+pub data Invitation { team: Text, expires: Moment }
+pub data InvitationIndexes { team: store.Index<Text> }
+
+pub InvitationIndexes is store.Indexes<[u8; 32], Invitation> {
+  fn add_keys(edit self, _hash: [u8; 32], invitation: Invitation) { @team.add(invitation.team) }
 }
 
 pub data Upload { name: Text, file: attachments.File }
@@ -35,7 +45,8 @@ pub type AuditKey = (Text, Text)
 // A `Private` row belongs to a team, and only access.stet can look inside it.
 pub type State {
   seats: store.Table<Text, Seat, store.InMemory, SeatIndexes> = store.Table(),  // by engineer
-  pub formats: store.Table<Text, Private<Format>> = store.Table(),              // by team
+  invitations: store.Table<[u8; 32], Invitation, store.InMemory, InvitationIndexes> = store.Table(),
+  pub formats: store.Table<Text, Private<Format>> = store.Table(),  // by team
   pub audits: store.Table<AuditKey, Private<Audit>> = store.Table(),
   pub outcomes: store.Table<AuditKey, Private<Outcome>> = store.Table(),
 }
@@ -54,13 +65,39 @@ pub fn State.start_team(edit self, edit tx: Tx, engineer: Str) {
   @seats.put(engineer, Seat { team: tx.new_id() })
 }
 
+pub fn State.invite(edit self, team: Str, code: Str, expires: Moment, now: Moment) {
+  for (hash, invitation) in @invitations.all_with_key(it => it.team, team).to_list() {
+    if invitation.expires <= now { @invitations.remove(hash) }
+  }
+
+  @invitations.insert(sha256.sha256(code), Invitation { team, expires })
+}
+
+pub fn State.accept_invitation(edit self, engineer: Str, code: Str, now: Moment) {
+  hash = sha256.sha256(code)
+  invitation = @invitations.get(hash) else fail bad_invitation()
+  if invitation.expires <= now { fail bad_invitation() }
+  @seats.insert(engineer, Seat { team: invitation.team })
+  @invitations.remove(hash)
+}
+
+fn bad_invitation() -> error.Error {
+  error.forbidden("that invitation is unknown, used or expired", code: "bad_invitation")
+}
+
+// Call this when anyone leaves a team, since they may have kept a code to get back in with.
+pub fn State.withdraw_invitations(edit self, team: Str) {
+  for hash in @invitations.all_with_key(it => it.team, team).keys() { @invitations.remove(hash) }
+}
+
 // Runs after an account has been deleted, and the library calls it as that member. A team's data
 // goes with its last engineer.
 pub fn State.remove_member(edit self, edit tx: Tx, _member_id: Str) {
   // A new table won't compile until it's listed here.
-  State { seats: _, formats: _, audits: _, outcomes: _ } = self
+  State { seats: _, invitations: _, formats: _, audits: _, outcomes: _ } = self
   team = @team_of(tx.user_id) else return
   @seats.remove(tx.user_id)
+  @withdraw_invitations(team)
   if @seats.count_by(it => it.team, team) > 0 { return }
   @formats.remove(team)
   _ = @audits.remove_range(:under(team))
@@ -74,11 +111,38 @@ pub State is saved_state.Stored {
 
   fn rules(before: State, after: State, edit tx: Tx) {
     // A new table won't compile until it's listed here.
-    State { seats, formats, audits, outcomes } = after
+    State { seats, invitations, formats, audits, outcomes } = after
     own_team = before.team_of(tx.user_id)
 
-    only_own_seat = seats.all_changes(before.seats, (engineer, _, _) => engineer == tx.user_id)
-    tx.guard_rule("an engineer can change only their own seat", only_own_seat)
+    only_own_seats = seats.all_changes(before.seats, (engineer, old_seat, _) => match old_seat {
+      some(seat) => own_team == seat.team
+      none => engineer == tx.user_id
+    })
+
+    tx.guard_rule("only a teammate takes an engineer's seat away", only_own_seats)
+
+    was_invited = seats.all_new_values(
+      before.seats,
+      seat => seat.team,
+      team => {
+        before.seats.count_by(it => it.team, team) == 0
+          or invitations.count_by(it => it.team, team)
+            < before.invitations.count_by(it => it.team, team)
+      },
+    )
+
+    tx.guard_rule("joining a team uses up one of its invitations", was_invited)
+
+    by_engineer =
+      invitations.all_new_values(before.invitations, it => it.team, team => own_team == team)
+    tx.guard_rule("only its engineers invite people to a team", by_engineer)
+
+    invitation_count = own_team.map(team => invitations.count_by(it => it.team, team)) else 0
+    tx.guard_rule(
+      "a team has at most 100 open invitations",
+      invitation_count <= 100,
+      message: "Your team has 100 open invitations.",
+    )
 
     only_own_format = formats.all_changes(before.formats, (team, _, new_row) => {
       own_team == team and (new_row is none or new_row?.owner == team)

@@ -36,9 +36,27 @@ fn is_allowed(user_id: Str, make_edit: fn(edit State)) -> Bool {
   tx.broken_rule is none
 }
 
-test "an engineer can change only their own seat" {
-  expect is_allowed("ann", state => state.seats.remove("ann"))
+test "only a teammate takes an engineer's seat away" {
+  expect is_allowed(each("ann", "al"), state => state.seats.remove("ann"))
   expect not is_allowed("bo", state => state.seats.remove("ann"))
+}
+
+test "joining a team uses up one of its invitations" {
+  expect is_allowed("cy", state => state.seats.insert("cy", Seat { team: "green" }))
+  expect not is_allowed("cy", state => state.seats.insert("cy", Seat { team: "red" }))
+  expect not is_allowed("bo", state => state.seats.put("bo", Seat { team: "red" }))
+}
+
+fn invite_to_red(edit state: State, count: Size) {
+  for code in 0..count {
+    state.invite("red", "{code}", Moment.epoch() + 1h, Moment.epoch())
+  }
+}
+
+test "only its engineers invite people to a team, and at most 100 at a time" {
+  expect is_allowed("ann", state => invite_to_red(edit state, 100))
+  expect not is_allowed("ann", state => invite_to_red(edit state, 101))
+  expect not is_allowed("bo", state => invite_to_red(edit state, 1))
 }
 
 test "only its team changes a format" {

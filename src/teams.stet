@@ -1,4 +1,6 @@
 // The routes for a team's engineers and its format.
+import codec
+import error
 import json { Json }
 import server/http { Request, Response, SignedIn }
 import server/private_rows { Private }
@@ -9,6 +11,8 @@ import ./state { database }
 
 pub fn add_routes(edit router: http.Router<Text>) {
   router.read("GET /team", show)
+  router.write("POST /team/invitations", invite)
+  router.write("DELETE /team/engineers/:id", remove_engineer)
   router.read("GET /team/format", show_format)
 
   // allow(mass-assignment): every field of a format is the team's to choose.
@@ -27,6 +31,38 @@ fn show(caller: SignedIn<Text>, request: Request) -> TeamReply {
     TeamReply {
       engineers: ids.filter_map(id => Engineer { id, name: (try accounts.get(id)).name }),
     }
+  })
+}
+
+const invitation_lifetime = 168h
+
+data InvitationReply is Json { invitation: Text, expires: Moment }
+
+fn invite(caller: SignedIn<Text>, request: Request) -> Response {
+  database.write(request, caller, (state, tx) => {
+    (code, expires) = (codec.hex(Random.bytes(32)), tx.now + invitation_lifetime)
+    viewer = access.writer_for(state, tx)
+    state.invite(viewer.team(), code, expires, tx.now)
+    tx.mark_response_secret()
+    http.json_of(201, InvitationReply { invitation: code, expires })
+  })
+}
+
+// The engineer keeps their account, in a new team of their own.
+fn remove_engineer(caller: SignedIn<Text>, request: Request, id: Str) -> Response {
+  database.write(request, caller, (state, tx) => {
+    viewer = access.writer_for(state, tx)
+    if state.team_of(id) != viewer.team() { fail error.not_found() }
+
+    // So a team can't be left with audits and no engineers.
+    if id == tx.user_id {
+      fail error.conflict("ask a teammate to remove you, or delete your account")
+    }
+
+    state.start_team(edit tx, id)
+    state.withdraw_invitations(viewer.team())
+    tx.withhold_stored_responses(id)
+    http.empty(204)
   })
 }
 

@@ -1,6 +1,7 @@
-import server/scenarios
+import tasks
+import server/scenarios { as_user, day, move_clock, wait }
 import ./main
-import ./scenes { ended, send_files, sign_up }
+import ./scenes { ended, join, new_invitation, send_files, sign_up }
 
 with scenarios
 
@@ -39,5 +40,65 @@ test "a format that makes no sense is refused" {
     ] {
       expect ann.put("/team/format", format).status() == 400
     }
+  })
+}
+
+test "an invited engineer shares the team's audits until they're removed" {
+  scenarios.run(main.main, () => {
+    ann = sign_up("ann")
+    id = send_files(ann).text_at("id")
+    joined = join("al", new_invitation(ann))
+    al = as_user("al").with_login(joined)
+    spare = new_invitation(al)
+    expect al.get("/audits/{id}").status() == 200
+
+    seat = "/team/engineers/{joined.text_at("id")}"
+    expect al.delete(seat).status() == 409 and sign_up("bo").delete(seat).status() == 404
+    expect ann.delete(seat).status() == 204
+    expect al.get("/audits/{id}").status() == 404 and join("al2", spare).status() == 403
+  })
+}
+
+test "deleting an account withdraws its team's invitations" {
+  scenarios.run(main.main, () => {
+    ann = sign_up("ann")
+    al = as_user("al").with_login(join("al", new_invitation(ann)))
+    spare = new_invitation(al)
+    expect al.delete("/me").status() == 204
+    wait(5s)
+    expect join("al", spare).status() == 403 and ann.get("/team").int_at("engineers.size") == 1
+  })
+}
+
+test "an invitation lasts a week" {
+  scenarios.run(main.main, () => {
+    ann = sign_up("ann")
+    codes = [new_invitation(ann), new_invitation(ann)]
+    move_clock(day * 7 - 1m)
+    expect join("al", codes[0]).status() == 201
+    move_clock(1m)
+    expect join("cy", codes[1]).status() == 403
+  })
+}
+
+test "when two people use one invitation at once, only one gets in" {
+  scenarios.run(main.main, () => {
+    code = new_invitation(sign_up("ann"))
+    statuses = simulate(only: [], () => tasks.map(["al", "cy"], name => join(name, code).status()))
+    expect statuses.has(201) and statuses.has(403)
+  })
+}
+
+test "when two engineers remove each other at once, one stays with the audits" {
+  scenarios.run(main.main, () => {
+    ann = sign_up("ann")
+    ann_id = ann.get("/team").text_at("engineers.0.id")
+    joined = join("al", new_invitation(ann))
+    removals = [(ann, joined.text_at("id")), (as_user("al").with_login(joined), ann_id)]
+    statuses = simulate(only: [], () => {
+      tasks.map(removals, ((client, id)) => client.delete("/team/engineers/{id}").status())
+    })
+
+    expect statuses.has(204) and statuses.has(404)
   })
 }
