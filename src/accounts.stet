@@ -4,6 +4,7 @@ import server/http { Anyone, NoLimit, Request, Response, SignedIn }
 import server/members
 import server/saved_state { Draft }
 import server/verbs { Verbs }
+import ./pages
 import ./state { database, State }
 
 pub fn add_routes(edit router: http.Router<Text>) {
@@ -24,6 +25,7 @@ data Join is http.Form { name: Text, password: account.Password, invitation: Tex
 
 // server/members limits the rate of sign-ups and logins itself.
 fn join(_: Anyone<NoLimit>, request: Request, form: Join) -> Response {
+  is_browser = pages.is_browser(request)
   login = members.Login(form.name, form.password)
   members.sign_up_and_log_in(request, login, database, (Draft { state, tx }, member) => {
     match form.invitation {
@@ -31,16 +33,20 @@ fn join(_: Anyone<NoLimit>, request: Request, form: Join) -> Response {
       none => state.start_team(edit tx, member.id)
     }
 
-    member.to_member().to_response(201)
+    if is_browser { http.redirect("/audits") } else { member.to_member().to_response(201) }
   })
 }
 
 fn log_in(_: Anyone<NoLimit>, request: Request) -> Response {
-  members.log_in_by_name(request, database)
+  is_browser = pages.is_browser(request)
+  members.log_in(request, members.login_in(request, "name"), database, (_, member) => {
+    if is_browser { http.redirect("/audits") } else { member.to_response() }
+  })
 }
 
 fn log_out(caller: SignedIn<Text>, request: Request) -> Response {
-  members.log_out(request, caller, database)
+  response = if pages.is_browser(request) { http.redirect("/audits") } else { http.empty(204) }
+  members.log_out(request, caller, database, response)
 }
 
 // Ten minutes after logging in, a member has to send their password to do this.

@@ -1,14 +1,17 @@
 // The routes that show and delete a team's audits.
 import format
 import json { Json }
-import server/http { Request, Response, SignedIn }
+import server/http { Anyone, Request, Response, SignedIn }
 import server/verbs { Verbs }
 import ./access
+import ./audit_pages
+import ./pages
 import ./rejection { Rejection }
 import ./report { Report }
 import ./state { Audit, Outcome, database }
 
 pub fn add_routes(edit router: http.Router<Text>) {
+  router.read("GET /", (_: Anyone) => http.redirect("/audits"))
   router.read("GET /audits", list)
   router.read("GET /audits/:id", show)
   router.write("DELETE /audits/:id", delete)
@@ -42,31 +45,42 @@ Listing is Json { writes_null = true }
 data Wanted is http.Query { from: Text = "" }
 
 // The newest come first.
-fn list(caller: SignedIn<Text>, request: Request, wanted: Wanted) -> Listing {
-  database.read(request, state => {
+fn list(caller: SignedIn<Text>, request: Request, wanted: Wanted) -> Response {
+  is_browser = pages.is_browser(request)
+  response = database.read(request, state => {
     viewer = access.viewer_for(state, caller)
     rows = state.audits.all().under(viewer.team()).reversed()
     page = rows.page(wanted.from, 50, ((_, id), stored) => {
       summary_of(id, try viewer.open(stored), viewer.outcome(state, id))
     })
 
-    Listing { audits: page.items, next: page.next }
+    listing = Listing { audits: page.items, next: page.next }
+    if not is_browser { return http.json_of(200, listing) }
+    audit_pages.list(listing, viewer.format(state).priorities.unit)
   })
+
+  response.header("vary", "accept")
 }
 
 pub data Details { summary: format.Flat<Summary>, report: Report?, rejection: Rejection? }
 Details is Json { writes_null = true }
 
-fn show(caller: SignedIn<Text>, request: Request, id: Str) -> Details {
-  database.read(request, state => {
+fn show(caller: SignedIn<Text>, request: Request, id: Str) -> Response {
+  is_browser = pages.is_browser(request)
+  response = database.read(request, state => {
     viewer = access.viewer_for(state, caller)
-    outcome = viewer.outcome(state, id)
-    Details {
-      summary: format.Flat(summary_of(id, viewer.audit(state, id), outcome)),
+    (audit, outcome) = (viewer.audit(state, id), viewer.outcome(state, id))
+    details = Details {
+      summary: format.Flat(summary_of(id, audit, outcome)),
       report: if outcome is some(:done(report)) { report } else { none },
       rejection: if outcome is some(:rejected(rejection)) { rejection } else { none },
     }
+
+    if not is_browser { return http.json_of(200, details) }
+    audit_pages.results(details, audit.format.priorities.unit)
   })
+
+  response.header("vary", "accept")
 }
 
 fn delete(caller: SignedIn<Text>, request: Request, id: Str) -> Response {

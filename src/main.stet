@@ -12,6 +12,7 @@ import server/saved_state
 import ./access
 import ./accounts
 import ./audits
+import ./pages
 import ./queue
 import ./state { database }
 import ./teams
@@ -51,7 +52,11 @@ fn main() {
   system.private_file_modes()  // so that this machine's other users can't read what it saves
   host = settings.host("HOST") else "127.0.0.1"
   port = settings.port("PORT") else 8080
-  http_config = http.Config { max_body: 65_536, logged_params: ["id"] }
+  http_config = http.Config {
+    max_body: 65_536,
+    logged_params: ["id"],
+    error_handler_headers: ["accept"],
+  }
 
   // Check the settings first, since opening the data may upgrade it, and that can't be undone.
   http_config.validate(host)
@@ -62,7 +67,7 @@ fn main() {
         port,
         http_config,
         sign_in,
-        http.coded_errors,
+        pages.errors,
         add_routes,
         store: database.upkeep(),
       )

@@ -47,3 +47,7 @@ pub fn new_invitation(client: TestClient) -> Text {
 pub fn join(name: Str, invitation: Str) -> Reply {
   anonymous().post("/join", "name={name}&password={name}+password&invitation={invitation}", :form)
 }
+
+pub fn in_browser(client: TestClient) -> TestClient {
+  client.with_header("accept", "text/html,application/xhtml+xml,*/*;q=0.8")
+}

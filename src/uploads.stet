@@ -9,6 +9,7 @@ import server/rules
 import server/verbs { Verbs }
 import ./access
 import ./formats { Format }
+import ./pages
 import ./queue
 import ./rejection { Rejection }
 import ./state { Audit, Upload, database }
@@ -28,14 +29,15 @@ pub fn add_routes(edit router: http.Router<Text>) {
 
 data Queued is Json { id: Text }
 
-fn upload(caller: SignedIn<Text>, form: multipart.Form) -> Response {
+fn upload(caller: SignedIn<Text>, request: Request, form: multipart.Form) -> Response {
+  is_browser = pages.is_browser(request)
   trace = file_in(form, "trace", max_trace_bytes)
   priorities = file_in(form, "priorities", max_table_bytes)
   budgets = budgets_in(form)
   (team, format) = team_and_format(caller)
 
   // The table is small, so a mistake in it needn't wait for its turn in the queue.
-  _ = format.priorities.read(priorities.content, budgets) catch e { return refusal(e) }
+  _ = format.priorities.read(priorities.content, budgets) catch e { return refusal(e, is_browser) }
 
   contents = [trace.content[..], priorities.content[..]]
   folder = database.upload_folder()
@@ -63,6 +65,7 @@ fn upload(caller: SignedIn<Text>, form: multipart.Form) -> Response {
     },
   )
 
+  if is_browser { return http.redirect("/audits/{id}") }
   Accepted(Queued { id }).respond()
 }
 
@@ -104,7 +107,8 @@ fn budgets_in(form: multipart.Form) -> List<Text> {
 // This has the shape of the server's other errors. It quotes the team's file, so it isn't logged.
 data Refusal is Json { error: Text = "bad_priorities", message: Text }
 
-fn refusal(rejection: Rejection) -> Response {
+fn refusal(rejection: Rejection, is_browser: Bool) -> Response {
+  if is_browser { return pages.problem(422, rejection.message()) }
   http.json(422, json.encode(Refusal { message: rejection.message() }))
 }
 

@@ -1,0 +1,130 @@
+// The page that lists a team's audits and takes an upload, and the page of one audit's results.
+import markup
+import server/http { Response }
+import ./audits { Details, Listing, Summary }
+import ./pages
+import ./report { LineReport, Place, Report, WindowReport }
+import ./units { Unit }
+
+pub fn list(listing: Listing, budget_unit: Unit) -> Response {
+  rows: List<Html> = listing.audits.map(audit => summary_row(audit))
+  older: Html = if listing.next is some(from) {
+    "<p><a href='/audits?from={from}'>Older audits</a></p>"
+  } else {
+    ""
+  }
+
+  pages.respond(
+    200,
+    "Audits",
+    """
+      <form method="post" action="/audits" enctype="multipart/form-data">
+        <label>Trace <input type="file" name="trace" required></label>
+        <label>Priority table <input type="file" name="priorities" required></label>
+        <label>Budgets that replace the table's, in {budget_unit.name}, one in each row
+          <textarea name="budget" rows="2" placeholder="UART_RX=25"></textarea></label>
+        <button>Run audit</button>
+      </form>
+      <h2>Your team's audits</h2>
+      <table><tr><th>Trace</th><th>Uploaded</th><th>Result</th></tr>{rows}</table>
+      {older}
+      <form method="post" action="/logout"><p><button>Sign out</button></p></form>
+      """,
+  )
+}
+
+fn summary_row(audit: Summary) -> Html {
+  uploaded: Text = "{audit.uploaded_at}"
+  """
+    <tr><td><a href="/audits/{audit.id}">{title_of(audit)}</a></td><td>{uploaded}</td><td>{verdict(audit)}</td></tr>
+    """
+}
+
+fn title_of(audit: Summary) -> Str {
+  if audit.trace.is_blank() { "Unnamed trace" } else { audit.trace }
+}
+
+fn verdict(audit: Summary) -> Html {
+  match (audit.status, audit.over_budget) {
+    (:queued, _) => "Queued"
+    (:rejected, _) => "<span class='bad'>Rejected</span>"
+    (:failed, _) => "<span class='bad'>The server couldn't run this audit. Upload it again.</span>"
+    (:done, some(0)) => "<span class='good'>No line is over budget</span>"
+    (:done, some(count)) =>
+      "<span class='bad'>{count.with_noun("line is", "lines are")} over budget</span>"
+    (:done, none) => panic("an audit that's done has a report")
+  }
+}
+
+// Times are shown in `unit`, which is that of the team's budgets.
+pub fn results(details: Details, unit: Unit) -> Response {
+  audit = details.summary.value
+  var body: Html = "<p id='verdict'>{verdict(audit)}</p>"
+  if details.rejection is some(rejection) { body.add("<p>{rejection.message()}</p>") }
+  if details.report is some(report) { body.add(report_section(report, unit)) }
+  body.add("""
+    <p>Download the <a href="/audits/{audit.id}/trace">trace</a> or the
+      <a href="/audits/{audit.id}/priorities">priority table</a>.</p>
+    """)
+
+  pages.respond(200, title_of(audit), body)
+}
+
+fn report_section(report: Report, unit: Unit) -> Html {
+  rows: List<Html> = report.lines.map(line => line_row(line, unit))
+  var section: Html = """
+    <table>
+      <tr><th>Line</th><th>Priority</th><th>Worst latency</th><th>Budget</th><th>Preempted</th>
+        <th>Masked windows</th><th>Costliest window</th></tr>
+      {rows}
+    </table>
+    <p>Of {report.masked_windows.with_noun("masked window", "masked windows")} in
+      {report.events.with_noun("event", "events")}, {report.delaying_windows} delayed an interrupt.</p>
+    """
+
+  if report.costliest_window is some(window) {
+    section.add("""
+      <p>The costliest window ran {span(window.opened, window.closed)}. It lasted
+        {unit.show(window.length)}, and delayed interrupts by
+        {unit.show(window.cost)} in all.</p>
+      """)
+  }
+
+  if report.first_conflict is some(first) {
+    section.add("""
+      <p class="bad">{report.priority_conflicts.with_noun("handler", "handlers")} started on top of
+        one with equal or higher priority, first at {place(first)}. That isn't counted as
+        preemption. Check the priority table, and which way its numbers go.</p>
+      """)
+  }
+
+  section
+}
+
+fn line_row(line: LineReport, unit: Unit) -> Html {
+  latency: Html = match line.worst {
+    some(worst) if worst.entered is none =>
+      "at least {unit.show(worst.latency)}<small>{span(worst.raised, none)}</small>"
+    some(worst) => "{unit.show(worst.latency)}<small>{span(worst.raised, worst.entered)}</small>"
+    none => "never raised"
+  }
+
+  window: Html = match line.costliest_window {
+    some(costliest) =>
+      "{unit.show(costliest.cost)}<small>{span(costliest.opened, costliest.closed)}</small>"
+    none => "none"
+  }
+
+  flag: Html = if line.is_over_budget { " <span class='bad'>over budget</span>" } else { "" }
+  """
+    <tr class="{if line.is_over_budget { "over" } else { "within" }}"><th scope="row">{line.name}{flag}</th>
+      <td>{line.priority}</td><td>{latency}</td><td>{unit.show(line.budget)}</td><td>{line.preemptions}</td>
+      <td>{line.masked_windows}<small>{unit.show(line.masked_time)} in all</small></td><td>{window}</td></tr>
+    """
+}
+
+fn span(from: Place, to: Place?) -> Text {
+  "from {place(from)} to {to.map(end => place(end)) else "the end of the trace"}"
+}
+
+fn place(at: Place) -> Text { "event {at.event_index} (row {at.row})" }
