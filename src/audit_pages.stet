@@ -59,7 +59,13 @@ fn verdict(audit: Summary) -> Html {
 // Times are shown in `unit`, which is that of the team's budgets.
 pub fn results(details: Details, unit: Unit) -> Response {
   audit = details.summary.value
-  var body: Html = "<p id='verdict'>{verdict(audit)}</p>"
+  var body: Html = "<p>{verdict(audit)}</p>"
+  if audit.status is :queued {
+    body.add("""
+      <p>This page will update when the audit ends.</p><script src="/live.js"></script>
+      """)
+  }
+
   if details.rejection is some(rejection) { body.add("<p>{rejection.message()}</p>") }
   if details.report is some(report) { body.add(report_section(report, unit)) }
   body.add("""

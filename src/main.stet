@@ -12,6 +12,7 @@ import server/saved_state
 import ./access
 import ./accounts
 import ./audits
+import ./live
 import ./pages
 import ./queue
 import ./state { database }
@@ -31,6 +32,7 @@ fn add_routes(edit router: http.Router<Text>) {
   teams.add_routes(edit router)
   uploads.add_routes(edit router)
   audits.add_routes(edit router)
+  live.add_routes(edit router)
   queue.add_worker(edit router)
   router.health("/healthz", () => true)
 }

@@ -54,6 +54,8 @@ test "each route keeps teams apart" with scenarios {
   access_test.run(with_server, set_up_team, [
     :shared_input("POST /join", "invitation"),
     :outlives_removal("POST /join"),
+    :shared_reply("GET /"),
+    :shared_reply("GET /live.js"),
   ])
 }
 
