@@ -21,6 +21,7 @@ pub type Status = queued | done | rejected | failed
 
 // `over_budget` counts lines, and is none until there's a report.
 pub data Summary { id: Text, trace: Text, uploaded_at: Moment, status: Status, over_budget: Size? }
+Summary is Json { writes_null = true }
 
 fn summary_of(id: Str, audit: Audit, outcome: Outcome?) -> Summary {
   status: Status = match outcome {

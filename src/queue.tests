@@ -13,6 +13,7 @@ test "an audit runs in the background, and flags the lines that are over budget"
     expect [0, 1, 2].map(i => audit.json_at("report.lines.{i}.is_over_budget"))
       == ["true", "false", "true"]
     expect audit.int_at("report.costliest_window.opened.event_index") == 0
+    expect audit.json_at("report.costliest_window.level") == "null"
     expect ann.get("/audits").int_at("audits.0.over_budget") == 2
   })
 }
@@ -22,6 +23,7 @@ test "a trace with an unmatched exit is rejected by the event's index" {
     ann = sign_up("ann")
     audit = ended(ann, send_files(ann, "# log\n1,raise,SYSTICK\n2,exit,SYSTICK").text_at("id"))
     expect audit.text_at("status") == "rejected" and audit.json_at("report") == "null"
+    expect audit.json_at("over_budget") == "null"
     expect audit.int_at("rejection.event_index") == 1 and audit.int_at("rejection.row") == 3
   })
 }

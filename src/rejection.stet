@@ -4,12 +4,9 @@ import json { Json }
 pub type Source = trace | priorities | budget
 
 // `row` counts a file's rows from 1, and `event_index` counts a trace's events from 0.
-pub data Rejection is Json {
-  source: Source,
-  row: Size? = none,
-  event_index: Size? = none,
-  reason: Text,
-}
+pub data Rejection { source: Source, row: Size? = none, event_index: Size? = none, reason: Text }
+
+pub Rejection is Json { writes_null = true }
 
 pub fn Rejection.message(self) -> Text {
   var place: Text = match @source {

@@ -43,6 +43,9 @@ pub data Report {
 }
 
 pub Report is Json { writes_null = true }
+pub LineReport is Json { writes_null = true }
+pub WindowReport is Json { writes_null = true }
+pub WorstWait is Json { writes_null = true }
 
 pub fn of_files(format: Format, trace_file: [u8], table_file: [u8], budgets: [Text]) -> Report {
   lines = format.priorities.read(table_file, budgets)
