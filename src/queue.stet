@@ -24,13 +24,17 @@ Audits is jobs.Queue {
   Value = QueuedAudit
 }
 
+// A large trace takes about a second. The worst that the limits allow, with every line pending
+// through millions of windows, takes about a minute and a half.
+const max_cpu = 10m
+
 // Teams take turns, and no team can have both workers.
 const options = jobs.Options {
   max_concurrent: 2,
   max_concurrent_per_owner: 1,
   give_up: :after(1h),
-  try_timeout: 10m,
-  limits: tasks.Limits { cpu: :total(3m) },
+  try_timeout: 30m,
+  limits: tasks.Limits { cpu: :total(max_cpu + 1m) },
 }
 
 pub fn add_worker(edit router: http.Router<Text>) {
@@ -48,7 +52,7 @@ fn work(job: jobs.Job<QueuedAudit>) -> Outcome? {
 
   // The queue doesn't tell the audit when it gives up, so the last try has to end with an outcome,
   // even after a panic. Its CPU limit is below the queue's for that reason.
-  tasks.isolated(limits: tasks.Limits { cpu: :total(2m) }, () => outcome_of(audit)) catch e {
+  tasks.isolated(limits: tasks.Limits { cpu: :total(max_cpu) }, () => outcome_of(audit)) catch e {
     failure = match e {
       tasks.StopReport(stop) => error.other("the audit was stopped: {stop.reason}")
       error.Error(other) => other

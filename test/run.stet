@@ -1,0 +1,121 @@
+// Checks the built server, for what a simulation can't show: the largest upload, a real kill, and
+// turns in the queue while audits take real time.
+import exec
+import json
+import multipart
+import settings
+import tasks
+import web
+
+const max_trace_bytes = 32 << 20
+const line_count = 1_024
+
+data Engineer { api: web.Client, cookie: Text }
+
+// Starts the server, and waits until it says that it's ready.
+fn start() -> exec.Child {
+  program = settings.program("PROGRAM") else panic("PROGRAM isn't set")
+  options = exec.Start { output: :pipe, error: :inherit, overrides: exec.any_environment() }
+  :started(server) = exec.start(program, options) else panic("the server didn't start")
+  if Exec.stream(server, :output)?.next() is none { panic("the server didn't start") }
+  server
+}
+
+fn sign_up(name: Str) -> Engineer {
+  url = settings.url("URL") else panic("URL isn't set")
+  api = web.Client { site: web.site(url), timeout: 1m }
+  form = "name={name}&password=a+long+password"
+  joined = api.post("/join", :bytes("application/x-www-form-urlencoded", form))
+  Engineer {
+    api,
+    cookie: (joined.header("set-cookie") else panic("there's no session")).cut(';').0,
+  }
+}
+
+fn Engineer.send(self, method: Str, path: Url, body: web.Body = :empty) -> web.SendResult {
+  @api.send(path, web.Request {
+    method,
+    headers: [("cookie", @cookie)],
+    body,
+    credential_headers: web.allow_credential_headers(),
+    max_body: max_trace_bytes,
+  })
+}
+
+fn reply(take sent: web.SendResult) -> web.Response { sent.require_success(web.Request {}) }
+
+fn Engineer.send_trace(self, trace: Str) -> web.SendResult {
+  table = List.filled_by(line_count, line => "L{line},{line % 16},50\n").join("")
+  form =
+    multipart.encode([:file("trace", "t.csv", "", trace), :file("priorities", "p.csv", "", table)])
+  @send("POST", "/audits", :bytes(form.content_type, form.body))
+}
+
+// Returns the audit's id.
+fn Engineer.upload(self, trace: Str) -> Text { reply(@send_trace(trace)).json().at("id").text() }
+
+fn Engineer.audit(self, id: Str) -> json.Doc { reply(@send("GET", "/audits/{id}")).json() }
+
+fn Engineer.ended(self, id: Str) -> json.Doc {
+  for _ in 0..2_400 {
+    audit = @audit(id)
+    if audit.at("status").text() != "queued" { return audit }
+    _ = tasks.sleep(50ms)
+  }
+
+  panic("the audit didn't end")
+}
+
+// Each line waits for 9.5 us many times, and the last event leaves L0 pending for 51 us.
+fn largest_trace() -> Text {
+  var trace = "", now = 0
+  while trace.size < max_trace_bytes - 1_000 {
+    line = now / 100 % line_count
+    trace.add("{now},mask\n{now + 1},raise,L{line}\n{now + 9},unmask\n")
+    trace.add("{now + 10}.5,enter,L{line}\n{now + 20},exit,L{line}\n")
+    now += 100
+  }
+
+  trace.add("{now},raise,L0\n{now + 51},unmask\n")
+  trace.pad_end(max_trace_bytes, '\n')
+}
+
+// Every line is pending through every window, which is the most work for a trace's size.
+fn slow_trace() -> Text {
+  var trace = List.filled_by(line_count, line => "0,raise,L{line}\n").join("")
+  for time in 0..100_000 { trace.add("{time},mask,{98 + time % 2}\n") }
+  trace
+}
+
+fn check_largest(ann: Engineer, id: Str, trace: Str) {
+  audit = ann.ended(id)
+  lines = audit.at("report").at("lines")
+  if audit.at("over_budget").int() != 1
+      or lines.item(0).at("worst").at("latency").int() != 51_000
+      or lines.item(line_count - 1).at("worst").at("latency").int() != 9_500 {
+    panic("the largest trace has the wrong report")
+  }
+
+  if reply(ann.send("GET", "/audits/{id}/trace")).text() != trace { panic("the trace has changed") }
+  if ann.send_trace("{trace}\n").status() != 413 { panic("a trace over the limit wasn't refused") }
+}
+
+fn check_turns(ann: Engineer, bo: Engineer) {
+  slow = slow_trace()
+  backlog = List.filled_by(20, _ => ann.upload(slow))
+  _ = bo.ended(bo.upload("1,raise,L0"))
+  if backlog.count(id => ann.audit(id).at("status").text() == "queued") < 10 {
+    panic("one team's backlog held up another team")
+  }
+}
+
+fn main() {
+  var server = start()
+  (ann, bo, trace) = (sign_up("ann"), sign_up("bo"), largest_trace())
+  id = ann.upload(trace)
+  _ = exec.stop(server, :kill, 0s)
+  server = start()
+  check_largest(ann, id, trace)
+  check_turns(ann, bo)
+  if exec.stop(server, :term, 20s) is not :exited(0) { panic("the server didn't stop cleanly") }
+}
