@@ -1,6 +1,6 @@
 // Puts the parts of the replay together. The claims here are the spec's rules, in terms of the
 // trace's events alone.
-import ./masks { Charge, Window, delays, is_window_of }
+import ./masks { Charge, Window, delays, is_charged, is_window_of }
 import ./nesting { UnmatchedExit, is_unmatched_exit, times_preempted }
 import ./trace { Line, Time, Trace }
 import ./waits { Wait, is_wait_of, stays_pending }
@@ -34,8 +34,12 @@ spec fn delayed_line(trace: Trace, window: Window, line: Int) -> Bool {
   }
 }
 
+pub spec fn count_delaying(trace: Trace, windows: [Window], line: Int) -> Int {
+  windows.count(window => delayed_line(trace, window, line))
+}
+
 // No raise of this line waited longer than `limit`, up to its entry or the end of the trace.
-spec fn no_gap_exceeds(trace: Trace, line: Int, limit: Int) -> Bool {
+pub spec fn no_gap_exceeds(trace: Trace, line: Int, limit: Int) -> Bool {
   every until in 1..=trace.events.size {
     every raised in 0..until {
       if stays_pending(trace, line, raised, until) {
@@ -65,6 +69,12 @@ pub fn of_trace(trace: Trace) -> Findings {
       and every line, found in result.lines { is_true_of(trace, line, found) }
   }
 
+  claim if succeeds {
+    every line, found in result.lines {
+      found.window_count == count_delaying(trace, masks.windows_of(trace), line)
+    }
+  }
+
   claim if succeeds and result.costliest is some(costly) {
     any line in 0..trace.lines.size { delayed_line(trace, costly.window, line) }
   }
@@ -74,6 +84,10 @@ pub fn of_trace(trace: Trace) -> Findings {
   var lines = List<LineFindings>(), costs = List.filled(windows.size, i128(0))
   for line, line_waits in waits.by_line(trace) {
     invariant lines.size == line and every done, found in lines { is_true_of(trace, done, found) }
+    invariant every done, found in lines {
+      found.window_count == count_delaying(trace, windows, done)
+    }
+
     invariant every at, cost in costs {
       if cost > 0 {
         any other in 0..trace.lines.size { delayed_line(trace, windows[at], other) }
@@ -81,6 +95,11 @@ pub fn of_trace(trace: Trace) -> Findings {
     }
 
     charges = masks.charges(windows, line_waits, trace.lines[line].priority)
+    prove every at, window in windows {
+      is_charged(charges, at) == delayed_line(trace, window, line)
+    }
+
+    proof one_charge_each(trace, windows, line, charges)
     for charge in charges { costs[charge.window] += charge.delay }
 
     worst = line_waits.max_by(wait => wait.latency())
@@ -110,4 +129,22 @@ pub fn of_trace(trace: Trace) -> Findings {
 fn costliest_of(windows: [Window], costs: [i128]) -> CostlyWindow? {
   at = try costs.find_max_by(cost => cost)
   if costs[at] > 0 { CostlyWindow { window: windows[at], cost: costs[at] } } else { none }
+}
+
+proof fn one_charge_each(trace: Trace, windows: [Window], line: Int, charges: [Charge]) {
+  require every charge in charges { charge.window < windows.size }
+  require every j in 0..charges.size {
+    every i in 0..j { charges[i].window < charges[j].window }
+  }
+
+  require every at, window in windows {
+    is_charged(charges, at) == delayed_line(trace, window, line)
+  }
+
+  claim charges.size == count_delaying(trace, windows, line)
+
+  if windows.size == 0 { return }
+  last = windows.size - 1
+  rest = if charges.last()?.window == last { charges[..charges.size - 1] } else { charges }
+  one_charge_each(trace, windows[..last], line, rest)
 }

@@ -35,13 +35,38 @@ pub spec fn is_window_of(trace: Trace, window: Window) -> Bool {
     and window.end == trace.events[min(window.until, trace.events.size - 1)].time
 }
 
-// Returns the windows in order. No two of them overlap.
+pub spec fn are_in_order(windows: [Window]) -> Bool {
+  every j in 0..windows.size {
+    every i in 0..j { windows[i].end <= windows[j].start }
+  }
+}
+
+spec fn covers(windows: [Window], index: Int) -> Bool {
+  any window in windows { window.opened <= index < window.until }
+}
+
 pub fn windows_of(trace: Trace) -> List<Window> {
   claim every window in result { is_window_of(trace, window) }
+  claim every index, event in trace.events {
+    if event.action is :mask(_) { covers(result, index) }
+  }
+
+  claim are_in_order(result)
 
   var windows = List<Window>(), open: (Size, Int?)? = none
   for index, event in trace.events {
     invariant every window in windows { is_window_of(trace, window) }
+    invariant are_in_order(windows)
+    invariant every window in windows {
+      window.until <= (open?.0 else index) and window.until < index
+    }
+
+    invariant every i in 0..index {
+      if trace.events[i].action is :mask(_) {
+        covers(windows, i) or open is some((opened, _)) and opened <= i
+      }
+    }
+
     invariant if open is some((opened, level)) { stays_masked(trace, level, opened, index) }
 
     if open is some((opened, level)) and ends_window(event.action, level) {
@@ -69,18 +94,67 @@ pub spec fn delays(window: Window, wait: Wait, priority: Int) -> Bool {
     and if window.level is some(level) { priority <= level }
 }
 
-// Returns one charge for each window that delayed a line with these waits and this priority. The
-// windows and the waits each have to be in order.
-pub fn charges(windows: [Window], waits: [Wait], priority: Int) -> List<Charge> {
+pub spec fn is_charged(charges: [Charge], window: Int) -> Bool {
+  any charge in charges { charge.window == window }
+}
+
+// Returns one charge for each window that delayed a line with these waits and this priority.
+pub fn charges(windows: [Window], line_waits: [Wait], priority: Int) -> List<Charge> {
+  proved require are_in_order(windows), waits.are_in_order(line_waits)
+  claim every j in 0..result.size {
+    every i in 0..j { result[i].window < result[j].window }
+  }
+
+  claim every at, window in windows {
+    every wait in line_waits {
+      if delays(window, wait, priority) { is_charged(result, at) }
+    }
+  }
+
   claim every charge in result {
     charge.window < windows.size
-      and any wait in waits { delays(windows[charge.window], wait, priority) }
+      and any wait in line_waits { delays(windows[charge.window], wait, priority) }
   }
 
   var found = List<Charge>()
-  for wait in waits {
+  for done, wait in line_waits {
+    invariant every j in 0..found.size {
+      every i in 0..j { found[i].window < found[j].window }
+    }
+
+    invariant every charge in found {
+      charge.window < windows.size
+        and any i in 0..done { delays(windows[charge.window], line_waits[i], priority) }
+    }
+
+    invariant every at, window in windows {
+      every i in 0..done {
+        if delays(window, line_waits[i], priority) { is_charged(found, at) }
+      }
+    }
+
     first = windows.partition_point(window => window.end <= wait.start)
     for at in first..windows.size {
+      invariant every j in 0..found.size {
+        every i in 0..j { found[i].window < found[j].window }
+      }
+
+      invariant every charge in found {
+        charge.window < windows.size
+          and any i in 0..=done { delays(windows[charge.window], line_waits[i], priority) }
+      }
+
+      invariant every charge in found { charge.window <= at }
+      invariant every other in 0..windows.size {
+        every i in 0..done {
+          if delays(windows[other], line_waits[i], priority) { is_charged(found, other) }
+        }
+      }
+
+      invariant every other in 0..at {
+        if delays(windows[other], wait, priority) { is_charged(found, other) }
+      }
+
       window = windows[at]
       if window.start >= wait.end { break }
       delay = min(window.end, wait.end) - max(window.start, wait.start)

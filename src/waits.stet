@@ -36,9 +36,18 @@ pub spec fn covers(waits: [Wait], index: Int) -> Bool {
   any wait in waits { wait.raised <= index < wait.until }
 }
 
-// Returns each line's waits, in order.
+pub spec fn are_in_order(waits: [Wait]) -> Bool {
+  every j in 0..waits.size {
+    every i in 0..j {
+      waits[i].until <= waits[j].raised and waits[i].end <= waits[j].start
+    }
+  }
+}
+
+// Returns each line's waits.
 pub fn by_line(trace: Trace) -> List<List<Wait>> {
   claim result.size == trace.lines.size
+  claim every waits in result { are_in_order(waits) }
   claim every line, waits in result {
     every wait in waits { is_wait_of(trace, line, wait) }
   }
@@ -52,6 +61,11 @@ pub fn by_line(trace: Trace) -> List<List<Wait>> {
   var found = List.filled(trace.lines.size, List<Wait>())
   var pending: List<Size?> = List.filled(trace.lines.size, none)
   for index, event in trace.events {
+    invariant every waits in found { are_in_order(waits) }
+    invariant every line, waits in found {
+      every wait in waits { wait.until < (pending[line] else index) }
+    }
+
     invariant every line, waits in found {
       every wait in waits { is_wait_of(trace, line, wait) }
     }
@@ -78,6 +92,11 @@ pub fn by_line(trace: Trace) -> List<List<Wait>> {
   }
 
   for line, since in pending {
+    invariant every waits in found { are_in_order(waits) }
+    invariant every other in line..found.size {
+      every wait in found[other] { wait.until < (pending[other] else trace.events.size) }
+    }
+
     invariant every other, waits in found {
       every wait in waits { is_wait_of(trace, other, wait) }
     }
