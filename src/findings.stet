@@ -28,7 +28,7 @@ pub data Findings {
 }
 
 // The window is in the trace, and overlapped a time when this line was pending.
-spec fn delayed_line(trace: Trace, window: Window, line: Int) -> Bool {
+pub spec fn delayed_line(trace: Trace, window: Window, line: Int) -> Bool {
   0 <= line < trace.lines.size and is_window_of(trace, window) and any wait: Wait {
     is_wait_of(trace, line, wait) and delays(window, wait, trace.lines[line].priority)
   }

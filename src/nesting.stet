@@ -27,6 +27,11 @@ pub spec fn is_unmatched_exit(events: [Event], index: Int) -> Bool {
 
 // How many of the first `count` events entered a higher priority's handler on top of this line's.
 pub spec fn times_preempted(trace: Trace, line: Int, count: Int) -> Int {
+  // The most urgent lines are never reported as preempted.
+  claim result == 0
+    or 0 <= line < trace.lines.size
+      and any other in trace.lines { other.priority > trace.lines[line].priority }
+
   if not (0 < count <= trace.events.size and 0 <= line < trace.lines.size) { return 0 }
   is_preempted = trace.events[count - 1].action is :enter(by)
     and running_before(trace.events, count - 1).last() is some(innermost)
@@ -79,4 +84,14 @@ pub fn replay(trace: Trace) -> Nesting {
   }
 
   nesting
+}
+
+// However the stack is kept, an accepted trace never has more exits than entries of a line so far.
+pub proof fn exits_never_outrun_entries(events: [Event], line: Size, count: Size) {
+  require count <= events.size, every i in 0..count { not is_unmatched_exit(events, i) }
+  claim events[..count].count(event => event.action == :enter(line))
+    == events[..count].count(event => event.action == :exit(line))
+      + running_before(events, count).count(running => running == line)
+
+  if count > 0 { exits_never_outrun_entries(events, line, count - 1) }
 }

@@ -1,12 +1,14 @@
 // Audits a team's files. The report is saved and sent as it is, with names in place of positions.
 import json { Json }
-import ./findings { CostlyWindow, LineFindings }
+import ./findings { CostlyWindow, LineFindings, count_delaying, delayed_line, no_gap_exceeds }
 import ./formats { Format }
-import ./nesting { UnmatchedExit }
+import ./masks { Window }
+import ./nesting { UnmatchedExit, is_unmatched_exit, times_preempted }
 import ./priorities { MostUrgent }
 import ./rejection { Rejection }
 import ./trace { Line, Time, Trace }
 import ./units { Unit }
+import ./waits { is_raise, stays_pending }
 
 // Where an event is in the trace.
 pub data Place { event_index: Size, row: Size, time: Time }
@@ -53,7 +55,53 @@ pub fn of_files(format: Format, trace_file: [u8], table_file: [u8], budgets: [Te
   of_trace(format.trace.read(trace_file, lines, most_urgent), format.trace.unit.tick(), most_urgent)
 }
 
+spec fn names_window_that_delayed(trace: Trace, named: WindowReport, line: Int) -> Bool {
+  any window: Window {
+    window.opened == named.opened.event_index
+      and window.end - window.start == named.length
+      and delayed_line(trace, window, line)
+  }
+}
+
+spec fn is_real_gap(trace: Trace, line: Int, worst: WorstWait) -> Bool {
+  until = worst.entered?.event_index else trace.events.size
+  stays_pending(trace, line, worst.raised.event_index, until)
+    and worst.latency
+      == trace.events[min(until, trace.events.size - 1)].time
+        - trace.events[worst.raised.event_index].time
+}
+
+spec fn is_true_of(trace: Trace, line: Int, reported: LineReport) -> Bool {
+  0 <= line < trace.lines.size
+    and reported.name == trace.lines[line].name
+    and reported.preemptions == times_preempted(trace, line, trace.events.size)
+    and match reported.worst {
+      some(worst) => is_real_gap(trace, line, worst) and no_gap_exceeds(trace, line, worst.latency)
+      none => every i in 0..trace.events.size { not is_raise(trace, line, i) }
+    }
+    and reported.is_over_budget == not no_gap_exceeds(trace, line, trace.lines[line].budget)
+    and if reported.costliest_window is some(named) {
+      names_window_that_delayed(trace, named, line)
+    }
+}
+
+// These claims carry those in findings.stet through to what's saved and sent.
 fn of_trace(trace: Trace, unit: Unit, most_urgent: MostUrgent) -> Report {
+  claim if any i in 0..trace.events.size { is_unmatched_exit(trace.events, i) } {
+    fails Rejection { event_index: some(index), .. } and is_unmatched_exit(trace.events, index)
+  }
+
+  claim if succeeds {
+    result.lines.size == trace.lines.size and every line, reported in result.lines {
+      is_true_of(trace, line, reported)
+        and reported.masked_windows == count_delaying(trace, masks.windows_of(trace), line)
+    }
+  }
+
+  claim if succeeds and result.costliest_window is some(named) {
+    any line in 0..trace.lines.size { names_window_that_delayed(trace, named, line) }
+  }
+
   found = findings.of_trace(trace) catch UnmatchedExit { index } {
     fail Rejection {
       source: :trace,
@@ -65,6 +113,12 @@ fn of_trace(trace: Trace, unit: Unit, most_urgent: MostUrgent) -> Report {
 
   var lines = List<LineReport>()
   for at, line in found.lines {
+    invariant lines.size == at
+    invariant every done, reported in lines {
+      is_true_of(trace, done, reported)
+        and reported.masked_windows == found.lines[done].window_count
+    }
+
     lines.push(line_report(trace, trace.lines[at], line, most_urgent))
   }
 
