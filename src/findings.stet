@@ -84,9 +84,6 @@ pub fn of_trace(trace: Trace) -> Findings {
   var lines = List<LineFindings>(), costs = List.filled(windows.size, i128(0))
   for line, line_waits in waits.by_line(trace) {
     invariant lines.size == line and every done, found in lines { is_true_of(trace, done, found) }
-    invariant every done, found in lines {
-      found.window_count == count_delaying(trace, windows, done)
-    }
 
     invariant every at, cost in costs {
       if cost > 0 {

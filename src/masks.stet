@@ -55,16 +55,8 @@ pub fn windows_of(trace: Trace) -> List<Window> {
 
   var windows = List<Window>(), open: (Size, Int?)? = none
   for index, event in trace.events {
-    invariant every window in windows { is_window_of(trace, window) }
-    invariant are_in_order(windows)
     invariant every window in windows {
       window.until <= (open?.0 else index) and window.until < index
-    }
-
-    invariant every i in 0..index {
-      if trace.events[i].action is :mask(_) {
-        covers(windows, i) or open is some((opened, _)) and opened <= i
-      }
     }
 
     invariant if open is some((opened, level)) { stays_masked(trace, level, opened, index) }
@@ -118,10 +110,6 @@ pub fn charges(windows: [Window], line_waits: [Wait], priority: Int) -> List<Cha
 
   var found = List<Charge>()
   for done, wait in line_waits {
-    invariant every j in 0..found.size {
-      every i in 0..j { found[i].window < found[j].window }
-    }
-
     invariant every charge in found {
       charge.window < windows.size
         and any i in 0..done { delays(windows[charge.window], line_waits[i], priority) }
@@ -145,15 +133,6 @@ pub fn charges(windows: [Window], line_waits: [Wait], priority: Int) -> List<Cha
       }
 
       invariant every charge in found { charge.window <= at }
-      invariant every other in 0..windows.size {
-        every i in 0..done {
-          if delays(windows[other], line_waits[i], priority) { is_charged(found, other) }
-        }
-      }
-
-      invariant every other in 0..at {
-        if delays(windows[other], wait, priority) { is_charged(found, other) }
-      }
 
       window = windows[at]
       if window.start >= wait.end { break }

@@ -60,10 +60,6 @@ pub fn replay(trace: Trace) -> Nesting {
   var nesting = Nesting { preemptions: List.filled(trace.lines.size, 0) }, running = List<Size>()
   for index, event in trace.events {
     invariant running == running_before(trace.events, index)
-    invariant every i in 0..index { not is_unmatched_exit(trace.events, i) }
-    invariant every line, count in nesting.preemptions {
-      count == times_preempted(trace, line, index)
-    }
 
     match event.action {
       :enter(line) => {

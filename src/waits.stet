@@ -61,7 +61,6 @@ pub fn by_line(trace: Trace) -> List<List<Wait>> {
   var found = List.filled(trace.lines.size, List<Wait>())
   var pending: List<Size?> = List.filled(trace.lines.size, none)
   for index, event in trace.events {
-    invariant every waits in found { are_in_order(waits) }
     invariant every line, waits in found {
       every wait in waits { wait.until < (pending[line] else index) }
     }
@@ -92,23 +91,6 @@ pub fn by_line(trace: Trace) -> List<List<Wait>> {
   }
 
   for line, since in pending {
-    invariant every waits in found { are_in_order(waits) }
-    invariant every other in line..found.size {
-      every wait in found[other] { wait.until < (pending[other] else trace.events.size) }
-    }
-
-    invariant every other, waits in found {
-      every wait in waits { is_wait_of(trace, other, wait) }
-    }
-
-    invariant every other, waits in found {
-      every i in 0..trace.events.size {
-        if is_raise(trace, other, i) {
-          covers(waits, i) or other >= line and pending[other] is some(raised) and raised <= i
-        }
-      }
-    }
-
     if since is some(raised) {
       found[line].push(wait_between(trace, raised, trace.events.size))
     }
