@@ -15,6 +15,7 @@ import ./audits
 import ./live
 import ./pages
 import ./queue
+import ./spool
 import ./state { database }
 import ./teams
 import ./uploads
@@ -34,6 +35,7 @@ fn add_routes(edit router: http.Router<Text>) {
   audits.add_routes(edit router)
   live.add_routes(edit router)
   queue.add_worker(edit router)
+  spool.add_sweeper(edit router)
   router.health("/healthz", () => true)
 }
 

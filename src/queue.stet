@@ -1,17 +1,17 @@
 // Runs audits in the background. The queue is saved along with the audits, so a restart loses none.
 import cores
 import error
+import io
 import json { Json }
 import logging
 import tasks
-import server/attachments
-import server/blobs
 import server/http
 import server/jobs
 import server/private_rows { Private }
 import server/saved_state { Tx }
 import ./access
 import ./report
+import ./spool
 import ./state { Audit, Outcome, State, database }
 
 pub data QueuedAudit { team: Text, id: Text }
@@ -41,7 +41,7 @@ pub fn add_worker(edit router: http.Router<Text>) {
   router.background(() => Audits {}.run(database, :exact, work, save, options))
 }
 
-// Call this in the change that saves the audit.
+// Call this in the change that saves the audit, once its files are in the spool.
 pub fn add(edit tx: Tx, team: Str, id: Str) {
   Audits {}.add(edit tx, team, QueuedAudit { team, id })
 }
@@ -52,9 +52,13 @@ fn work(job: jobs.Job<QueuedAudit>) -> Outcome? {
 
   // The queue doesn't tell the audit when it gives up, so the last try has to end with an outcome,
   // even after a panic. Its CPU limit is below the queue's for that reason.
-  tasks.isolated(limits: tasks.Limits { cpu: :total(max_cpu) }, () => outcome_of(audit)) catch e {
+  tasks.isolated(
+    limits: tasks.Limits { cpu: :total(max_cpu) },
+    () => outcome_of(job.value, audit),
+  ) catch e {
     failure = match e {
       tasks.StopReport(stop) => error.other("the audit was stopped: {stop.reason}")
+      io.Error(unread) => unread.error()
       error.Error(other) => other
     }
 
@@ -64,8 +68,9 @@ fn work(job: jobs.Job<QueuedAudit>) -> Outcome? {
   }
 }
 
-fn outcome_of(audit: Audit) -> Outcome {
-  (trace, priorities) = (contents(audit.trace.file), contents(audit.priorities.file))
+fn outcome_of(queued: QueuedAudit, audit: Audit) -> Outcome {
+  trace = spool.read(queued.team, queued.id, :trace)
+  priorities = spool.read(queued.team, queued.id, :priorities)
   outcome = cores.compute(() => {
     Outcome.done(report.of_files(audit.format, trace, priorities, audit.budgets)) catch rejection {
       Outcome.rejected(rejection)
@@ -73,13 +78,6 @@ fn outcome_of(audit: Audit) -> Outcome {
   })
 
   outcome else fail error.unavailable("the audit was interrupted")
-}
-
-fn contents(file: attachments.File) -> List<u8> {
-  var bytes = List<u8>()
-  bytes.reserve(file.blob.size)
-  blobs.read(database.upload_folder(), file.blob, 0, file.blob.size, chunk => bytes.extend(chunk))
-  bytes
 }
 
 fn save(edit state: State, edit _tx: Tx, queued: QueuedAudit, outcome: Outcome?) {

@@ -1,6 +1,9 @@
-import server/scenarios { power_loss, set_disk_fault, start, stored_rows, wait }
+import system { FakeDisk }
+import server/scenarios {
+  TestClient, power_loss, set_disk_fault, start, stored_rows, wait, write_file,
+}
 import ./main
-import ./scenes { ended, send_files, sign_up }
+import ./scenes { ended, example_table, send_files, sign_up }
 
 with scenarios
 
@@ -64,16 +67,42 @@ test "an audit that's deleted as it runs leaves nothing behind" {
   })
 }
 
+// Uploads an audit, and restarts the server while it's still queued. `while_down` may edit the
+// disk.
+fn queue_and_restart(client: TestClient, while_down: nonblocking fn(edit FakeDisk)) -> Text {
+  set_disk_fault(:slow(1s))  // so that the outcome isn't saved before the power fails
+  id = send_files(client).text_at("id")
+  power_loss()
+  set_disk_fault(:ok)
+  scenarios.main_host().edit_disk(while_down)
+  start([])
+  id
+}
+
+test "an audit that can't be read for a while keeps its files, and is tried again" {
+  scenarios.run(main.main, () => {
+    ann = sign_up("ann")
+    var hidden = Text()
+    id = queue_and_restart(ann, disk => {
+      hidden = disk.files.keys().first_where(path => path.ends_with(".priorities"))
+        else panic("it's spooled")
+      _ = disk.files.swap_remove(hidden)
+    })
+
+    wait(10m)
+    expect ann.get("/audits/{id}").text_at("status") == "queued"
+    write_file(hidden, example_table)
+    expect ended(ann, id).int_at("over_budget") == 1
+  })
+}
+
 test "an audit whose files are lost ends as failed" {
   scenarios.run(main.main, () => {
     ann = sign_up("ann")
-    set_disk_fault(:slow(2s))  // so that the outcome isn't saved before the power fails
-    id = send_files(ann).text_at("id")
-    power_loss()
-    set_disk_fault(:ok)
-    scenarios.main_host()
-      .edit_disk(disk => disk.files.retain((path, _) => not path.contains("/blobs/")))
-    start([])
+    id = queue_and_restart(
+      ann,
+      disk => disk.files.retain((path, _) => not path.contains("/spool/")),
+    )
     expect ann.get("/audits/{id}").text_at("status") == "queued"
     wait(2h)
     expect ann.get("/audits/{id}").text_at("status") == "failed"

@@ -2,6 +2,7 @@
 import error
 import json { Json }
 import multipart
+import uuid
 import server/attachments
 import server/http { Accepted, Reply, Request, Response, SignedIn }
 import server/private_rows { Private }
@@ -12,6 +13,7 @@ import ./formats { Format }
 import ./pages
 import ./queue
 import ./rejection { Rejection }
+import ./spool
 import ./state { Audit, Upload, database }
 
 const max_trace_bytes = 32 << 20
@@ -39,9 +41,13 @@ fn upload(caller: SignedIn<Text>, request: Request, form: multipart.Form) -> Res
   // The table is small, so a mistake in it needn't wait for its turn in the queue.
   _ = format.priorities.read(priorities.content, budgets) catch e { return refusal(e, is_browser) }
 
+  id: Text = "{uuid.v7(Clock.now(), Random.bytes(16))}"
+  spool.save(team, id, :trace, trace.content)
+  spool.save(team, id, :priorities, priorities.content)
+
   contents = [trace.content[..], priorities.content[..]]
   folder = database.upload_folder()
-  id = attachments.create_many(
+  attachments.create_many(
     rules.caller(caller),
     team,
     folder,
@@ -50,7 +56,6 @@ fn upload(caller: SignedIn<Text>, request: Request, form: multipart.Form) -> Res
     (state, tx, files) => {
       viewer = access.writer_for(state, tx)
       if viewer.team() != team { fail error.conflict("your team changed during the upload") }
-      new_id = tx.new_id()
       audit = Audit {
         uploaded_at: tx.now,
         trace: Upload { name: name_of(trace), file: files[0] },
@@ -59,11 +64,14 @@ fn upload(caller: SignedIn<Text>, request: Request, form: multipart.Form) -> Res
         format,
       }
 
-      state.audits.insert(viewer.key(new_id), Private(team, audit))
-      queue.add(edit tx, team, new_id)
-      new_id
+      state.audits.insert(viewer.key(id), Private(team, audit))
+      queue.add(edit tx, team, id)
     },
-  )
+  ) catch e {
+    // Don't leave these to the sweeper, or a team that's over its quota could still fill the disk.
+    if e.had_no_effect() { spool.remove(team, id) }
+    fail e
+  }
 
   if is_browser { return http.redirect("/audits/{id}") }
   Accepted(Queued { id }).respond()

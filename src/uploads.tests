@@ -1,5 +1,5 @@
 import tasks
-import server/scenarios { becomes_true, count_files_containing, kill, start }
+import server/scenarios { becomes_true, count_files_containing, kill, start, wait }
 import ./main
 import ./scenes { example_table, example_trace, post_form, send_files, sign_up }
 
@@ -16,6 +16,7 @@ test "both files stay attached to their audit until it's deleted" {
     expect ann.get("/audits").text_at("audits.0.id") == id
     expect ann.get("/audits/{id}/trace").body == example_trace
     expect ann.get("/audits/{id}/priorities").body == example_table
+    wait(5m)  // The spool's copy has been swept by now.
     expect count_files_containing(example_trace) == 1
 
     expect ann.delete("/audits/{id}").status() == 204
@@ -44,5 +45,15 @@ test "when two requests delete the same audit, only one succeeds" {
     statuses =
       simulate(only: [], () => tasks.map_index(2, _ => ann.delete("/audits/{id}").status()))
     expect statuses.has(204) and statuses.has(404)
+  })
+}
+
+test "an upload that the store refuses leaves no copy behind" {
+  set_time_limit(5m)
+  scenarios.run(main.main, () => {
+    ann = sign_up("ann")
+    for _ in 0..1_000 { _ = send_files(ann, "1,mask", "A,1,5") }
+    expect send_files(ann).status() == 409
+    expect becomes_true(10s, () => count_files_containing(example_trace) == 0)
   })
 }
