@@ -21,3 +21,45 @@
 6. An audit that was accepted gets a result, even if the server crashes, and that result never
    changes.
 7. Nobody sees or changes another team's audits.
+
+## Other rules
+**The replay**
+- Events with the same time happen in the file's order.
+- Raises of a line that's already pending join its wait, which counts from the first.
+- A line that's still pending when the trace ends has waited until the last event. That counts toward
+  its worst latency and its budget.
+- An entry with no raise is accepted, and has no latency.
+- A latency that equals the budget is within it.
+- Only the innermost running handler is preempted. An entry on top of a handler of equal or higher
+  priority is accepted, and reported as a priority conflict.
+- An exit matches only the innermost running handler. So a capture that begins inside a handler is
+  rejected. One that ends inside a handler is accepted.
+- Masking is a switch, and doesn't nest. A window lasts until an unmask, a mask at another level or
+  the last event. An unmask with no mask does nothing.
+- A window that only touches a pending time isn't charged.
+- Of equal waits or equally costly windows, the first is named.
+
+**Uploads**
+- A bad table or budget field is refused at once, with 422. A bad trace is accepted, and its audit
+  ends as `rejected`.
+- A trace is also rejected for having no events, an unknown line or word, a time that goes back, or a
+  costliest window whose cost is over 2^63 - 1. A row that can't be read is named ahead of an
+  unmatched exit.
+- A time is a plain decimal that isn't negative, and is a whole number of nanoseconds or cycles.
+- Budget fields are in the table's unit.
+- An audit keeps the format that its team had when it was uploaded.
+- Each upload makes a new audit, even if it repeats an idempotency key.
+- Two audits run at once, and only one for each team. One that the server can't run is retried for an
+  hour, and then ends as `failed`.
+- A queued audit's files have a second copy in DATA/spool, which goes within a few minutes of its end
+  or its deletion. An audit that's restored from a backup without that copy ends as `failed`.
+
+**Teams**
+- An engineer is in one team, and all of its engineers have the same rights.
+- An invitation works once, for a week. When anyone leaves a team, its open invitations are withdrawn.
+- A removed engineer keeps their account, in a new and empty team. Nobody can remove themselves.
+- A team's data is deleted with its last engineer's account.
+
+**Limits**
+- A trace may have 32 MiB. A table may have 1 MiB and 1,024 lines, with names of up to 100 bytes.
+- A team may keep 1,000 audits, 8 GiB of files and 100 open invitations.
