@@ -1,4 +1,8 @@
+import random
+import ./boards { Board, Step, board_of, random_steps }
+import ./model
 import ./priorities { TableFormat }
+import ./recording { TraceFormat }
 
 const example_trace: [u8] = embed "../examples/trace.csv"
 const example_table: [u8] = embed "../examples/priorities.csv"
@@ -46,3 +50,38 @@ test "the longest possible wait is reported, but a cost that overflows is refuse
 }
 
 expect json.try_decode<Format>(`{"trace":{"unit":"cycles"}}`) is none
+
+// Writes the board's two files, and audits them.
+fn audit(board: Board) -> Report {
+  rows = board.events.map(event => match event.action {
+    :raise(line) => "{event.time},raise,{board.lines[line].name}"
+    :enter(line) => "{event.time},enter,{board.lines[line].name}"
+    :exit(line) => "{event.time},exit,{board.lines[line].name}"
+    :mask(some(level)) => "{event.time},mask,{level}"
+    :mask(none) => "{event.time},mask"
+    :unmask => "{event.time},unmask"
+  })
+
+  table = board.lines.map(line => "{line.name},{line.priority},{line.budget}")
+  format = Format {
+    trace: TraceFormat { unit: :ns },
+    priorities: TableFormat { unit: :ns, most_urgent: board.most_urgent },
+  }
+
+  of_files(format, rows.join("\n"), table.join("\n"), [])
+}
+
+test "the report agrees with the model" (steps: List<Step>, most_urgent: MostUrgent) {
+  board = board_of(steps, most_urgent)
+  if board.events.is_empty() {
+    expect audit(board) fails Rejection { source: :trace, event_index: none, .. }
+  } else {
+    expect audit(board) == model.report_of(board)
+  }
+}
+
+test "the report agrees with the model on a long trace" (seed: u64, most_urgent: MostUrgent) {
+  var rng = random.new(seed)
+  board = board_of(random_steps(edit rng, 300), most_urgent)
+  expect audit(board) == model.report_of(board)
+}

@@ -1,0 +1,63 @@
+// What happened on a made-up board, before anyone wrote it in a file.
+import random
+import ./priorities { MostUrgent }
+import ./trace { Action, Event, Line, Time }
+
+// Unlike a Trace's, these priorities and levels are the team's own numbers.
+pub data Board { lines: List<Line>, events: List<Event>, most_urgent: MostUrgent }
+
+// There are few lines and levels, so that steps often meet.
+pub type SampleLine = Size where it < 4
+pub type Level = Int where -1 <= it <= 2
+
+// `exit` ends the innermost handler, if there is one, so that every exit is matched.
+pub type Step = raise(SampleLine) | enter(SampleLine) | exit | mask(Level?) | unmask | tick
+
+// Two of the lines have the same priority. Each event is given the row of a file with no others.
+pub fn board_of(steps: [Step], most_urgent: MostUrgent, tick: Time = 1, start: Time = 0) -> Board {
+  var events = List<Event>(), running = List<Size>(), now = start
+  for step in steps {
+    action: Action = match step {
+      :raise(line) => :raise(line)
+      :enter(line) => {
+        running.push(line)
+        :enter(line)
+      }
+      :exit => :exit(running.pop() else continue)
+      :mask(level) => :mask(level)
+      :unmask => :unmask
+      :tick => {
+        now += tick
+        continue
+      }
+    }
+
+    events.push(Event { time: now, action, row: events.size + 1 })
+  }
+
+  lines: List<Line> = [
+    Line { name: "UART", priority: 1, budget: 10 * tick },
+    Line { name: "UART1", priority: 2, budget: 2 * tick },
+    Line { name: "uart", priority: 1, budget: 0 },
+    Line { name: "Zähler", priority: -1, budget: 5 * tick },
+  ]
+
+  Board { lines, events, most_urgent }
+}
+
+pub fn random_steps(edit rng: random.Rng, count: Size) -> List<Step> {
+  var steps: List<Step> = [:raise(rng.below(4))]
+  for _ in 1..count {
+    steps.push(match rng.below(12) {
+      0 | 1 => :raise(rng.below(4))
+      2 => :enter(rng.below(4))
+      3 => :exit
+      4 => :mask(none)
+      5 => :mask(rng.between(-1, 2))
+      6 | 7 => :unmask
+      else => :tick
+    })
+  }
+
+  steps
+}

@@ -1,0 +1,152 @@
+// A slow, plain auditor, written from SPEC.md and NOTES.md. It calls none of the real one's code,
+// and never intersects two spans: it asks what was pending and masked from each event to the next.
+import ./boards { Board }
+import ./report { LineReport, Place, Report, WindowReport, WorstWait }
+import ./units { Unit }
+
+fn outranks(board: Board, priority: Int, other: Int) -> Bool {
+  if board.most_urgent is :largest { priority > other } else { priority < other }
+}
+
+fn place(board: Board, index: Size) -> Place {
+  Place { event_index: index, row: board.events[index].row, time: board.events[index].time }
+}
+
+// For each event, the raise that the line has been pending since, once that event has happened.
+fn pending_since(board: Board, line: Size) -> List<Size?> {
+  var states = List<Size?>(), since: Size? = none
+  for index, event in board.events {
+    if event.action == :raise(line) and since is none { since = index }
+    if event.action == :enter(line) { since = none }
+    states.push(since)
+  }
+
+  states
+}
+
+// The same for the event that opened the masked window.
+fn masked_since(board: Board) -> List<Size?> {
+  var states = List<Size?>(), since: Size? = none
+  for index, event in board.events {
+    is_repeat = since is some(opened) and board.events[opened].action == event.action
+    if event.action is :mask(_) and not is_repeat { since = index }
+    if event.action is :unmask { since = none }
+    states.push(since)
+  }
+
+  states
+}
+
+// Returns the event that ended what began at `start`, if any did, and how long it lasted.
+fn end_of(board: Board, states: [Size?], start: Size) -> (Place?, Int) {
+  end = states[start..].find_where(since => since != start).map(it => place(board, start + it))
+  (end, (end?.time else board.events[board.events.size - 1].time) - board.events[start].time)
+}
+
+fn starts_in(states: [Size?]) -> List<Size> {
+  var starts = List<Size>()
+  for index, since in states {
+    if since == index { starts.push(index) }
+  }
+
+  starts
+}
+
+fn level_at(board: Board, opened: Size) -> Int? {
+  :mask(level) = board.events[opened].action else panic("a mask opens each window")
+  level
+}
+
+// For each event, how long the window that it opened held this line back.
+fn held_back(board: Board, line: Size) -> List<Int> {
+  (pending, masked) = (pending_since(board, line), masked_since(board))
+  var held = List.filled(board.events.size, 0)
+  for index in 0..board.events.size - 1 {
+    opened = masked[index] else continue
+    is_above =
+      level_at(board, opened) is some(level) and outranks(board, board.lines[line].priority, level)
+
+    if pending[index] is not none and not is_above {
+      held[opened] += board.events[index + 1].time - board.events[index].time
+    }
+  }
+
+  held
+}
+
+fn costliest(board: Board, costs: [Int]) -> WindowReport? {
+  cost = try costs.max()
+  if cost == 0 { return none }
+  opened = try costs.find(cost)
+  (closed, length) = end_of(board, masked_since(board), opened)
+  WindowReport {
+    opened: place(board, opened),
+    closed,
+    length,
+    level: level_at(board, opened),
+    cost,
+  }
+}
+
+// An entry that came while another handler was the innermost.
+data Nested { index: Size, under: Size, is_preemption: Bool }
+
+fn nested_entries(board: Board) -> List<Nested> {
+  var nested = List<Nested>(), running = List<Size>()
+  for index, event in board.events {
+    if event.action is :exit(_) { _ = running.pop() }
+    :enter(line) = event.action else continue
+    if running.last() is some(under) {
+      is_preemption = outranks(board, board.lines[line].priority, board.lines[under].priority)
+      nested.push(Nested { index, under, is_preemption })
+    }
+
+    running.push(line)
+  }
+
+  nested
+}
+
+fn line_report(board: Board, line: Size) -> LineReport {
+  (pending, held) = (pending_since(board, line), held_back(board, line))
+  var worst: WorstWait? = none
+  for raised in starts_in(pending) {
+    (entered, latency) = end_of(board, pending, raised)
+    if latency > (worst?.latency else -1) {
+      worst = WorstWait { latency, raised: place(board, raised), entered }
+    }
+  }
+
+  LineReport {
+    name: board.lines[line].name,
+    priority: board.lines[line].priority,
+    budget: board.lines[line].budget,
+    is_over_budget: (worst?.latency else 0) > board.lines[line].budget,
+    waits: starts_in(pending).size,
+    worst,
+    preemptions: nested_entries(board).count(it => it.under == line and it.is_preemption),
+    masked_windows: held.count(time => time > 0),
+    masked_time: held.sum(),
+    costliest_window: costliest(board, held),
+  }
+}
+
+// The board has to have an event, and no unmatched exit.
+pub fn report_of(board: Board, unit: Unit = :ns) -> Report {
+  var costs = List.filled(board.events.size, 0)
+  for line in 0..board.lines.size {
+    for opened, time in held_back(board, line) { costs[opened] += time }
+  }
+
+  conflicts = nested_entries(board).filter(it => not it.is_preemption)
+  Report {
+    unit,
+    events: board.events.size,
+    lines: List.filled_by(board.lines.size, line => line_report(board, line)),
+    masked_windows: starts_in(masked_since(board)).size,
+    delaying_windows: costs.count(cost => cost > 0),
+    costliest_window: costliest(board, costs),
+    priority_conflicts: conflicts.size,
+    first_conflict: conflicts.first().map(it => place(board, it.index)),
+  }
+}
