@@ -3,6 +3,8 @@ import ./boards { Board, Step, board_of, random_steps }
 import ./model
 import ./priorities { TableFormat }
 import ./recording { TraceFormat }
+import ./trace { Event }
+import ./writers { Files, files_of }
 
 const example_trace: [u8] = embed "../examples/trace.csv"
 const example_table: [u8] = embed "../examples/priorities.csv"
@@ -84,4 +86,38 @@ test "the report agrees with the model on a long trace" (seed: u64, most_urgent:
   var rng = random.new(seed)
   board = board_of(random_steps(edit rng, 300), most_urgent)
   expect audit(board) == model.report_of(board)
+}
+
+// Times may need all of a unit's places, and more digits than a float has.
+fn any_board(edit rng: random.Rng) -> Board {
+  most_urgent: MostUrgent = if rng.chance(0.5) { :largest } else { :smallest }
+  tick = [1, 250, 1_000, 1_000_000_007][rng.below(4)]
+  start = [0, 999_999_990, 1_798_761_600_000_000_001][rng.below(3)]
+  board_of(random_steps(edit rng, rng.between(1, 60)), most_urgent, tick, start)
+}
+
+fn Files.audit(self) -> Report { of_files(@format, @trace, @table, @budgets) }
+
+test "the report agrees with the model, in any team's format" (seed: u64) {
+  var rng = random.new(seed)
+  for _ in 0..10 {
+    files = files_of(edit rng, any_board(edit rng))
+    unit: Unit = if files.format.trace.unit is :cycles { :cycles } else { :ns }
+    expect files.audit() == model.report_of(files.board, unit)
+  }
+}
+
+test "an exit that's added anywhere is rejected by its index and row, in any format" (seed: u64) {
+  var rng = random.new(seed), board = any_board(edit rng)
+  (index, line) = (rng.between(0, board.events.size), rng.below(4))
+  before = board.events[..index]
+  entries = before.count(event => event.action == :enter(line))
+  if entries > before.count(event => event.action == :exit(line)) { return }
+
+  time = before.last()?.time else 0
+  board.events.insert(index, Event { time, action: :exit(line), row: 0 })
+  files = files_of(edit rng, board)
+  expect files.audit() fails Rejection { event_index, row, .. }
+    and event_index == index
+    and row == files.board.events[index].row
 }

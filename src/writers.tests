@@ -1,0 +1,215 @@
+// Writes a board's files as some team might, in a format that's drawn at random. It calls none of
+// the code that reads them.
+import random { Rng }
+import ./boards { Board }
+import ./formats { Format }
+import ./layout { Column, Layout }
+import ./priorities { TableColumns, TableFormat }
+import ./recording { TraceColumns, TraceFormat, Word, Words }
+import ./trace { Action, Time }
+import ./units { Unit }
+
+// `board` has the rows that its events were written in.
+pub data Files {
+  board: Board,
+  format: Format,
+  trace: List<u8>,
+  table: List<u8>,
+  budgets: List<Text>,
+}
+
+const column_count = 6
+
+fn one_of<T: Copy>(edit rng: Rng, choices: [T]) -> T { choices[rng.below(choices.size)] }
+
+fn any_layout(edit rng: Rng) -> Layout {
+  Layout {
+    separator: one_of<Text>(edit rng, [",", ";", ":", "|", " ", "\t"]),
+    skip_rows: rng.below(3),
+    comment: one_of<Text>(edit rng, ["#", "//", ""]),
+  }
+}
+
+fn any_columns(edit rng: Rng) -> List<Column> {
+  var columns = List.filled_by(column_count, i => Column(i + 1))
+  rng.shuffle(edit columns)
+  columns
+}
+
+fn any_format(edit rng: Rng, board: Board) -> Format {
+  layout = any_layout(edit rng)
+  (at, table_at) = (any_columns(edit rng), any_columns(edit rng))
+  has_levels = board.events.any(event => event.action is :mask(some(_)))
+
+  // Between spaces, only the last column can be empty, as a plain mask's level is.
+  level = if layout.separator == " " { column_count + 1 } else { at[rng.between(2, 3)] }
+
+  // Some words begin with others, or differ only in case, and any of them can mean anything.
+  var words: List<Word> = ["raise", "enter", "IRQ", "IRQ_ON", "irq", "1", "→"]
+  rng.shuffle(edit words)
+
+  units: List<Unit> = if rng.chance(0.2) { [:cycles] } else { [:s, :ms, :us, :ns] }
+  Format {
+    trace: TraceFormat {
+      layout,
+      columns: TraceColumns {
+        time: at[0],
+        event: at[1],
+        line: at[2],
+        level: if has_levels or rng.chance(0.5) { level } else { none },
+      },
+      words: Words {
+        raise: words[0],
+        enter: words[1],
+        exit: words[2],
+        mask: words[3],
+        unmask: words[4],
+        ignored: copy words[5..],
+      },
+      unit: one_of(edit rng, units),
+    },
+    priorities: TableFormat {
+      layout: any_layout(edit rng),
+      columns: TableColumns { line: table_at[0], priority: table_at[1], budget: table_at[2] },
+      unit: one_of(edit rng, units),
+      most_urgent: board.most_urgent,
+    },
+  }
+}
+
+// Moves the point by hand, and writes any number of the zeros that don't matter.
+fn time_text(edit rng: Rng, time: Time, unit: Unit) -> Text {
+  places = match unit {
+    :s => 9
+    :ms => 6
+    :us => 3
+    :ns | :cycles => 0
+  }
+
+  digits = time.zero_pad(places + rng.between(1, 3))
+  var fraction: Text = digits.last_bytes(places) + "0".repeat(rng.below(3))
+  if rng.chance(0.7) {
+    while fraction.ends_with("0") { _ = fraction.pop() }
+  }
+
+  whole = digits.first_bytes(digits.size - places)
+  if fraction.is_empty() { whole } else { "{whole}.{fraction}" }
+}
+
+// A file that's being written. `rows` counts those that have ended.
+data Sheet { layout: Layout, row_end: Text, text: Text, rows: Size = 0 }
+
+fn Sheet.new(edit rng: Rng, layout: Layout) -> Sheet {
+  var sheet = Sheet {
+    layout,
+    row_end: one_of<Text>(edit rng, ["\n", "\r\n"]),
+    text: one_of<Text>(edit rng, ["", "\u{feff}"]),
+  }
+
+  for _ in 0..layout.skip_rows {
+    sheet.add_row(one_of<Text>(edit rng, ["heading", "", "# 1"]))
+  }
+
+  sheet
+}
+
+fn Sheet.add_row(edit self, row: Str) {
+  @text.add("{row}{@row_end}")
+  @rows += 1
+}
+
+// Fills the other columns with text that means nothing.
+fn Sheet.record(self, edit rng: Rng, values: [(Column, Text)]) -> Text {
+  is_spaced = @layout.separator == " "
+  var cells = List.filled_by(column_count, _ => {
+    one_of<Text>(
+      edit rng,
+      if is_spaced { ["7", "UART"] } else { ["7", "", "a{@layout.separator}b"] },
+    )
+  })
+
+  for (column, value) in values {
+    cells.grow_to(column, "")
+    cells[column - 1] = value
+  }
+
+  if is_spaced {
+    return cells.join(one_of<Text>(edit rng, [" ", "   ", "\t"]))
+  }
+
+  cells
+    .map(cell => {
+      quote = if cell.contains(@layout.separator) or rng.chance(0.2) { `"` } else { "" }
+      "{" ".repeat(rng.below(2))}{quote}{cell}{quote}{" ".repeat(rng.below(2))}"
+    })
+    .join(@layout.separator)
+}
+
+// Adds the record, at times after a blank row or a copy of it that's commented out.
+fn Sheet.add_record(edit self, edit rng: Rng, values: [(Column, Text)]) {
+  record = @record(edit rng, values)
+  if rng.chance(0.1) { @add_row(one_of<Text>(edit rng, ["", "  "])) }
+  if rng.chance(0.1) and @layout.comment != "" {
+    @add_row("{" ".repeat(rng.below(2))}{@layout.comment}{record}")
+  }
+
+  @add_row(record)
+}
+
+// The last row needn't be ended.
+fn Sheet.finish(self, edit rng: Rng) -> List<u8> {
+  copy (if rng.chance(0.5) { @text.trim_suffix(@row_end) } else { @text[..] }).bytes
+}
+
+// Returns the trace, and notes each event's row.
+fn write_trace(edit rng: Rng, format: TraceFormat, edit board: Board) -> List<u8> {
+  var sheet = Sheet(edit rng, format.layout)
+  (at, words) = (format.columns, format.words)
+  for edit event in board.events {
+    if rng.chance(0.1) {
+      sheet.add_record(edit rng, [(at.event, one_of(edit rng, words.ignored))])
+    }
+
+    var values: List<(Column, Text)> = match event.action {
+      :raise(line) => [(at.event, words.raise), (at.line, board.lines[line].name)]
+      :enter(line) => [(at.event, words.enter), (at.line, board.lines[line].name)]
+      :exit(line) => [(at.event, words.exit), (at.line, board.lines[line].name)]
+      :mask(_) => [(at.event, words.mask)]
+      :unmask => [(at.event, words.unmask)]
+    }
+
+    if event.action is :mask(level) and at.level is some(column) {
+      values.push((column, if level is some(number) { "{number}" } else { "" }))
+    }
+
+    values.push((at.time, time_text(edit rng, event.time, format.unit)))
+    sheet.add_record(edit rng, values)
+    event.row = sheet.rows
+  }
+
+  sheet.finish(edit rng)
+}
+
+// Returns the table, and the budget fields that put some of its budgets right.
+fn write_table(edit rng: Rng, format: TableFormat, board: Board) -> (List<u8>, List<Text>) {
+  var sheet = Sheet(edit rng, format.layout), fields = List<Text>()
+  for line in board.lines {
+    var budget = time_text(edit rng, line.budget, format.unit)
+    if rng.chance(0.3) { fields.push("{line.name}={replace(edit budget, "999")}") }
+    sheet.add_record(edit rng, [
+      (format.columns.line, line.name),
+      (format.columns.priority, "{line.priority}"),
+      (format.columns.budget, budget),
+    ])
+  }
+
+  rng.shuffle(edit fields)
+  (sheet.finish(edit rng), fields)
+}
+
+pub fn files_of(edit rng: Rng, take board: Board) -> Files {
+  format = any_format(edit rng, board)
+  trace = write_trace(edit rng, format.trace, edit board)
+  (table, budgets) = write_table(edit rng, format.priorities, board)
+  Files { board, format, trace, table, budgets }
+}
