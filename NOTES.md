@@ -45,6 +45,7 @@
 - A trace is also rejected for having no events, an unknown line or word, a time that goes back, or a
   costliest window whose cost is over 2^63 - 1. A row that can't be read is named ahead of an
   unmatched exit.
+- Rows end in LF or CR LF. A file with a CR in the middle of any row is refused.
 - A time is a plain decimal that isn't negative, and is a whole number of nanoseconds or cycles.
 - Budget fields are in the table's unit.
 - An audit keeps the format that its team had when it was uploaded.

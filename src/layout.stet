@@ -1,5 +1,6 @@
 // How a team's text file is cut into rows and cells.
 import json { Json }
+import ./rejection { Rejection, Source }
 
 const possible_separators = ascii_set(",;:| \t")
 
@@ -20,13 +21,19 @@ pub data Layout is Json {
 }
 
 // Visits each row that holds a record, along with its number in the file, which counts from 1.
-pub fn Layout.each_row<E>(self, file: [u8], visit: fn(Size, Str) fails E) fails E {
+pub fn Layout.each_row(self, source: Source, file: [u8], visit: fn(Size, Str) fails Rejection) {
   // A serial log may have stray bytes. They matter only in a cell that's used, which is then
   // refused.
   text = file.utf8_lossy()
   var number: Size = 0
   for row in text.trim_prefix("\u{feff}").split('\n') {
     number += 1
+
+    // If that's meant to end a row, the rows after it would pass for unused cells or a comment.
+    if row.trim().has('\r') {
+      fail Rejection { source, row: number, reason: "rows must end in LF or CR LF, not CR alone" }
+    }
+
     is_comment = not @comment.is_empty() and row.trim_start().starts_with(@comment)
     if number > @skip_rows and not is_comment and not row.is_blank() { visit(number, row) }
   }

@@ -34,7 +34,7 @@ pub data TableFormat is Json {
 // Each of `budgets` is like "UART=12.5", and replaces that line's budget.
 pub fn TableFormat.read(self, file: [u8], budgets: [Text]) -> List<Line> {
   var lines = List<Line>()
-  @layout.each_row(file, (number, row) => {
+  @layout.each_row(:priorities, file, (number, row) => {
     line = @read_line(number, row)
     if lines.size == max_lines { fail bad_row(number, "there are over {max_lines} lines") }
     if lines.any(other => other.name == line.name) {

@@ -42,7 +42,7 @@ pub fn TraceFormat.read(self, file: [u8], lines: [Line], most_urgent: MostUrgent
   var recorded = Trace(copy lines), positions = Map<Text, Size>()
   for position, line in lines { positions[line.name] = position }
 
-  @layout.each_row(file, (number, row) => {
+  @layout.each_row(:trace, file, (number, row) => {
     {
       action = @read_action(row, positions, most_urgent) else return
       time_cell = @layout.cell(row, @columns.time)

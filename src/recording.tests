@@ -39,12 +39,13 @@ fn refusal(file: Str) -> Text {
 }
 
 test refusal {
-  "# nothing"             => "Trace: it has no events."
-  "\n1,mask\nsoon,unmask" => `Trace, event 1, row 3: "soon" isn't a time in us.`
-  "2,mask\n1,unmask"      => "Trace, event 1, row 2: it's earlier than the event before it."
-  "1,rise,UART"           => `Trace, event 0, row 1: "rise" isn't one of the team's words for an event.`
-  "1,exit,SPI"            => `Trace, event 0, row 1: "SPI" isn't in the priority table.`
-  "1,mask,all"            => `Trace, event 0, row 1: "all" isn't a mask's level.`
+  "# nothing"                               => "Trace: it has no events."
+  "\n1,mask\nsoon,unmask"                   => `Trace, event 1, row 3: "soon" isn't a time in us.`
+  "2,mask\n1,unmask"                        => "Trace, event 1, row 2: it's earlier than the event before it."
+  "1,rise,UART"                             => `Trace, event 0, row 1: "rise" isn't one of the team's words for an event.`
+  "1,exit,SPI"                              => `Trace, event 0, row 1: "SPI" isn't in the priority table.`
+  "1,raise,UART,cpu0\r90,enter,UART,cpu0\r" => "Trace, row 1: rows must end in LF or CR LF, not CR alone."
+  "1,mask,all"                              => `Trace, event 0, row 1: "all" isn't a mask's level.`
 }
 
 test "a word can't have two meanings" {
