@@ -46,6 +46,10 @@
   costliest window whose cost is over 2^63 - 1. A row that can't be read is named ahead of an
   unmatched exit.
 - Rows end in LF or CR LF. A file with a CR in the middle of any row is refused.
+- A separator between a pair of double quotes is part of its cell, unless the separator is a space.
+  A quote that's never closed is just text. Cells that the format doesn't name are ignored.
+- A comment may be indented, but not by a tab if tabs are the separator.
+- A line's name has to be UTF-8. Stray bytes in a comment or an unused cell do no harm.
 - A time is a plain decimal that isn't negative, and is a whole number of nanoseconds or cycles.
 - Budget fields are in the table's unit.
 - An audit keeps the format that its team had when it was uploaded.

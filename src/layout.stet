@@ -34,9 +34,14 @@ pub fn Layout.each_row(self, source: Source, file: [u8], visit: fn(Size, Str) fa
       fail Rejection { source, row: number, reason: "rows must end in LF or CR LF, not CR alone" }
     }
 
-    is_comment = not @comment.is_empty() and row.trim_start().starts_with(@comment)
-    if number > @skip_rows and not is_comment and not row.is_blank() { visit(number, row) }
+    if number > @skip_rows and not @is_comment(row) and not row.is_blank() { visit(number, row) }
   }
+}
+
+// Where tabs separate cells, one at the start of a row is an empty cell, and not an indent.
+fn Layout.is_comment(self, row: Str) -> Bool {
+  has_empty_first_cell = @separator == "\t" and row.cut('\t').0.is_blank()
+  not @comment.is_empty() and row.trim_start().starts_with(@comment) and not has_empty_first_cell
 }
 
 // Returns a cell without the spaces and quotes around it. One that the row lacks is empty.
@@ -45,7 +50,8 @@ pub fn Layout.cell(self, row: Str, column: Column) -> Str {
 
   var current = 1, start = 0, is_quoted = false
   for at, byte in row.bytes {
-    if byte == '"' { is_quoted = not is_quoted }
+    // A quote that's never closed is just text, or it would hide the rest of the row.
+    if byte == '"' { is_quoted = not is_quoted and row.bytes[at + 1..].has('"') }
     if byte != @separator[0] or is_quoted { continue }
     if current == column { return unquoted(row[start..at]) }
     current += 1

@@ -58,6 +58,9 @@ fn TableFormat.read_line(self, number: Size, row: Str) -> Line {
     fail bad_row(number, "a line's name must have 1 to {max_name_bytes} bytes")
   }
 
+  // Every stray byte is read as this, so another line's events could pass for this one's.
+  if name.contains("\u{fffd}") { fail bad_row(number, "{quoted(name)} isn't valid UTF-8") }
+
   priority_cell = @layout.cell(row, @columns.priority)
   priority = @most_urgent.parse(priority_cell)
     else fail bad_row(number, "{quoted(priority_cell)} isn't a priority")

@@ -37,6 +37,11 @@ test refusal {
   "A,1,5", ["A=1", "A=2"] => `Budget field: "A" is given twice.`
 }
 
+test "a name that isn't UTF-8 is refused, since it can't be told from others" {
+  expect TableFormat {}.read(concat(["T", [0xe4], ",1,5"]), []) fails Rejection { row: some(1), .. }
+  expect TableFormat {}.read(concat(["Tä,1,5,", [0xe4]]), []).size == 1
+}
+
 fn table_of(count: Size) -> Text { List.filled_by(count, i => "IRQ{i},1,5").join("\n") }
 
 test "a table has at most 1,024 lines" {

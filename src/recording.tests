@@ -33,6 +33,11 @@ test "masks have no levels if the format has no column for them" {
   expect format.read("1,mask,main.c", sample_lines, :largest).events[0].action == :mask(none)
 }
 
+test "a stray quote in an unused cell doesn't hide a mask's level" {
+  format = TraceFormat { columns: TraceColumns { level: 4 } }
+  expect format.read(`1,mask,5" fan,0`, sample_lines, :largest).events[0].action == :mask(0)
+}
+
 fn refusal(file: Str) -> Text {
   _ = TraceFormat {}.read(file, sample_lines, :largest) catch e { return e.message() }
   "none"
