@@ -86,6 +86,20 @@ pub spec fn delays(window: Window, wait: Wait, priority: Int) -> Bool {
     and if window.level is some(level) { priority <= level }
 }
 
+pub spec fn delay_to(window: Window, wait: Wait, priority: Int) -> Int {
+  if not delays(window, wait, priority) { return 0 }
+  min(window.end, wait.end) - max(window.start, wait.start)
+}
+
+// How long the window held back a line with these waits and this priority.
+pub spec fn cost_to(window: Window, line_waits: [Wait], priority: Int) -> Int {
+  claim result >= 0
+  claim (result > 0) == any wait in line_waits { delays(window, wait, priority) }
+
+  last = line_waits.last() else return 0
+  cost_to(window, line_waits[..line_waits.size - 1], priority) + delay_to(window, last, priority)
+}
+
 pub spec fn is_charged(charges: [Charge], window: Int) -> Bool {
   any charge in charges { charge.window == window }
 }
@@ -108,8 +122,18 @@ pub fn charges(windows: [Window], line_waits: [Wait], priority: Int) -> List<Cha
       and any wait in line_waits { delays(windows[charge.window], wait, priority) }
   }
 
+  claim every charge in result {
+    charge.window < windows.size
+      and charge.delay == cost_to(windows[charge.window], line_waits, priority)
+  }
+
   var found = List<Charge>()
   for done, wait in line_waits {
+    invariant every charge in found {
+      charge.window < windows.size
+        and charge.delay == cost_to(windows[charge.window], line_waits[..done], priority)
+    }
+
     invariant every charge in found {
       charge.window < windows.size
         and any i in 0..done { delays(windows[charge.window], line_waits[i], priority) }
@@ -119,6 +143,15 @@ pub fn charges(windows: [Window], line_waits: [Wait], priority: Int) -> List<Cha
       every i in 0..done {
         if delays(window, line_waits[i], priority) { is_charged(found, at) }
       }
+    }
+
+    prove every window in windows {
+      cost_to(window, line_waits[..done + 1], priority)
+        == cost_to(window, line_waits[..done], priority) + delay_to(window, wait, priority)
+    }
+
+    prove every at, window in windows {
+      is_charged(found, at) or cost_to(window, line_waits[..done], priority) == 0
     }
 
     first = windows.partition_point(window => window.end <= wait.start)
@@ -133,6 +166,15 @@ pub fn charges(windows: [Window], line_waits: [Wait], priority: Int) -> List<Cha
       }
 
       invariant every charge in found { charge.window <= at }
+      invariant every other, window in windows {
+        is_charged(found, other) or cost_to(window, line_waits[..done], priority) == 0
+      }
+
+      invariant every charge in found {
+        charge.delay
+          == cost_to(windows[charge.window], line_waits[..done], priority)
+            + if charge.window < at { delay_to(windows[charge.window], wait, priority) } else { 0 }
+      }
 
       window = windows[at]
       if window.start >= wait.end { break }

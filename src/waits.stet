@@ -32,6 +32,19 @@ pub spec fn is_wait_of(trace: Trace, line: Int, wait: Wait) -> Bool {
     and wait.end == trace.events[min(wait.until, trace.events.size - 1)].time
 }
 
+// The line has been raised and not yet entered, just before the event at `index`.
+pub spec fn is_pending_before(trace: Trace, line: Int, index: Int) -> Bool {
+  if index <= 0 or is_entry(trace, line, index - 1) { return false }
+  is_raise(trace, line, index - 1) or is_pending_before(trace, line, index - 1)
+}
+
+// How many of the first `count` events raised this line when it wasn't already pending.
+pub spec fn waits_begun(trace: Trace, line: Int, count: Int) -> Int {
+  if count <= 0 { return 0 }
+  begins = is_raise(trace, line, count - 1) and not is_pending_before(trace, line, count - 1)
+  waits_begun(trace, line, count - 1) + if begins { 1 } else { 0 }
+}
+
 pub spec fn covers(waits: [Wait], index: Int) -> Bool {
   any wait in waits { wait.raised <= index < wait.until }
 }
@@ -48,6 +61,7 @@ pub spec fn are_in_order(waits: [Wait]) -> Bool {
 pub fn by_line(trace: Trace) -> List<List<Wait>> {
   claim result.size == trace.lines.size
   claim every waits in result { are_in_order(waits) }
+  claim every line, waits in result { waits.size == waits_begun(trace, line, trace.events.size) }
   claim every line, waits in result {
     every wait in waits { is_wait_of(trace, line, wait) }
   }
@@ -79,6 +93,14 @@ pub fn by_line(trace: Trace) -> List<List<Wait>> {
           covers(waits, i) or pending[line] is some(raised) and raised <= i
         }
       }
+    }
+
+    invariant every line, since in pending {
+      (since is not none) == is_pending_before(trace, line, index)
+    }
+
+    invariant every line, waits in found {
+      waits.size + (if pending[line] is none { 0 } else { 1 }) == waits_begun(trace, line, index)
     }
 
     match event.action {
