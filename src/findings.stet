@@ -1,9 +1,9 @@
 // Puts the parts of the replay together. The claims here are the spec's rules, in terms of the
 // trace's events alone.
-import ./masks { Charge, Window, delays, is_charged, is_window_of }
+import ./masks { Charge, Window, cost_to, delays, is_charged, is_window_of }
 import ./nesting { UnmatchedExit, is_unmatched_exit, times_preempted }
 import ./trace { Line, Time, Trace }
-import ./waits { Wait, is_wait_of, stays_pending }
+import ./waits { Wait, is_wait_of, stays_pending, waits_begun }
 
 // A window's cost to several lines can add up to more than a Time.
 pub data CostlyWindow { window: Window, cost: i128 }
@@ -38,6 +38,44 @@ pub spec fn count_delaying(trace: Trace, windows: [Window], line: Int) -> Int {
   windows.count(window => delayed_line(trace, window, line))
 }
 
+// What each window cost one line.
+pub spec fn costs_to(windows: [Window], line_waits: [Wait], priority: Int) -> [Int] {
+  claim result.size == windows.size
+  claim every at, cost in result { cost == cost_to(windows[at], line_waits, priority) }
+
+  windows.map(window => cost_to(window, line_waits, priority))
+}
+
+// What one window cost the first `count` lines together.
+spec fn total_cost(window: Window, lines: [Line], waits: [List<Wait>], count: Int) -> Int {
+  claim result >= 0
+
+  if not 0 < count <= min(lines.size, waits.size) { return 0 }
+  total_cost(window, lines, waits, count - 1)
+    + cost_to(window, waits[count - 1], lines[count - 1].priority)
+}
+
+pub spec fn total_costs(windows: [Window], lines: [Line], waits: [List<Wait>]) -> [Int] {
+  claim result.size == windows.size
+  claim every at, cost in result { cost == total_cost(windows[at], lines, waits, lines.size) }
+
+  windows.map(window => total_cost(window, lines, waits, lines.size))
+}
+
+// No window cost more than the one at `at`, and none before it cost as much.
+pub spec fn is_first_largest(costs: [Int], at: Int) -> Bool {
+  0 <= at < costs.size
+    and (every cost in costs { cost <= costs[at] })
+    and every i in 0..at { costs[i] < costs[at] }
+}
+
+pub spec fn is_costliest(found: CostlyWindow?, windows: [Window], costs: [Int]) -> Bool {
+  costly = found else return every cost in costs { cost == 0 }
+  costly.cost > 0 and any at, window in windows {
+    window == costly.window and is_first_largest(costs, at) and costs[at] == costly.cost
+  }
+}
+
 // No raise of this line waited longer than `limit`, up to its entry or the end of the trace.
 pub spec fn no_gap_exceeds(trace: Trace, line: Int, limit: Int) -> Bool {
   every until in 1..=trace.events.size {
@@ -52,6 +90,7 @@ pub spec fn no_gap_exceeds(trace: Trace, line: Int, limit: Int) -> Bool {
 spec fn is_true_of(trace: Trace, line: Int, found: LineFindings) -> Bool {
   0 <= line < trace.lines.size
     and found.preemptions == times_preempted(trace, line, trace.events.size)
+    and found.wait_count == waits_begun(trace, line, trace.events.size)
     and match found.worst {
       some(worst) => is_wait_of(trace, line, worst) and no_gap_exceeds(trace, line, worst.latency())
       none => every i in 0..trace.events.size { not waits.is_raise(trace, line, i) }
@@ -61,9 +100,19 @@ spec fn is_true_of(trace: Trace, line: Int, found: LineFindings) -> Bool {
     and if found.costliest is some(costly) { delayed_line(trace, costly.window, line) }
 }
 
+pub spec fn has_costs(found: LineFindings, windows: [Window], costs: [Int]) -> Bool {
+  found.masked_time == costs.sum()
+    and is_costliest(found.costliest, windows, costs)
+    and if found.costliest is some(costly) { costly.cost <= Int.max_value() }
+}
+
 pub fn of_trace(trace: Trace) -> Findings {
   claim fails == any i in 0..trace.events.size { is_unmatched_exit(trace.events, i) }
-  claim if fails UnmatchedExit { index } { is_unmatched_exit(trace.events, index) }
+  claim if fails UnmatchedExit { index } {
+    is_unmatched_exit(trace.events, index)
+      and every i in 0..index { not is_unmatched_exit(trace.events, i) }
+  }
+
   claim if succeeds {
     result.lines.size == trace.lines.size
       and every line, found in result.lines { is_true_of(trace, line, found) }
@@ -79,11 +128,38 @@ pub fn of_trace(trace: Trace) -> Findings {
     any line in 0..trace.lines.size { delayed_line(trace, costly.window, line) }
   }
 
+  spec all_windows = masks.windows_of(trace)
+  spec all_waits = waits.by_line(trace)
+  claim if succeeds {
+    every line, found in result.lines {
+      has_costs(
+        found,
+        all_windows,
+        costs_to(all_windows, all_waits[line], trace.lines[line].priority),
+      )
+    }
+  }
+
+  spec totals = total_costs(all_windows, trace.lines, all_waits)
+  claim if succeeds {
+    result.window_count == all_windows.size
+      and result.delaying_window_count == totals.count(cost => cost > 0)
+      and is_costliest(result.costliest, all_windows, totals)
+  }
+
   nested = nesting.replay(trace)
   windows = masks.windows_of(trace)
   var lines = List<LineFindings>(), costs = List.filled(windows.size, i128(0))
   for line, line_waits in waits.by_line(trace) {
     invariant lines.size == line and every done, found in lines { is_true_of(trace, done, found) }
+
+    invariant every done, found in lines {
+      has_costs(found, windows, costs_to(windows, all_waits[done], trace.lines[done].priority))
+    }
+
+    invariant every at, cost in costs {
+      cost == total_cost(windows[at], trace.lines, all_waits, line)
+    }
 
     invariant every at, cost in costs {
       if cost > 0 {
@@ -97,7 +173,13 @@ pub fn of_trace(trace: Trace) -> Findings {
     }
 
     proof one_charge_each(trace, windows, line, charges)
-    for charge in charges { costs[charge.window] += charge.delay }
+    spec line_costs = costs_to(windows, line_waits, trace.lines[line].priority)
+    prove are_charges_of(charges, line_costs)
+    proof charges_add_up(charges, line_costs)
+    add_charges(edit costs, charges)
+    prove every at, cost in costs {
+      cost == total_cost(windows[at], trace.lines, all_waits, line + 1)
+    }
 
     worst = line_waits.max_by(wait => wait.latency())
     lines.push(LineFindings {
@@ -113,6 +195,7 @@ pub fn of_trace(trace: Trace) -> Findings {
     })
   }
 
+  prove every at, cost in costs { cost == totals[at] }
   Findings {
     lines,
     window_count: windows.size,
@@ -124,8 +207,66 @@ pub fn of_trace(trace: Trace) -> Findings {
 }
 
 fn costliest_of(windows: [Window], costs: [i128]) -> CostlyWindow? {
+  proved require costs.size == windows.size
+  claim (result is none) == every cost in costs { cost <= 0 }
+  claim if result is some(costly) {
+    any at, cost in costs {
+      windows[at] == costly.window
+        and cost == costly.cost
+        and cost > 0
+        and (every other in costs { other <= cost })
+        and every i in 0..at { costs[i] < cost }
+    }
+  }
+
   at = try costs.find_max_by(cost => cost)
   if costs[at] > 0 { CostlyWindow { window: windows[at], cost: costs[at] } } else { none }
+}
+
+fn add_charges(edit costs: List<i128>, charges: [Charge]) {
+  proved require are_in_order(charges)
+  claim costs.size == (old costs).size
+  claim every charge in charges {
+    charge.window < costs.size and costs[charge.window] == (old costs)[charge.window] + charge.delay
+  }
+
+  claim every at, cost in costs { is_charged(charges, at) or cost == (old costs)[at] }
+
+  for done, charge in charges {
+    invariant every i in 0..done {
+      charges[i].window < costs.size
+        and costs[charges[i].window] == (old costs)[charges[i].window] + charges[i].delay
+    }
+
+    invariant every at, cost in costs { is_charged(charges[..done], at) or cost == (old costs)[at] }
+
+    costs[charge.window] += charge.delay
+  }
+}
+
+spec fn are_in_order(charges: [Charge]) -> Bool {
+  every j in 0..charges.size {
+    every i in 0..j { charges[i].window < charges[j].window }
+  }
+}
+
+// The charges list just the costs that aren't 0.
+spec fn are_charges_of(charges: [Charge], costs: [Int]) -> Bool {
+  are_in_order(charges)
+    and (every charge in charges {
+      charge.window < costs.size and 0 < charge.delay and charge.delay == costs[charge.window]
+    })
+    and every at, cost in costs { cost == 0 or is_charged(charges, at) }
+}
+
+proof fn charges_add_up(charges: [Charge], costs: [Int]) {
+  require are_charges_of(charges, costs)
+  claim charges.sum(charge => charge.delay) == costs.sum()
+
+  if costs.size == 0 { return }
+  last = costs.size - 1
+  rest = if charges.last()?.window == last { charges[..charges.size - 1] } else { charges }
+  charges_add_up(rest, costs[..last])
 }
 
 proof fn one_charge_each(trace: Trace, windows: [Window], line: Int, charges: [Charge]) {

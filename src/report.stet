@@ -1,6 +1,9 @@
 // Audits a team's files. The report is saved and sent as it is, with names in place of positions.
 import json { Json }
-import ./findings { CostlyWindow, LineFindings, count_delaying, delayed_line, no_gap_exceeds }
+import ./findings {
+  CostlyWindow, LineFindings, costs_to, count_delaying, delayed_line, is_first_largest,
+  no_gap_exceeds, total_costs,
+}
 import ./formats { Format }
 import ./masks { Window }
 import ./nesting { UnmatchedExit, is_unmatched_exit, times_preempted }
@@ -8,7 +11,7 @@ import ./priorities { MostUrgent }
 import ./rejection { Rejection }
 import ./trace { Line, Time, Trace }
 import ./units { Unit }
-import ./waits { is_raise, stays_pending }
+import ./waits { is_entry, is_raise, stays_pending, waits_begun }
 
 // Where an event is in the trace.
 pub data Place { event_index: Size, row: Size, time: Time }
@@ -55,6 +58,64 @@ pub fn of_files(format: Format, trace_file: [u8], table_file: [u8], budgets: [Te
   of_trace(format.trace.read(trace_file, lines, most_urgent), format.trace.unit.tick(), most_urgent)
 }
 
+spec fn is_place_of(trace: Trace, place: Place, index: Int) -> Bool {
+  0 <= index < trace.events.size
+    and place.event_index == index
+    and place.row == trace.events[index].row
+    and place.time == trace.events[index].time
+}
+
+spec fn is_end_at(trace: Trace, end: Place?, until: Int) -> Bool {
+  if end is some(place) { is_place_of(trace, place, until) } else { until == trace.events.size }
+}
+
+// A priority or a level, as the team wrote it.
+spec fn as_written(priority: Int, most_urgent: MostUrgent) -> Int {
+  if most_urgent is :smallest { -priority } else { priority }
+}
+
+spec fn describes(
+  trace: Trace,
+  named: WindowReport,
+  window: Window,
+  most_urgent: MostUrgent,
+) -> Bool {
+  is_place_of(trace, named.opened, window.opened)
+    and is_end_at(trace, named.closed, window.until)
+    and named.length == window.end - window.start
+    and match window.level {
+      some(level) => named.level is some(written) and written == as_written(level, most_urgent)
+      none => named.level is none
+    }
+}
+
+// A window is named unless none cost anything, and it's the first of those that cost the most.
+spec fn names_costliest(
+  trace: Trace,
+  found: WindowReport?,
+  windows: [Window],
+  costs: [Int],
+  most_urgent: MostUrgent,
+) -> Bool {
+  named = found else return every cost in costs { cost == 0 }
+  named.cost > 0 and any at, window in windows {
+    describes(trace, named, window, most_urgent)
+      and is_first_largest(costs, at)
+      and costs[at] == named.cost
+  }
+}
+
+spec fn has_costs(
+  trace: Trace,
+  reported: LineReport,
+  windows: [Window],
+  costs: [Int],
+  most_urgent: MostUrgent,
+) -> Bool {
+  reported.masked_time == costs.sum()
+    and names_costliest(trace, reported.costliest_window, windows, costs, most_urgent)
+}
+
 spec fn names_window_that_delayed(trace: Trace, named: WindowReport, line: Int) -> Bool {
   any window: Window {
     window.opened == named.opened.event_index
@@ -66,6 +127,9 @@ spec fn names_window_that_delayed(trace: Trace, named: WindowReport, line: Int) 
 spec fn is_real_gap(trace: Trace, line: Int, worst: WorstWait) -> Bool {
   until = worst.entered?.event_index else trace.events.size
   stays_pending(trace, line, worst.raised.event_index, until)
+    and (worst.entered is none or is_entry(trace, line, until))
+    and is_place_of(trace, worst.raised, worst.raised.event_index)
+    and is_end_at(trace, worst.entered, until)
     and worst.latency
       == trace.events[min(until, trace.events.size - 1)].time
         - trace.events[worst.raised.event_index].time
@@ -74,6 +138,8 @@ spec fn is_real_gap(trace: Trace, line: Int, worst: WorstWait) -> Bool {
 spec fn is_true_of(trace: Trace, line: Int, reported: LineReport) -> Bool {
   0 <= line < trace.lines.size
     and reported.name == trace.lines[line].name
+    and reported.budget == trace.lines[line].budget
+    and reported.waits == waits_begun(trace, line, trace.events.size)
     and reported.preemptions == times_preempted(trace, line, trace.events.size)
     and match reported.worst {
       some(worst) => is_real_gap(trace, line, worst) and no_gap_exceeds(trace, line, worst.latency)
@@ -87,15 +153,46 @@ spec fn is_true_of(trace: Trace, line: Int, reported: LineReport) -> Bool {
 
 // These claims carry those in findings.stet through to what's saved and sent.
 fn of_trace(trace: Trace, unit: Unit, most_urgent: MostUrgent) -> Report {
-  claim if any i in 0..trace.events.size { is_unmatched_exit(trace.events, i) } {
-    fails Rejection { event_index: some(index), .. } and is_unmatched_exit(trace.events, index)
+  spec windows = masks.windows_of(trace)
+  spec all_waits = waits.by_line(trace)
+  spec totals = total_costs(windows, trace.lines, all_waits)
+  spec has_unmatched_exit = any i in 0..trace.events.size { is_unmatched_exit(trace.events, i) }
+
+  // No other trace is rejected.
+  claim fails == (has_unmatched_exit or any cost in totals { cost > Int.max_value() })
+  claim if has_unmatched_exit {
+    fails Rejection { event_index: some(index), row, .. }
+      and is_unmatched_exit(trace.events, index)
+      and (every i in 0..index { not is_unmatched_exit(trace.events, i) })
+      and row == trace.events[index].row
   }
 
   claim if succeeds {
     result.lines.size == trace.lines.size and every line, reported in result.lines {
       is_true_of(trace, line, reported)
-        and reported.masked_windows == count_delaying(trace, masks.windows_of(trace), line)
+        and reported.masked_windows == count_delaying(trace, windows, line)
+        and reported.priority == as_written(trace.lines[line].priority, most_urgent)
     }
+  }
+
+  claim if succeeds {
+    every line, reported in result.lines {
+      has_costs(
+        trace,
+        reported,
+        windows,
+        costs_to(windows, all_waits[line], trace.lines[line].priority),
+        most_urgent,
+      )
+    }
+  }
+
+  claim if succeeds {
+    result.unit == unit
+      and result.events == trace.events.size
+      and result.masked_windows == windows.size
+      and result.delaying_windows == totals.count(cost => cost > 0)
+      and names_costliest(trace, result.costliest_window, windows, totals, most_urgent)
   }
 
   claim if succeeds and result.costliest_window is some(named) {
@@ -117,6 +214,17 @@ fn of_trace(trace: Trace, unit: Unit, most_urgent: MostUrgent) -> Report {
     invariant every done, reported in lines {
       is_true_of(trace, done, reported)
         and reported.masked_windows == found.lines[done].window_count
+        and reported.priority == as_written(trace.lines[done].priority, most_urgent)
+    }
+
+    invariant every done, reported in lines {
+      has_costs(
+        trace,
+        reported,
+        windows,
+        costs_to(windows, all_waits[done], trace.lines[done].priority),
+        most_urgent,
+      )
     }
 
     lines.push(line_report(trace, trace.lines[at], line, most_urgent))
