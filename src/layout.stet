@@ -44,12 +44,59 @@ fn Layout.is_comment(self, row: Str) -> Bool {
   not @comment.is_empty() and row.trim_start().starts_with(@comment) and not has_empty_first_cell
 }
 
+// Where the first separator from `at` on is, apart from those between a pair of quotes.
+spec fn cell_end(row: [u8], separator: u8, at: Int) -> Int {
+  require 0 <= at <= row.size
+  decreases row.size - at
+  claim at <= result <= row.size
+
+  if at == row.size or row[at] == separator { return at }
+  if row[at] == '"' and row[at + 1..].find('"') is some(length) {
+    return cell_end(row, separator, at + length + 2)
+  }
+
+  cell_end(row, separator, at + 1)
+}
+
+// The cell that's `skipped` cells after the one at `start`.
+spec fn cell_after(row: [u8], separator: u8, start: Int, skipped: Int) -> [u8] {
+  require 0 <= start <= row.size
+  decreases row.size - start
+
+  end = cell_end(row, separator, start)
+  if skipped <= 0 { return row[start..end] }
+  if end == row.size { [] } else { cell_after(row, separator, end + 1, skipped - 1) }
+}
+
+spec fn without_quotes(cell: [u8]) -> [u8] {
+  is_quoted = cell.size >= 2 and cell[0] == '"' and cell[cell.size - 1] == '"'
+  if is_quoted { cell[1..cell.size - 1] } else { cell }
+}
+
+pub spec fn Layout.cell_of(self, row: [u8], column: Column) -> [u8] {
+  opaque
+  if @separator == " " { return row.word_list().get(column - 1) else [] }
+  without_quotes(cell_after(row, @separator[0], 0, column - 1).trim())
+}
+
 // Returns a cell without the spaces and quotes around it. One that the row lacks is empty.
 pub fn Layout.cell(self, row: Str, column: Column) -> Str {
+  claim result.bytes == @cell_of(row, column)
+
   if @separator == " " { return row.words().get(column - 1) else "" }
 
   var current = 1, start = 0, is_quoted = false
   for at, byte in row.bytes {
+    invariant start <= at and 1 <= current <= column
+    invariant cell_after(row, @separator[0], 0, column - 1)
+      == cell_after(row, @separator[0], start, column - current)
+    invariant if is_quoted {
+      row.bytes[at..].find('"') is some(length)
+        and cell_end(row, @separator[0], start) == cell_end(row, @separator[0], at + length + 1)
+    } else {
+      cell_end(row, @separator[0], start) == cell_end(row, @separator[0], at)
+    }
+
     // A quote that's never closed is just text, or it would hide the rest of the row.
     if byte == '"' { is_quoted = not is_quoted and row.bytes[at + 1..].has('"') }
     if byte != @separator[0] or is_quoted { continue }
@@ -62,5 +109,7 @@ pub fn Layout.cell(self, row: Str, column: Column) -> Str {
 }
 
 fn unquoted(cell: Str) -> Str {
+  claim result.bytes == without_quotes(cell.bytes.trim())
+
   cell.trim().strip_prefix(`"`)?.strip_suffix(`"`) else cell.trim()
 }

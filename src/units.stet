@@ -17,13 +17,31 @@ pub fn Unit.tick(self) -> Unit {
   if self is :cycles { :cycles } else { :ns }
 }
 
+// The text is a plain decimal, and that many of this unit are exactly `ticks`.
+pub spec fn Unit.spells(self, text: [u8], ticks: Int) -> Bool {
+  (whole, after_point) = text.cut('.')
+  fraction = after_point else []
+  scale = Int(10).power(fraction.size)
+  whole.size > 0
+    and (every byte in whole { byte.is_digit() })
+    and (every byte in fraction { byte.is_digit() })
+    and ticks * scale
+      == (value_of_digits(whole, 10) * scale + value_of_digits(fraction, 10))
+        * Int(10).power(@places)
+}
+
 // Reads a number such as 12 or 12.5. Returns none unless it's a whole number of ticks that fits.
 pub fn Unit.parse(self, text: Str) -> Time? {
+  claim if result is some(time) { @spells(text, time) }
+
   (whole, after_point) = text.cut('.')
   ticks = try (try whole.parse_digits(10)).checked_mul(Int(10).pow(@places))
   fraction = after_point else return ticks
   places = min(@places, fraction.size)
   if fraction.bytes[places..].any(digit => digit != '0') { return none }
+  proof zeros_scale(fraction, places)
+  proof power_of_sum(10, places, fraction.size - places)
+  proof power_of_sum(10, places, @places - places)
   if places == 0 { return ticks }
   ticks.checked_add((try fraction.bytes[..places].parse_digits(10)) * Int(10).pow(@places - places))
 }
@@ -38,4 +56,12 @@ pub fn Unit.show(self, ticks: Time) -> Text {
   }
 
   "{number} {@name}"
+}
+
+proof fn zeros_scale(digits: [u8], kept: Int) {
+  require 0 <= kept <= digits.size, every i in kept..digits.size { digits[i] == '0' }
+  claim value_of_digits(digits, 10)
+    == value_of_digits(digits[..kept], 10) * Int(10).power(digits.size - kept)
+
+  if kept < digits.size { zeros_scale(digits[..digits.size - 1], kept) }
 }
