@@ -20,22 +20,44 @@ pub data Layout is Json {
   comment: CommentMark = "#",
 }
 
-// Visits each row that holds a record, along with its number in the file, which counts from 1.
-pub fn Layout.each_row(self, source: Source, file: [u8], visit: fn(Size, Str) fails Rejection) {
-  // A serial log may have stray bytes. They matter only in a cell that's used, which is then
-  // refused.
+const byte_order_mark = "\u{feff}"
+
+pub spec fn rows_of(file: [u8]) -> List<List<u8>> {
   text = file.utf8_lossy()
-  var number: Size = 0
-  for row in text.trim_prefix("\u{feff}").split('\n') {
-    number += 1
+  (text.strip_prefix(byte_order_mark) else text).parts('\n')
+}
 
-    // If that's meant to end a row, the rows after it would pass for unused cells or a comment.
-    if row.trim().has('\r') {
-      fail Rejection { source, row: number, reason: "rows must end in LF or CR LF, not CR alone" }
-    }
+// A serial log may have stray bytes. They matter only in a cell that's used, which is then refused.
+pub fn text_of(file: [u8]) -> Text {
+  claim result.bytes.parts('\n') == rows_of(file)
 
-    if number > @skip_rows and not @is_comment(row) and not row.is_blank() { visit(number, row) }
+  text = file.utf8_lossy()
+  if text.strip_prefix(byte_order_mark) is some(rest) { rest } else { text }
+}
+
+spec fn is_blank(text: [u8]) -> Bool {
+  every char in utf8_chars(text) { is_blank_char(char) }
+}
+
+// The row isn't a header, a blank or a comment. `number` counts a file's rows from 1.
+pub spec fn Layout.holds_record(self, number: Int, row: [u8]) -> Bool {
+  opaque
+  is_comment = @comment != ""
+    and row.trim_start().starts_with(@comment)
+    and not (@separator == "\t" and is_blank(row.cut('\t').0))
+
+  number > @skip_rows and not is_blank(row) and not is_comment
+}
+
+pub fn Layout.is_record(self, source: Source, number: Size, row: Str) -> Bool {
+  claim if succeeds { result == @holds_record(number, row) }
+
+  // If that's meant to end a row, the rows after it would pass for unused cells or a comment.
+  if row.trim().has('\r') {
+    fail Rejection { source, row: number, reason: "rows must end in LF or CR LF, not CR alone" }
   }
+
+  number > @skip_rows and not @is_comment(row) and not row.is_blank()
 }
 
 // Where tabs separate cells, one at the start of a row is an empty cell, and not an indent.

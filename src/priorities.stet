@@ -1,6 +1,6 @@
 // Reads a priority table in a team's format, and the budget fields that come with it.
 import json { Json }
-import ./layout { Column, Layout }
+import ./layout { Column, Layout, text_of }
 import ./rejection { Rejection, quoted }
 import ./trace { Line }
 import ./units { Unit }
@@ -20,6 +20,12 @@ pub fn MostUrgent.convert(self, priority: Int) -> Int {
   }
 }
 
+// The text is how the team writes this `Line.priority`.
+pub spec fn MostUrgent.spells(self, text: [u8], priority: Int) -> Bool {
+  parsed_int(text) is some(number)
+    and number == if self is :smallest { -priority } else { priority }
+}
+
 pub fn MostUrgent.parse(self, text: Str) -> Int? { @convert(try i32.of(try text.to_int())) }
 
 pub data TableColumns { line: Column = 1, priority: Column = 2, budget: Column = 3 }
@@ -34,7 +40,10 @@ pub data TableFormat is Json {
 // Each of `budgets` is like "UART=12.5", and replaces that line's budget.
 pub fn TableFormat.read(self, file: [u8], budgets: [Text]) -> List<Line> {
   var lines = List<Line>()
-  @layout.each_row(:priorities, file, (number, row) => {
+  text = text_of(file)
+  for at, row in text.split('\n') {
+    number = at + 1
+    if not @layout.is_record(:priorities, number, row) { continue }
     line = @read_line(number, row)
     if lines.size == max_lines { fail bad_row(number, "there are over {max_lines} lines") }
     if lines.any(other => other.name == line.name) {
@@ -42,7 +51,7 @@ pub fn TableFormat.read(self, file: [u8], budgets: [Text]) -> List<Line> {
     }
 
     lines.push(line)
-  })
+  }
 
   if lines.is_empty() {
     fail Rejection { source: :priorities, reason: "it lists no lines" }

@@ -1,6 +1,6 @@
 // Reads a trace file in a team's format.
 import json { Json }
-import ./layout { Column, Layout }
+import ./layout { Column, Layout, rows_of, text_of }
 import ./priorities { MostUrgent }
 import ./rejection { Rejection, quoted }
 import ./trace { Action, Event, Line, Trace }
@@ -37,24 +37,127 @@ pub data TraceFormat is Json {
 // What's wrong with a row, before it's known which event that is.
 data BadEvent { reason: Text }
 
+// The row is a record, and its word isn't one that the team ignores.
+spec fn TraceFormat.holds_event(self, number: Int, row: [u8]) -> Bool {
+  @layout.holds_record(number, row)
+    and every word in @words.ignored { word != @layout.cell_of(row, @columns.event) }
+}
+
+spec fn TraceFormat.says_line(self, row: [u8], line: Int, lines: [Line]) -> Bool {
+  0 <= line < lines.size and lines[line].name == @layout.cell_of(row, @columns.line)
+}
+
+spec fn TraceFormat.says_level(self, row: [u8], level: Int?, most_urgent: MostUrgent) -> Bool {
+  column = @columns.level else return level is none
+  cell = @layout.cell_of(row, column)
+  if level is some(priority) { most_urgent.spells(cell, priority) } else { cell.size == 0 }
+}
+
+spec fn TraceFormat.says(
+  self,
+  row: [u8],
+  action: Action,
+  lines: [Line],
+  most_urgent: MostUrgent,
+) -> Bool {
+  word = @layout.cell_of(row, @columns.event)
+  match action {
+    :raise(line) => word == @words.raise and @says_line(row, line, lines)
+    :enter(line) => word == @words.enter and @says_line(row, line, lines)
+    :exit(line) => word == @words.exit and @says_line(row, line, lines)
+    :mask(level) => word == @words.mask and @says_level(row, level, most_urgent)
+    :unmask => word == @words.unmask
+  }
+}
+
+// The event is what its row says.
+spec fn TraceFormat.is_in(
+  self,
+  rows: [List<u8>],
+  event: Event,
+  lines: [Line],
+  most_urgent: MostUrgent,
+) -> Bool {
+  opaque
+  1 <= event.row <= rows.size
+    and @holds_event(event.row, rows[event.row - 1])
+    and @unit.spells(@layout.cell_of(rows[event.row - 1], @columns.time), event.time)
+    and @says(rows[event.row - 1], event.action, lines, most_urgent)
+}
+
+// No event is dropped, made up, misread, repeated or moved.
+pub spec fn TraceFormat.records(
+  self,
+  rows: [List<u8>],
+  trace: Trace,
+  most_urgent: MostUrgent,
+) -> Bool {
+  (every event in trace.events { @is_in(rows, event, trace.lines, most_urgent) })
+    and (every at, row in rows {
+      if @holds_event(at + 1, row) {
+        any event in trace.events { event.row == at + 1 }
+      }
+    })
+    and every j in 0..trace.events.size {
+      every i in 0..j { trace.events[i].row < trace.events[j].row }
+    }
+}
+
 // `lines` and `most_urgent` come from the priority table.
 pub fn TraceFormat.read(self, file: [u8], lines: [Line], most_urgent: MostUrgent) -> Trace {
-  var recorded = Trace(copy lines), positions = Map<Text, Size>()
-  for position, line in lines { positions[line.name] = position }
+  spec rows = rows_of(file)
+  claim if succeeds {
+    result.lines == lines and @records(rows, result, most_urgent)
+  }
 
-  @layout.each_row(:trace, file, (number, row) => {
+  var recorded = Trace(copy lines), positions = Map<Text, Size>()
+  for position, line in lines {
+    invariant every name, at in positions { at < lines.size and lines[at].name == name }
+
+    positions[line.name] = position
+  }
+
+  text = text_of(file)
+  for at, row in text.split('\n') {
+    invariant at <= rows.size and _rest.remaining() == rows[at..]
+    invariant recorded.lines == lines
+    invariant every event in recorded.events {
+      event.row <= at and @is_in(rows, event, lines, most_urgent)
+    }
+
+    invariant every done in 0..at {
+      if @holds_event(done + 1, rows[done]) {
+        any event in recorded.events { event.row == done + 1 }
+      }
+    }
+
+    invariant every j in 0..recorded.events.size {
+      every i in 0..j { recorded.events[i].row < recorded.events[j].row }
+    }
+
+    number = at + 1
+    prove row.bytes == rows[at]
+    if not @layout.is_record(:trace, number, row) { continue }
+
     {
-      action = @read_action(row, positions, most_urgent) else return
+      action = @read_action(row, positions, most_urgent) else {
+        prove not @holds_event(number, row)
+        continue
+      }
+
+      prove @says(row, action, lines, most_urgent)
+      prove @holds_event(number, row)
       time_cell = @layout.cell(row, @columns.time)
       time = @unit.parse(time_cell)
         else fail BadEvent { reason: "{quoted(time_cell)} isn't a time in {@unit}" }
+      prove @is_in(rows, Event { time, action, row: number }, lines, most_urgent)
       if not recorded.add(Event { time, action, row: number }) {
         fail BadEvent { reason: "it's earlier than the event before it" }
       }
     } catch BadEvent { reason } {
       fail Rejection { source: :trace, row: number, event_index: recorded.events.size, reason }
     }
-  })
+  }
 
   // An empty trace would pass every budget, and is more likely a capture that failed.
   if recorded.events.is_empty() {

@@ -33,6 +33,7 @@ pub fn Trace.new(take lines: List<Line>) -> Trace { Trace { lines } }
 // Returns false, and adds nothing, if the event is earlier than the last one.
 pub fn Trace.add(edit self, event: Event) -> Bool {
   require if event.action.line() is some(line) { line < @lines.size }
+  claim @lines == old @lines and @events == if result { old @events + [event] } else { old @events }
 
   if @events.last() is some(last) and event.time < last.time { return false }
   @events.push(event)
