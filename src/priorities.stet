@@ -1,6 +1,6 @@
 // Reads a priority table in a team's format, and the budget fields that come with it.
 import json { Json }
-import ./layout { Column, Layout, text_of }
+import ./layout { Column, Layout, rows_of, text_of }
 import ./rejection { Rejection, quoted }
 import ./trace { Line }
 import ./units { Unit }
@@ -37,12 +37,78 @@ pub data TableFormat is Json {
   most_urgent: MostUrgent = :largest,
 }
 
+spec fn TableFormat.says(self, row: [u8], line: Line) -> Bool {
+  line.name == @layout.cell_of(row, @columns.line)
+    and @most_urgent.spells(@layout.cell_of(row, @columns.priority), line.priority)
+    and @unit.spells(@layout.cell_of(row, @columns.budget), line.budget)
+}
+
+spec fn TableFormat.is_in(self, rows: [List<u8>], line: Line) -> Bool {
+  any at, row in rows { @layout.holds_record(at + 1, row) and @says(row, line) }
+}
+
+pub spec fn have_distinct_names(lines: [Line]) -> Bool {
+  every j in 0..lines.size {
+    every i in 0..j { lines[i].name != lines[j].name }
+  }
+}
+
+// Each line is what one of the rows says, and each row that holds a record has a line.
+spec fn TableFormat.lists(self, rows: [List<u8>], lines: [Line]) -> Bool {
+  (every line in lines { @is_in(rows, line) }) and every at, row in rows {
+    if @layout.holds_record(at + 1, row) {
+      any line in lines { @says(row, line) }
+    }
+  }
+}
+
+spec fn is_for(field: [u8], name: [u8]) -> Bool { field.cut_last('=').0.trim() == name }
+
+// The line is as it was listed, but has the budget of the field that names it, if there is one.
+spec fn TableFormat.is_amended(self, line: Line, listed: Line, budgets: [Text]) -> Bool {
+  line.name == listed.name
+    and line.priority == listed.priority
+    and (line.budget == listed.budget or any field in budgets { is_for(field, line.name) })
+    and every field in budgets {
+      if is_for(field, line.name) {
+        field.bytes.cut_last('=').1 is some(value) and @unit.spells(value.trim(), line.budget)
+      }
+    }
+}
+
 // Each of `budgets` is like "UART=12.5", and replaces that line's budget.
 pub fn TableFormat.read(self, file: [u8], budgets: [Text]) -> List<Line> {
+  claim if succeeds { have_distinct_names(result) }
+  claim if succeeds {
+    any listed: List<Line> {
+      @lists(rows_of(file), listed)
+        and result.size == listed.size
+        and every at, line in result { @is_amended(line, listed[at], budgets) }
+    }
+  }
+
+  var lines = @read_lines(file)
+  @replace_budgets(edit lines, budgets)
+  lines
+}
+
+fn TableFormat.read_lines(self, file: [u8]) -> List<Line> {
+  spec rows = rows_of(file)
+  claim if succeeds { @lists(rows, result) and have_distinct_names(result) }
+
   var lines = List<Line>()
   text = text_of(file)
   for at, row in text.split('\n') {
+    invariant at <= rows.size and _rest.remaining() == rows[at..]
+    invariant have_distinct_names(lines) and every line in lines { @is_in(rows, line) }
+    invariant every done in 0..at {
+      if @layout.holds_record(done + 1, rows[done]) {
+        any line in lines { @says(rows[done], line) }
+      }
+    }
+
     number = at + 1
+    prove row.bytes == rows[at]
     if not @layout.is_record(:priorities, number, row) { continue }
     line = @read_line(number, row)
     if lines.size == max_lines { fail bad_row(number, "there are over {max_lines} lines") }
@@ -57,11 +123,12 @@ pub fn TableFormat.read(self, file: [u8], budgets: [Text]) -> List<Line> {
     fail Rejection { source: :priorities, reason: "it lists no lines" }
   }
 
-  @replace_budgets(edit lines, budgets)
   lines
 }
 
 fn TableFormat.read_line(self, number: Size, row: Str) -> Line {
+  claim if succeeds { @says(row, result) }
+
   name = @layout.cell(row, @columns.line)
   if not 1 <= name.size <= max_name_bytes {
     fail bad_row(number, "a line's name must have 1 to {max_name_bytes} bytes")
@@ -82,8 +149,21 @@ fn TableFormat.read_line(self, number: Size, row: Str) -> Line {
 }
 
 fn TableFormat.replace_budgets(self, edit lines: List<Line>, budgets: [Text]) {
+  proved require have_distinct_names(lines)
+  claim lines.size == (old lines).size
+  claim if succeeds {
+    every at, line in lines { @is_amended(line, (old lines)[at], budgets) }
+  }
+
   var replaced = Set<Size>()
-  for field in budgets {
+  for done, field in budgets {
+    invariant every at, line in lines { @is_amended(line, (old lines)[at], budgets[..done]) }
+    invariant every at, line in lines {
+      every i in 0..done {
+        if is_for(budgets[i], line.name) { replaced.has(at) }
+      }
+    }
+
     (name, value) = field.cut_last('=')
     budget = @unit.parse(value?.trim() else "")
       else fail bad_budget("{quoted(field)} isn't LINE=BUDGET, with a budget in {@unit}")
