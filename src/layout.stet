@@ -35,6 +35,8 @@ pub fn text_of(file: [u8]) -> Text {
   if text.strip_prefix(byte_order_mark) is some(rest) { rest } else { text }
 }
 
+const whitespace = ascii_set(" \t\n\r\u{c}")
+
 spec fn is_blank(text: [u8]) -> Bool {
   every char in utf8_chars(text) { is_blank_char(char) }
 }
@@ -43,7 +45,7 @@ spec fn is_blank(text: [u8]) -> Bool {
 pub spec fn Layout.holds_record(self, number: Int, row: [u8]) -> Bool {
   opaque
   is_comment = @comment != ""
-    and row.trim_start().starts_with(@comment)
+    and row.trim_start_chars(whitespace).starts_with(@comment)
     and not (@separator == "\t" and is_blank(row.cut('\t').0))
 
   number > @skip_rows and not is_blank(row) and not is_comment

@@ -38,7 +38,7 @@ pub data TraceFormat is Json {
 data BadEvent { reason: Text }
 
 // The row is a record, and its word isn't one that the team ignores.
-spec fn TraceFormat.holds_event(self, number: Int, row: [u8]) -> Bool {
+pub spec fn TraceFormat.holds_event(self, number: Int, row: [u8]) -> Bool {
   @layout.holds_record(number, row)
     and every word in @words.ignored { word != @layout.cell_of(row, @columns.event) }
 }

@@ -1,10 +1,13 @@
 // Audits a team's files. The report is saved and sent as it is, with names in place of positions.
+part harm
+
 import json { Json }
 import ./findings {
   CostlyWindow, LineFindings, costs_to, count_delaying, delayed_line, is_first_largest,
   no_gap_exceeds, total_costs,
 }
 import ./formats { Format }
+import ./layout { rows_of }
 import ./masks { Window }
 import ./nesting { UnmatchedExit, is_unmatched_exit, times_preempted }
 import ./priorities { MostUrgent }
@@ -53,6 +56,22 @@ pub WindowReport is Json { writes_null = true }
 pub WorstWait is Json { writes_null = true }
 
 pub fn of_files(format: Format, trace_file: [u8], table_file: [u8], budgets: [Text]) -> Report {
+  // So the claims of the two readers and of `of_trace` are about these files and this report.
+  spec order = format.priorities.most_urgent
+  claim if succeeds {
+    format.priorities.read(table_file, budgets) returns table
+      and format.trace.read(trace_file, table, order) returns trace
+      and result == of_trace(trace, format.trace.unit.tick(), order)
+  }
+
+  claim if format.priorities.read(table_file, budgets) returns table
+      and format.trace.read(trace_file, table, order) returns trace {
+    (if of_trace(trace, format.trace.unit.tick(), order) succeeds { succeeds })
+      and if of_trace(trace, format.trace.unit.tick(), order) fails why {
+        fails sent and sent == why
+      }
+  }
+
   lines = format.priorities.read(table_file, budgets)
   most_urgent = format.priorities.most_urgent
   of_trace(format.trace.read(trace_file, lines, most_urgent), format.trace.unit.tick(), most_urgent)

@@ -65,3 +65,8 @@ proof fn zeros_scale(digits: [u8], kept: Int) {
 
   if kept < digits.size { zeros_scale(digits[..digits.size - 1], kept) }
 }
+
+pub proof fn spells_one_time(unit: Unit, text: [u8], time: Int, other: Int) {
+  require unit.spells(text, time), unit.spells(text, other)
+  claim time == other
+}

@@ -1,0 +1,83 @@
+// What an engineer must never be told, stated of the rows of the file that they uploaded.
+part of report
+
+// The row at `at` is an event with this word, about this line.
+spec fn row_says(format: Format, rows: [List<u8>], at: Int, word: [u8], name: [u8]) -> Bool {
+  0 <= at < rows.size
+    and format.trace.holds_event(at + 1, rows[at])
+    and format.trace.layout.cell_of(rows[at], format.trace.columns.event) == word
+    and format.trace.layout.cell_of(rows[at], format.trace.columns.line) == name
+}
+
+spec fn row_is_at(format: Format, rows: [List<u8>], at: Int, time: Int) -> Bool {
+  0 <= at < rows.size
+    and format.trace.holds_event(at + 1, rows[at])
+    and format.trace.unit.spells(
+      format.trace.layout.cell_of(rows[at], format.trace.columns.time),
+      time,
+    )
+}
+
+// One row raises a line at `start`. A later one is any event at `end`, such as the line's entry,
+// and no row between them enters the line. Then the report has that line, with a latency at least
+// that long, and flags it if that's over its budget.
+pub proof fn no_wait_in_the_file_is_missed(
+  format: Format,
+  trace_file: [u8],
+  table_file: [u8],
+  budgets: [Text],
+  name: Text,
+  raised: Size,
+  start: Time,
+  later: Size,
+  end: Time,
+) {
+  spec rows = rows_of(trace_file)
+
+  require raised < later, row_says(format, rows, raised, format.trace.words.raise, name)
+  require row_is_at(format, rows, raised, start), row_is_at(format, rows, later, end)
+  require every at in raised..later {
+    not row_says(format, rows, at, format.trace.words.enter, name)
+  }
+
+  claim if of_files(format, trace_file, table_file, budgets) returns report {
+    any line in report.lines {
+      line.name == name
+        and line.worst is some(worst)
+        and worst.latency >= end - start
+        and (line.is_over_budget or end - start <= line.budget)
+    }
+  }
+
+  if of_files(format, trace_file, table_file, budgets) returns report
+      and format.priorities.read(table_file, budgets) returns table
+      and format.trace.read(trace_file, table, format.priorities.most_urgent) returns trace {
+    prove format.trace.records(rows, trace, format.priorities.most_urgent)
+    if trace.events.find_where(event => event.row == raised + 1) is some(first)
+        and trace.events.find_where(event => event.row == later + 1) is some(last) {
+      prove first < last
+      (layout, column) = (format.trace.layout, format.trace.columns.time)
+      units.spells_one_time(
+        format.trace.unit,
+        layout.cell_of(rows[raised], column),
+        trace.events[first].time,
+        start,
+      )
+      units.spells_one_time(
+        format.trace.unit,
+        layout.cell_of(rows[later], column),
+        trace.events[last].time,
+        end,
+      )
+      prove trace.events[first].time == start
+      prove trace.events[last].time == end
+      prove trace.events[first].action is :raise(_)
+      if trace.events[first].action is :raise(line) {
+        prove trace.lines[line].name == name
+        prove every i in first..last { not is_entry(trace, line, i) }
+        prove stays_pending(trace, line, first, last)
+        prove is_true_of(trace, line, report.lines[line])
+      }
+    }
+  }
+}
