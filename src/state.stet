@@ -119,7 +119,9 @@ pub State is saved_state.Stored {
       none => engineer == tx.user_id
     })
 
-    tx.guard_rule("only a teammate takes an engineer's seat away", only_own_seats)
+    kept_only_own_seats =
+      tx.keeps_rule("only a teammate takes an engineer's seat away", only_own_seats)
+    proved require kept_only_own_seats
 
     was_invited = seats.all_new_values(
       before.seats,
@@ -131,11 +133,13 @@ pub State is saved_state.Stored {
       },
     )
 
+    // This one isn't proved, since a proof doesn't know that a new team's id is unused.
     tx.guard_rule("joining a team uses up one of its invitations", was_invited)
 
     by_engineer =
       invitations.all_new_values(before.invitations, it => it.team, team => own_team == team)
-    tx.guard_rule("only its engineers invite people to a team", by_engineer)
+    kept_by_engineer = tx.keeps_rule("only its engineers invite people to a team", by_engineer)
+    proved require kept_by_engineer
 
     invitation_count = own_team.map(team => invitations.count_by(it => it.team, team)) else 0
     tx.guard_rule(
@@ -148,13 +152,16 @@ pub State is saved_state.Stored {
       own_team == team and (new_row is none or new_row?.owner == team)
     })
 
-    tx.guard_rule("only its team changes a format", only_own_format)
+    kept_only_own_format = tx.keeps_rule("only its team changes a format", only_own_format)
+    proved require kept_only_own_format
 
     only_own_audits = audits.all_changes(before.audits, ((team, _), old_row, new_row) => {
       own_team == team and (new_row is none or old_row is none and new_row?.owner == team)
     })
 
-    tx.guard_rule("only its team adds or removes an audit, and nobody edits one", only_own_audits)
+    kept_only_own_audits =
+      tx.keeps_rule("only its team adds or removes an audit, and nobody edits one", only_own_audits)
+    proved require kept_only_own_audits
 
     // A job's change has no user.
     set_once = outcomes.all_changes(before.outcomes, (key, old_row, new_row) => match new_row {
@@ -162,11 +169,13 @@ pub State is saved_state.Stored {
       none => not audits.has(key)
     })
 
-    tx.guard_rule("only the queue sets an outcome, and it never changes", set_once)
+    kept_set_once = tx.keeps_rule("only the queue sets an outcome, and it never changes", set_once)
+    proved require kept_set_once
 
     none_left =
       audits.all_changes(before.audits, (key, _, _) => audits.has(key) or not outcomes.has(key))
-    tx.guard_rule("an outcome is deleted with its audit", none_left)
+    kept_none_left = tx.keeps_rule("an outcome is deleted with its audit", none_left)
+    proved require kept_none_left
 
     audit_count = own_team.map(team => audits.count_under(team)) else 0
     tx.guard_rule(
