@@ -8,7 +8,7 @@ import ./audit_pages
 import ./pages
 import ./rejection { Rejection }
 import ./report { Report }
-import ./state { Audit, Outcome, database }
+import ./state { Audit, Outcome, State, database }
 
 pub fn add_routes(edit router: http.Router<Text>) {
   router.read("GET /", (_: Anyone) => http.redirect("/audits"))
@@ -68,20 +68,20 @@ Details is Json { writes_null = true }
 
 fn show(caller: SignedIn<Text>, request: Request, id: Str) -> Response {
   is_browser = pages.is_browser(request)
-  response = database.read(request, state => {
-    viewer = access.viewer_for(state, caller)
-    (audit, outcome) = (viewer.audit(state, id), viewer.outcome(state, id))
-    details = Details {
-      summary: format.Flat(summary_of(id, audit, outcome)),
-      report: if outcome is some(:done(report)) { report } else { none },
-      rejection: if outcome is some(:rejected(rejection)) { rejection } else { none },
-    }
+  database.read(request, state => results(state, caller, id, is_browser)).header("vary", "accept")
+}
 
-    if not is_browser { return http.json_of(200, details) }
-    audit_pages.results(details, audit.format.priorities.unit)
-  })
+pub fn results(state: State, caller: SignedIn<Text>, id: Str, is_browser: Bool) -> Response {
+  viewer = access.viewer_for(state, caller)
+  (audit, outcome) = (viewer.audit(state, id), viewer.outcome(state, id))
+  details = Details {
+    summary: format.Flat(summary_of(id, audit, outcome)),
+    report: if outcome is some(:done(report)) { report } else { none },
+    rejection: if outcome is some(:rejected(rejection)) { rejection } else { none },
+  }
 
-  response.header("vary", "accept")
+  if not is_browser { return http.json_of(200, details) }
+  audit_pages.results(details, audit.format.priorities.unit)
 }
 
 fn delete(caller: SignedIn<Text>, request: Request, id: Str) -> Response {

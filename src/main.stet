@@ -14,6 +14,7 @@ import ./accounts
 import ./audits
 import ./live
 import ./pages
+import ./privacy
 import ./queue
 import ./spool
 import ./state { database }
