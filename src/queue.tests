@@ -1,6 +1,6 @@
 import system { FakeDisk }
 import server/scenarios {
-  TestClient, power_loss, set_disk_fault, start, stored_rows, wait, write_file,
+  TestClient, becomes_true, power_loss, set_disk_fault, start, stored_rows, wait, write_file,
 }
 import ./main
 import ./scenes { ended, example_table, send_files, sign_up }
@@ -106,5 +106,30 @@ test "an audit whose files are lost ends as failed" {
     expect ann.get("/audits/{id}").text_at("status") == "queued"
     wait(2h)
     expect ann.get("/audits/{id}").text_at("status") == "failed"
+  })
+}
+
+fn count_queued(team: TestClient) -> Int { team.get("/audits").body.count(`"status":"queued"`) }
+
+test "a third team waits for a turn, and not for the two backlogs ahead of it" {
+  scenarios.run(main.main, () => {
+    (ann, bo, cy) = (sign_up("ann"), sign_up("bo"), sign_up("cy"))
+    set_disk_fault(:slow(10ms))  // so that each audit takes time
+    _ = tasks.map_index(100, i => send_files(if i < 50 { ann } else { bo }))
+
+    // Having had one turn doesn't cost Cy the next.
+    for _ in 0..2 {
+      _ = send_files(cy)
+      before = [count_queued(ann), count_queued(bo)]
+      while count_queued(cy) > 0 { wait(1ms) }
+
+      // Each backlog may finish the audit that it's running, and one that was already in line.
+      after = [count_queued(ann), count_queued(bo)]
+      expect [0, 1].all(i => before[i] >= 10 and before[i] - after[i] <= 2)
+      expect (after[0] - after[1]).abs() <= 2
+    }
+
+    expect becomes_true(1m, () => count_queued(ann) + count_queued(bo) == 0)
+    expect [ann, bo].all(team => team.get("/audits").body.count(`"over_budget":1`) == 50)
   })
 }

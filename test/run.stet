@@ -81,9 +81,9 @@ fn largest_trace() -> Text {
 }
 
 // Every line is pending through every window, which is the most work for a trace's size.
-fn slow_trace() -> Text {
+fn slow_trace(windows: Size) -> Text {
   var trace = List.filled_by(line_count, line => "0,raise,L{line}\n").join("")
-  for time in 0..100_000 { trace.add("{time},mask,{98 + time % 2}\n") }
+  for time in 0..windows { trace.add("{time},mask,{98 + time % 2}\n") }
   trace
 }
 
@@ -101,12 +101,25 @@ fn check_largest(ann: Engineer, id: Str, trace: Str) {
 }
 
 fn check_turns(ann: Engineer, bo: Engineer) {
-  slow = slow_trace()
+  slow = slow_trace(100_000)
   backlog = List.filled_by(20, _ => ann.upload(slow))
   _ = bo.ended(bo.upload("1,raise,L0"))
   if backlog.count(id => ann.audit(id).at("status").text() == "queued") < 10 {
     panic("one team's backlog held up another team")
   }
+}
+
+// Each of Cy's audits takes seconds, and Bo's takes milliseconds if there's a worker for it.
+fn check_free_worker(cy: Engineer, bo: Engineer) {
+  slow = slow_trace(1_000_000)
+  ids = List.filled_by(2, _ => cy.upload(slow))
+  _ = bo.ended(bo.upload("1,raise,L0"))
+  if ids.any(id => cy.audit(id).at("status").text() != "queued") {
+    panic("one team had both workers")
+  }
+
+  _ = reply(cy.send("DELETE", "/audits/{ids[1]}"))
+  _ = cy.ended(ids[0])
 }
 
 fn main() {
@@ -116,6 +129,7 @@ fn main() {
   _ = exec.stop(server, :kill, 0s)
   server = start()
   check_largest(ann, id, trace)
+  check_free_worker(sign_up("cy"), bo)
   check_turns(ann, bo)
   if exec.stop(server, :term, 20s) is not :exited(0) { panic("the server didn't stop cleanly") }
 }
