@@ -3,7 +3,7 @@ import server/scenarios {
   TestClient, becomes_true, power_loss, set_disk_fault, start, stored_rows, wait, write_file,
 }
 import ./main
-import ./scenes { ended, example_table, send_files, sign_up }
+import ./scenes { ended, example_table, in_browser, send_files, sign_up }
 
 with scenarios
 
@@ -79,16 +79,59 @@ fn queue_and_restart(client: TestClient, while_down: nonblocking fn(edit FakeDis
   id
 }
 
+// Returns an audit's id and a path. It stays queued until its table is put back there.
+fn queue_and_hold(client: TestClient) -> (Text, Text) {
+  var hidden = Text()
+  id = queue_and_restart(client, disk => {
+    hidden = disk.files.keys().first_where(path => path.ends_with(".priorities"))
+      else panic("it's spooled")
+    _ = disk.files.swap_remove(hidden)
+  })
+
+  (id, hidden)
+}
+
+test "a queued audit keeps the format that its team had when it was uploaded" {
+  scenarios.run(main.main, () => {
+    ann = sign_up("ann")
+    expect ann.put("/team/format", `{"priorities":{"unit":"ms"}}`).status() == 200
+    (id, hidden) = queue_and_hold(ann)
+
+    // The same files can be read in this format, but mean something else.
+    later = `{"trace":{"unit":"s"},"priorities":{"unit":"ns","most_urgent":"smallest"}}`
+    expect ann.put("/team/format", later).status() == 200
+    expect ann.get("/audits/{id}").text_at("status") == "queued"
+    write_file(hidden, example_table)
+
+    audit = ended(ann, id)
+    expect audit.int_at("report.lines.0.worst.latency") == 6_750
+    expect audit.int_at("report.lines.0.budget") == 4_000_000
+    expect audit.int_at("report.lines.2.preemptions") == 2
+    expect in_browser(ann).get("/audits/{id}").contains("<td>4 ms</td>")
+
+    next = ended(ann, send_files(ann).text_at("id"))
+    expect next.int_at("report.lines.0.worst.latency") == 6_750_000_000
+    expect next.int_at("report.lines.0.budget") == 4
+  })
+}
+
+test "a result is the same after a new format and a power loss" {
+  scenarios.run(main.main, () => {
+    ann = sign_up("ann")
+    id = send_files(ann).text_at("id")
+    first = ended(ann, id).body
+    expect ann.put("/team/format", `{"trace":{"unit":"s"}}`).status() == 200
+    power_loss()
+    start([])
+    wait(5m)
+    expect ann.get("/audits/{id}").body == first
+  })
+}
+
 test "an audit that can't be read for a while keeps its files, and is tried again" {
   scenarios.run(main.main, () => {
     ann = sign_up("ann")
-    var hidden = Text()
-    id = queue_and_restart(ann, disk => {
-      hidden = disk.files.keys().first_where(path => path.ends_with(".priorities"))
-        else panic("it's spooled")
-      _ = disk.files.swap_remove(hidden)
-    })
-
+    (id, hidden) = queue_and_hold(ann)
     wait(10m)
     expect ann.get("/audits/{id}").text_at("status") == "queued"
     write_file(hidden, example_table)
