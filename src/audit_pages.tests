@@ -23,6 +23,77 @@ test "the results page flags just the lines that are over budget" {
   })
 }
 
+// The words that some markup shows, with a bar after each cell and small print in parentheses.
+fn words_in(markup: Str) -> Text {
+  marked = markup
+    .replace("</td>", " | ")
+    .replace("</th>", " | ")
+    .replace("<small>", " (")
+    .replace("</small>", ")")
+
+  marked.split('<').map(part => part.cut('>').1 else part).join("").words().list().join(" ")
+}
+
+fn table_in(page: Str) -> List<Text> {
+  rows = page.cut_text("</table>").0.split_text("<tr").list()
+  rows[1..].map(row => words_in("<tr{row}"))
+}
+
+// Its figures were worked out by hand, and differ so that none can pass for another.
+const busy_trace = """
+  1,raise,LOW
+  2,mask
+  4,unmask
+  5,mask,6
+  6,raise,HIGH
+  10,raise,STARVED
+  12.5,unmask
+  13,enter,LOW
+  14,enter,HIGH
+  15,exit,HIGH
+  16,enter,HIGH
+  17,exit,HIGH
+  18,enter,HIGH
+  19,mask,0
+  21,unmask
+  """
+
+test "the results page shows each of a line's figures under its heading" {
+  scenarios.run(main.main, () => {
+    ann = in_browser(sign_up("ann"))
+    page = results_of(ann, busy_trace, "LOW,4,30\nHIGH,7,7.25\nSTARVED,5,11\nIDLE,-8,9")
+    expect table_in(page) == [
+      "Line | Priority | Worst latency | Budget | Preempted | Masked windows | Costliest window |",
+      "LOW | 4 | 12 us (from event 0 (row 1) to event 7 (row 8)) | 30 us | 3 | 2 (9.5 us in all) | "
+        + "7.5 us (from event 3 (row 4) to event 6 (row 7)) |",
+      "HIGH over budget | 7 | 8 us (from event 4 (row 5) to event 8 (row 9)) | 7.25 us | 0 | "
+        + "0 (0 us in all) | none |",
+      "STARVED | 5 | at least 11 us (from event 5 (row 6) to the end of the trace) | 11 us | 0 | "
+        + "1 (2.5 us in all) | 2.5 us (from event 3 (row 4) to event 6 (row 7)) |",
+      "IDLE | -8 | never raised | 9 us | 0 | 0 (0 us in all) | none |",
+    ]
+
+    expect words_in(page).contains("Of 3 masked windows in 15 events, 2 delayed an interrupt.")
+    expect words_in(page).contains("It lasted 7.5 us, and delayed interrupts by 10 us in all.")
+  })
+}
+
+test "an audit is only called clear if it was run, and no line is over budget" {
+  scenarios.run(main.main, () => {
+    ann = in_browser(sign_up("ann"))
+    (trace, verdict) = each(
+      ("0,raise,A\n5,enter,A", "No line is over budget"),
+      ("0,raise,A\n0,raise,B\n5.001,enter,A", "2 lines are over budget"),
+      ("0,exit,A", "Rejected"),
+    )
+
+    for page in [results_of(ann, trace, "A,1,5\nB,1,5"), ann.get("/audits").body] {
+      expect page.contains(">{verdict}<")
+      expect page.contains("class='good'") == (verdict == "No line is over budget")
+    }
+  })
+}
+
 test "the results page explains a rejection, a starved line and a conflict" {
   scenarios.run(main.main, () => {
     ann = in_browser(sign_up("ann"))

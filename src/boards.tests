@@ -61,3 +61,11 @@ pub fn random_steps(edit rng: random.Rng, count: Size) -> List<Step> {
 
   steps
 }
+
+// Times may need all of a unit's places, and more digits than a float has.
+pub fn any_board(edit rng: random.Rng) -> Board {
+  most_urgent: MostUrgent = if rng.chance(0.5) { :largest } else { :smallest }
+  tick = [1, 250, 1_000, 1_000_000_007][rng.below(4)]
+  start = [0, 999_999_990, 1_798_761_600_000_000_001][rng.below(3)]
+  board_of(random_steps(edit rng, rng.between(1, 60)), most_urgent, tick, start)
+}

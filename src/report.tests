@@ -1,5 +1,5 @@
 import random
-import ./boards { Board, Step, board_of, random_steps }
+import ./boards { Board, Step, any_board, board_of, random_steps }
 import ./model
 import ./priorities { TableFormat }
 import ./recording { TraceFormat }
@@ -86,14 +86,6 @@ test "the report agrees with the model on a long trace" (seed: u64, most_urgent:
   var rng = random.new(seed)
   board = board_of(random_steps(edit rng, 300), most_urgent)
   expect audit(board) == model.report_of(board)
-}
-
-// Times may need all of a unit's places, and more digits than a float has.
-fn any_board(edit rng: random.Rng) -> Board {
-  most_urgent: MostUrgent = if rng.chance(0.5) { :largest } else { :smallest }
-  tick = [1, 250, 1_000, 1_000_000_007][rng.below(4)]
-  start = [0, 999_999_990, 1_798_761_600_000_000_001][rng.below(3)]
-  board_of(random_steps(edit rng, rng.between(1, 60)), most_urgent, tick, start)
 }
 
 fn Files.audit(self) -> Report { of_files(@format, @trace, @table, @budgets) }
