@@ -58,6 +58,8 @@
   hour, and then ends as `failed`.
 - A queued audit's files have a second copy in DATA/spool, which goes within a few minutes of its end
   or its deletion. An audit that's restored from a backup without that copy ends as `failed`.
+- A queued audit's page reloads as soon as the audit ends. If it has lost its event stream, or the
+  audit is deleted, it notices within 15 seconds of being able to reach the server.
 
 **Teams**
 - An engineer is in one team, and all of its engineers have the same rights.

@@ -23,10 +23,17 @@ fn watch(caller: SignedIn<Text>, edit out: http.Stream, request: Request, id: St
 
 // Only a queued audit's page has this. It asks at the first event too, since the audit may have
 // ended before the stream opened. Reloading without asking would loop.
+//
+// A browser gives up on a stream that's refused, as by a gateway during a restart, so the page also
+// asks on a timer.
 const script: Literal = """
-  const events = new EventSource(location.pathname + "/events");
-  events.addEventListener("changed", async () => \{
-    const reply = await fetch(location.pathname, \{headers: \{accept: "application/json"}});
+  async function check() \{
+    const headers = \{accept: "application/json"};
+    const reply = await fetch(location.pathname, \{headers}).catch(() => null);
+    if (!reply || reply.status === 429 || reply.status >= 500) return;
     if (!reply.ok || (await reply.json()).status !== "queued") location.reload();
-  });
+  }
+  const events = new EventSource(location.pathname + "/events");
+  events.addEventListener("changed", check);
+  setInterval(check, 15000);
   """
