@@ -28,11 +28,21 @@ pub spec fn rows_of(file: [u8]) -> List<List<u8>> {
 }
 
 // A serial log may have stray bytes. They matter only in a cell that's used, which is then refused.
-pub fn text_of(file: [u8]) -> Text {
-  claim result.bytes.parts('\n') == rows_of(file)
+pub fn text_of(source: Source, file: [u8]) -> Text {
+  claim if succeeds { result.bytes.parts('\n') == rows_of(file) }
 
   text = file.utf8_lossy()
+  if text.has('\r') { refuse_lone_cr(source, text) }
   if text.strip_prefix(byte_order_mark) is some(rest) { rest } else { text }
+}
+
+// If a CR is meant to end a row, the rows after it would pass for unused cells or a comment.
+fn refuse_lone_cr(source: Source, text: Str) {
+  for at, row in text.split('\n') {
+    if row.trim().has('\r') {
+      fail Rejection { source, row: at + 1, reason: "rows must end in LF or CR LF, not CR alone" }
+    }
+  }
 }
 
 const whitespace = ascii_set(" \t\n\r\u{c}")
@@ -51,21 +61,16 @@ pub spec fn Layout.holds_record(self, number: Int, row: [u8]) -> Bool {
   number > @skip_rows and not is_blank(row) and not is_comment
 }
 
-pub fn Layout.is_record(self, source: Source, number: Size, row: Str) -> Bool {
-  claim if succeeds { result == @holds_record(number, row) }
-
-  // If that's meant to end a row, the rows after it would pass for unused cells or a comment.
-  if row.trim().has('\r') {
-    fail Rejection { source, row: number, reason: "rows must end in LF or CR LF, not CR alone" }
-  }
+pub fn Layout.is_record(self, number: Size, row: Str) -> Bool {
+  claim result == @holds_record(number, row)
 
   number > @skip_rows and not @is_comment(row) and not row.is_blank()
 }
 
 // Where tabs separate cells, one at the start of a row is an empty cell, and not an indent.
 fn Layout.is_comment(self, row: Str) -> Bool {
-  has_empty_first_cell = @separator == "\t" and row.cut('\t').0.is_blank()
-  not @comment.is_empty() and row.trim_start().starts_with(@comment) and not has_empty_first_cell
+  if @comment.is_empty() or not row.trim_start().starts_with(@comment) { return false }
+  @separator != "\t" or not row.cut('\t').0.is_blank()
 }
 
 // Where the first separator from `at` on is, apart from those between a pair of quotes.

@@ -1,7 +1,7 @@
 fn records_of(layout: Layout, file: Str) -> List<(Size, Text)> {
   var rows = List<(Size, Text)>()
-  for at, row in text_of(file).split('\n') {
-    if layout.is_record(:trace, at + 1, row) { rows.push((at + 1, layout.cell(row, 1))) }
+  for at, row in text_of(:trace, file).split('\n') {
+    if layout.is_record(at + 1, row) { rows.push((at + 1, layout.cell(row, 1))) }
   }
 
   rows

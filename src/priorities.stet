@@ -97,7 +97,7 @@ fn TableFormat.read_lines(self, file: [u8]) -> List<Line> {
   claim if succeeds { @lists(rows, result) and have_distinct_names(result) }
 
   var lines = List<Line>()
-  text = text_of(file)
+  text = text_of(:priorities, file)
   for at, row in text.split('\n') {
     invariant at <= rows.size and _rest.remaining() == rows[at..]
     invariant have_distinct_names(lines) and every line in lines { @is_in(rows, line) }
@@ -109,7 +109,7 @@ fn TableFormat.read_lines(self, file: [u8]) -> List<Line> {
 
     number = at + 1
     prove row.bytes == rows[at]
-    if not @layout.is_record(:priorities, number, row) { continue }
+    if not @layout.is_record(number, row) { continue }
     line = @read_line(number, row)
     if lines.size == max_lines { fail bad_row(number, "there are over {max_lines} lines") }
     if lines.any(other => other.name == line.name) {

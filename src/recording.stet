@@ -117,7 +117,7 @@ pub fn TraceFormat.read(self, file: [u8], lines: [Line], most_urgent: MostUrgent
     positions[line.name] = position
   }
 
-  text = text_of(file)
+  text = text_of(:trace, file)
   for at, row in text.split('\n') {
     invariant at <= rows.size and _rest.remaining() == rows[at..]
     invariant recorded.lines == lines
@@ -137,7 +137,7 @@ pub fn TraceFormat.read(self, file: [u8], lines: [Line], most_urgent: MostUrgent
 
     number = at + 1
     prove row.bytes == rows[at]
-    if not @layout.is_record(:trace, number, row) { continue }
+    if not @layout.is_record(number, row) { continue }
 
     {
       action = @read_action(row, positions, most_urgent) else {
