@@ -114,24 +114,24 @@ pub fn Layout.cell(self, row: Str, column: Column) -> Str {
 
   if @separator == " " { return row.words().get(column - 1) else "" }
 
-  var current = 1, start = 0, is_quoted = false
-  for at, byte in row.bytes {
-    invariant start <= at and 1 <= current <= column
-    invariant cell_after(row, @separator[0], 0, column - 1)
-      == cell_after(row, @separator[0], start, column - current)
-    invariant if is_quoted {
-      row.bytes[at..].find('"') is some(length)
-        and cell_end(row, @separator[0], start) == cell_end(row, @separator[0], at + length + 1)
-    } else {
-      cell_end(row, @separator[0], start) == cell_end(row, @separator[0], at)
+  separator = @separator[0]
+  var current = 1, start = 0, at = 0
+  while at < row.size {
+    invariant start <= at <= row.size and 1 <= current <= column
+    invariant cell_after(row, separator, 0, column - 1)
+      == cell_after(row, separator, start, column - current)
+    invariant cell_end(row, separator, start) == cell_end(row, separator, at)
+
+    if row[at] == separator {
+      if current == column { return unquoted(row[start..at]) }
+      current += 1
+      start = at + 1
+    } else if row[at] == '"' {
+      // A quote that's never closed is just text, or it would hide the rest of the row.
+      if row.bytes[at + 1..].find('"') is some(length) { at += length + 1 }
     }
 
-    // A quote that's never closed is just text, or it would hide the rest of the row.
-    if byte == '"' { is_quoted = not is_quoted and row.bytes[at + 1..].has('"') }
-    if byte != @separator[0] or is_quoted { continue }
-    if current == column { return unquoted(row[start..at]) }
-    current += 1
-    start = at + 1
+    at += 1
   }
 
   if current == column { unquoted(row[start..]) } else { "" }
