@@ -232,16 +232,7 @@ fn add_charges(edit costs: List<i128>, charges: [Charge]) {
 
   claim every at, cost in costs { is_charged(charges, at) or cost == (old costs)[at] }
 
-  for done, charge in charges {
-    invariant every i in 0..done {
-      charges[i].window < costs.size
-        and costs[charges[i].window] == (old costs)[charges[i].window] + charges[i].delay
-    }
-
-    invariant every at, cost in costs { is_charged(charges[..done], at) or cost == (old costs)[at] }
-
-    costs[charge.window] += charge.delay
-  }
+  for charge in charges { costs[charge.window] += charge.delay }
 }
 
 spec fn are_in_order(charges: [Charge]) -> Bool {

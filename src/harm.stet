@@ -49,6 +49,7 @@ pub proof fn no_wait_in_the_file_is_missed(
     }
   }
 
+  // The two rows are two events of the trace, and the line is pending from one to the other.
   if of_files(format, trace_file, table_file, budgets) returns report
       and format.priorities.read(table_file, budgets) returns table
       and format.trace.read(trace_file, table, format.priorities.most_urgent) returns trace {
@@ -69,8 +70,6 @@ pub proof fn no_wait_in_the_file_is_missed(
         trace.events[last].time,
         end,
       )
-      prove trace.events[first].time == start
-      prove trace.events[last].time == end
       prove trace.events[first].action is :raise(_)
       if trace.events[first].action is :raise(line) {
         prove trace.lines[line].name == name

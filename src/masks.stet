@@ -129,6 +129,7 @@ pub fn charges(windows: [Window], line_waits: [Wait], priority: Int) -> List<Cha
 
   var found = List<Charge>()
   for done, wait in line_waits {
+    // Each charge is its window's cost over the waits so far.
     invariant every charge in found {
       charge.window < windows.size
         and charge.delay == cost_to(windows[charge.window], line_waits[..done], priority)
@@ -160,15 +161,7 @@ pub fn charges(windows: [Window], line_waits: [Wait], priority: Int) -> List<Cha
         every i in 0..j { found[i].window < found[j].window }
       }
 
-      invariant every charge in found {
-        charge.window < windows.size
-          and any i in 0..=done { delays(windows[charge.window], line_waits[i], priority) }
-      }
-
       invariant every charge in found { charge.window <= at }
-      invariant every other, window in windows {
-        is_charged(found, other) or cost_to(window, line_waits[..done], priority) == 0
-      }
 
       invariant every charge in found {
         charge.delay

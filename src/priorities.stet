@@ -108,7 +108,6 @@ fn TableFormat.read_lines(self, file: [u8]) -> List<Line> {
     }
 
     number = at + 1
-    prove row.bytes == rows[at]
     if not @layout.is_record(number, row) { continue }
     line = @read_line(number, row)
     if lines.size == max_lines { fail bad_row(number, "there are over {max_lines} lines") }

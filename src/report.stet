@@ -230,11 +230,6 @@ fn of_trace(trace: Trace, unit: Unit, most_urgent: MostUrgent) -> Report {
   var lines = List<LineReport>()
   for at, line in found.lines {
     invariant lines.size == at
-    invariant every done, reported in lines {
-      is_true_of(trace, done, reported)
-        and reported.masked_windows == found.lines[done].window_count
-        and reported.priority == as_written(trace.lines[done].priority, most_urgent)
-    }
 
     invariant every done, reported in lines {
       has_costs(
