@@ -53,6 +53,11 @@ pub fn windows_of(trace: Trace) -> List<Window> {
 
   claim are_in_order(result)
 
+  // So no window is counted twice, even if it took no time.
+  claim every j in 0..result.size {
+    every i in 0..j { result[i].until <= result[j].opened }
+  }
+
   var windows = List<Window>(), open: (Size, Int?)? = none
   for index, event in trace.events {
     invariant every window in windows {
