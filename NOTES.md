@@ -10,6 +10,8 @@
   that it masks, even if a handler was holding that line up too.
 - **Does an event's index count from 0?** We say so. Headers, comments and ignored rows aren't
   events, so a rejection also gives the row of the file, which counts from 1.
+- **Should a file whose rows end in CR alone be read?** We refuse it, and say why. Taking every CR as
+  a row's end would renumber the logs that end rows in LF CR, and change what `skip_rows` skips.
 
 ## Rules that must always hold
 1. A handler is never counted as preempted by an interrupt of equal or lower priority.
@@ -21,6 +23,8 @@
 6. An audit that was accepted gets a result, even if the server crashes, and that result never
    changes.
 7. Nobody sees or changes another team's audits.
+8. No event in an accepted trace is dropped or misread.
+9. The window that cost the most is named, if any window delayed a line.
 
 ## Other rules
 **The replay**
@@ -45,7 +49,8 @@
 - A trace is also rejected for having no events, an unknown line or word, a time that goes back, or a
   costliest window whose cost is over 2^63 - 1. A row that can't be read is named ahead of an
   unmatched exit.
-- Rows end in LF or CR LF. A file with a CR in the middle of any row is refused.
+- Rows end in LF or CR LF. A file with a CR in the middle of any row, even a header or a comment,
+  is refused.
 - A separator between a pair of double quotes is part of its cell, unless the separator is a space.
   A quote that's never closed is just text. Cells that the format doesn't name are ignored.
 - A comment may be indented, but not by a tab if tabs are the separator.

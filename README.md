@@ -59,28 +59,55 @@ so for a Cortex-M set `most_urgent`. To describe your own files, send what diffe
 
 ## What's proved and what's tested
 
-These are proved of the report, for any trace once it has been read:
+### Proved
+
+Of reading the files, in any format, if they're accepted:
+- The trace's events are just the rows that aren't headers, comments, blank or ignored, in order.
+  Each has its row's kind, line and level, and exactly its time.
+- The lines are just the table's rows, with their names and priorities. Each has its row's budget,
+  unless a budget field names it, and then it has that one.
+
+Of the report, for any files that can be read:
 - A handler is counted as preempted exactly when a higher priority's handler starts on top of it.
 - A line's worst latency is a gap that's really in the trace, and no raise of that line waited longer.
+  [src/harm.stet](src/harm.stet) proves the second half of the uploaded file's own rows.
 - A line is flagged exactly when one of its raises waited longer than its budget.
-- A line's count of masked windows is just those that masked its priority and overlapped its pending
-  time. The window that's named as the costliest is one of those.
-- A trace with a handler exit that has no matching entry is rejected, with such an exit's index.
+- A line is shown with its own budget, priority and count of waits.
+- A line is charged for just the windows that masked its priority and overlapped its pending time,
+  and its masked time is the sum of those overlaps.
+- The window that cost the most is named, for each line and for the whole trace, unless none delayed
+  anything. Its ends, length, level and cost are right, and so are the counts of windows.
+- A trace with a handler exit that has no matching entry is rejected, with the first such exit's
+  index and row. The only other one that's rejected after it's read has a cost over 2^63 - 1.
 
-It's also proved that the stored rows of a team's audits, results and format are only opened for one
-of its engineers, or by the queue. That trusts sign-in and the store.
+Of the stored data, for every route and job. These trust sign-in and the store:
+- The rows of a team's audits, results and format are only opened for one of its engineers, or by
+  the queue.
+- An audit's page and its JSON, or the refusal to show them, are the same whatever audits, results
+  and formats other teams have. That says nothing of timing.
+- Only a team's engineers add or delete its audits, change its format, invite people or remove each
+  other. No audit or result is ever rewritten, and a result goes only with its audit. These are also
+  checked as each change is saved.
 
-These are only tested:
-- Reading the files, accepting a good trace, and showing the report as JSON or as a page.
-- That no route gives away another team's files, or anything else about its audits.
-- How much each window cost, which one cost the most, and the count of delaying windows in the whole
-  trace. Those are compared with a model that steps through the trace a tick at a time.
-- That an accepted audit gets its result despite crashes and disk faults, and that teams take turns.
-- That the results page's stream reports the end of an audit. The few lines of script that then
-  reload the page haven't been run in a browser.
+The proofs about reports start from the files' bytes, and end before the report is saved or shown.
+They don't rule out a panic or running out of time, which ends an audit as `failed`.
 
-Every change is checked as it's saved, so that no team changes another's data and no result is
-rewritten.
+### Checked as each change is saved
+- Joining a team uses up one of its invitations.
+- A team has at most 1,000 audits and 100 open invitations.
+
+### Only tested
+- That well-formed files are accepted, how many nanoseconds each unit is, the count of priority
+  conflicts, and which of a line's equally long waits is named. Drawn traces are written in drawn
+  formats, and their whole report is compared with a plain model's.
+- That the report which is sent as JSON is that of the uploaded files and budget fields, in the
+  format that the team had then, and that the page shows its figures.
+- That the list of audits, the downloads and the event stream give away nothing of another team's.
+- That an accepted audit gets its result despite crashes and disk faults.
+- That teams take turns, even behind two backlogs, and that no team has both workers.
+- That a queued audit's page reloads when the audit ends. test/reload.sh runs the page's script in
+  Node against the built server, and is skipped without `nodejs`. No page has been run or drawn in a
+  browser.
 
 The largest trace, 32 MiB or about two million events, takes about a second and up to 350 MB. One
 in which 1,024 lines stay pending through millions of windows takes about 80 seconds.
