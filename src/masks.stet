@@ -66,6 +66,13 @@ pub fn windows_of(trace: Trace) -> List<Window> {
 
     invariant if open is some((opened, level)) { stays_masked(trace, level, opened, index) }
 
+    // Each mask so far is in a window that has ended, or in the one that's open.
+    invariant every i in 0..index {
+      if trace.events[i].action is :mask(_) {
+        covers(windows, i) or open is some((opened, _)) and opened <= i
+      }
+    }
+
     if open is some((opened, level)) and ends_window(event.action, level) {
       windows.push(window_between(trace, opened, index, level))
       open = none
@@ -167,6 +174,17 @@ pub fn charges(windows: [Window], line_waits: [Wait], priority: Int) -> List<Cha
       }
 
       invariant every charge in found { charge.window <= at }
+
+      // Only a window that delayed one of the waits is charged.
+      invariant every charge in found {
+        charge.window < windows.size
+          and any i in 0..=done { delays(windows[charge.window], line_waits[i], priority) }
+      }
+
+      // So a window's first charge starts from nothing.
+      invariant every other, window in windows {
+        is_charged(found, other) or cost_to(window, line_waits[..done], priority) == 0
+      }
 
       invariant every charge in found {
         charge.delay
