@@ -70,7 +70,7 @@ Of reading the files, in any format, if they're accepted:
 Of the report, for any files that can be read:
 - A handler is counted as preempted exactly when a higher priority's handler starts on top of it.
 - A line's worst latency is a gap that's really in the trace, and no raise of that line waited longer.
-  [src/harm.stet](src/harm.stet) proves the second half of the uploaded file's own rows.
+  [src/harm.stet](src/harm.stet) also proves that no wait between two rows of the file is missed.
 - A line is flagged exactly when one of its raises waited longer than its budget.
 - A line is shown with its own budget, priority and count of waits.
 - A line is charged for just the windows that masked its priority and overlapped its pending time,
