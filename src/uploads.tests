@@ -38,6 +38,18 @@ test "a missing file, a bad table or a bad budget is refused at once" {
   })
 }
 
+test "budgets that are sent as a file, or under another name, are refused" {
+  scenarios.run(main.main, () => {
+    sent = post_form(sign_up("ann"), [
+      :file("trace", "trace.csv", "", "0,raise,A\n9,enter,A"),
+      :file("priorities", "table.csv", "", "A,1,50"),
+      each(multipart.Part.file("budget", "budgets.txt", "", "A=5"), :field("budgets", "A=5")),
+    ])
+
+    expect sent.status() == 400 and sent.contains("budget")
+  })
+}
+
 test "when two requests delete the same audit, only one succeeds" {
   scenarios.run(main.main, () => {
     ann = sign_up("ann")
