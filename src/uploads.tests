@@ -1,7 +1,7 @@
 import tasks
 import server/scenarios { becomes_true, count_files_containing, kill, start, wait }
 import ./main
-import ./scenes { example_table, example_trace, post_form, send_files, sign_up }
+import ./scenes { ended, example_table, example_trace, post_form, send_files, sign_up }
 
 with scenarios
 
@@ -47,6 +47,35 @@ test "budgets that are sent as a file, or under another name, are refused" {
     ])
 
     expect sent.status() == 400 and sent.contains("budget")
+  })
+}
+
+type PartName = trace | priorities | budget | budgets | unit
+data ExtraPart { name: PartName, is_file: Bool }
+
+// Each extra part gives a line of its own a new budget, so the report shows whether it was read.
+test "an upload is accepted only if every part of its form is used" (drawn: [ExtraPart?; 3]) {
+  extras = drawn.filter_map(extra => extra)
+  budgets = List.filled_by(extras.size, line => "L{line}=5")
+  var parts: List<multipart.Part> = [
+    :file("trace", "trace.csv", "", "0,mask"),
+    :file("priorities", "table.csv", "", "L0,1,50\nL1,1,50\nL2,1,50"),
+  ]
+
+  for line, extra in extras {
+    (name, budget) = (extra.name.name, budgets[line][..])
+    parts.push(if extra.is_file { :file(name, "extra", "", budget) } else { :field(name, budget) })
+  }
+
+  scenarios.run(main.main, () => {
+    ann = sign_up("ann")
+    sent = post_form(ann, parts)
+    if extras.all(extra => extra.name is :budget and not extra.is_file) {
+      audit = ended(ann, sent.text_at("id"))
+      for line in 0..extras.size { expect audit.int_at("report.lines.{line}.budget") == 5_000 }
+    } else {
+      expect sent.status() == 400 and ann.get("/audits").int_at("audits.size") == 0
+    }
   })
 }
 
