@@ -46,6 +46,7 @@
 **Uploads**
 - A bad table or budget field is refused at once, with 422. A bad trace is accepted, and its audit
   ends as `rejected`.
+- A form with any part but the two files and `budget` text fields is refused, with 400.
 - A trace is also rejected for having no events, an unknown line or word, a time that goes back, or a
   costliest window whose cost is over 2^63 - 1. A row that can't be read is named ahead of an
   unmatched exit.

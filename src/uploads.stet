@@ -36,6 +36,7 @@ fn upload(caller: SignedIn<Text>, request: Request, form: multipart.Form) -> Res
   trace = file_in(form, "trace", max_trace_bytes)
   priorities = file_in(form, "priorities", max_table_bytes)
   budgets = budgets_in(form)
+  refuse_other_parts(form)
   (team, format) = team_and_format(caller)
 
   // The table is small, so a mistake in it needn't wait for its turn in the queue.
@@ -110,6 +111,15 @@ fn budgets_in(form: multipart.Form) -> List<Text> {
   }
 
   budgets
+}
+
+// Any other part may be meant as a budget, and an audit that ignored it could pass a late line.
+fn refuse_other_parts(form: multipart.Form) {
+  error.check(
+    form.files.all(file => file.header.field_name is "trace" | "priorities")
+      and form.fields.all.all(((name, _)) => name == "budget"),
+    "the form may only have the files trace and priorities, and text fields called budget",
+  )
 }
 
 // This has the shape of the server's other errors. It quotes the team's file, so it isn't logged.
