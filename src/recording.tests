@@ -33,6 +33,11 @@ test "masks have no levels if the format has no column for them" {
   expect format.read("1,mask,main.c", sample_lines, :largest).events[0].action == :mask(none)
 }
 
+test "a mask's time isn't taken for its level" {
+  format = TraceFormat { columns: TraceColumns { event: 1, line: 2, time: 3 } }
+  expect format.read("mask,,100", sample_lines, :smallest) fails Rejection { source: :trace, .. }
+}
+
 test "a stray quote in an unused cell doesn't hide a mask's level" {
   format = TraceFormat { columns: TraceColumns { level: 4 } }
   expect format.read(`1,mask,5" fan,0`, sample_lines, :largest).events[0].action == :mask(0)

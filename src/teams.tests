@@ -43,6 +43,18 @@ test "a format that makes no sense is refused" {
   })
 }
 
+test "a format that moves a value to where another still is by default is refused" {
+  scenarios.run(main.main, () => {
+    format = each(
+      `{"trace":{"columns":{"event":1,"line":2,"time":3}}}`,
+      `{"priorities":{"columns":{"priority":3}}}`,
+    )
+
+    refused = sign_up("ann").put("/team/format", format)
+    expect refused.status() == 400 and refused.contains("column")
+  })
+}
+
 test "an invited engineer shares the team's audits until they're removed" {
   scenarios.run(main.main, () => {
     ann = sign_up("ann")
