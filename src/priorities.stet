@@ -80,6 +80,10 @@ spec fn TableFormat.is_amended(self, line: Line, listed: Line, budgets: [Text]) 
 pub fn TableFormat.read(self, file: [u8], budgets: [Text]) -> List<Line> {
   claim if succeeds { have_distinct_names(result) }
   claim if succeeds {
+    @columns.budget != @columns.line and @columns.budget != @columns.priority
+  }
+
+  claim if succeeds {
     any listed: List<Line> {
       @lists(rows_of(file), listed)
         and result.size == listed.size

@@ -103,11 +103,24 @@ pub spec fn TraceFormat.records(
     }
 }
 
+// Each of the event's values has a cell to itself.
+spec fn TraceColumns.are_apart_in(self, action: Action) -> Bool {
+  @time != @event and match action {
+    :raise(_) | :enter(_) | :exit(_) => @line != @time and @line != @event
+    :mask(_) => @level != some(@time) and @level != some(@event)
+    :unmask => true
+  }
+}
+
 // `lines` and `most_urgent` come from the priority table.
 pub fn TraceFormat.read(self, file: [u8], lines: [Line], most_urgent: MostUrgent) -> Trace {
   spec rows = rows_of(file)
   claim if succeeds {
     result.lines == lines and @records(rows, result, most_urgent)
+  }
+
+  claim if succeeds {
+    every event in result.events { @columns.are_apart_in(event.action) }
   }
 
   var recorded = Trace(copy lines), positions = Map<Text, Size>()
