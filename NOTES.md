@@ -58,6 +58,8 @@
 - A line's name has to be UTF-8. Stray bytes in a comment or an unused cell do no harm.
 - A time is a plain decimal that isn't negative, and is a whole number of nanoseconds or cycles.
 - Budget fields are in the table's unit.
+- A format can't have two values in one column, except a trace's line and level, or a table's line
+  and priority. It's refused with 400. If a team has one already, files in that format aren't read.
 - An audit keeps the format that its team had when it was uploaded.
 - Each upload makes a new audit, even if it repeats an idempotency key.
 - Two audits run at once, and only one for each team. One that the server can't run is retried for an

@@ -52,7 +52,7 @@ so for a Cortex-M set `most_urgent`. To describe your own files, send what diffe
 | Setting | In | Meaning |
 |-|-|-|
 | `layout` | both | The `separator` (one of `,` `;` `:` `\|`, a tab, or a space for any whitespace), how many header rows to skip (`skip_rows`), and what a `comment` row starts with |
-| `columns` | both | Where each value is, counting from 1: a trace's `time`, `event`, `line` and `level` (null if masks have none), and a table's `line`, `priority` and `budget` |
+| `columns` | both | Where each value is, counting from 1: a trace's `time`, `event`, `line` and `level` (null if masks have none), and a table's `line`, `priority` and `budget`. One that's left out keeps its default, so `level` stays in 3 even if `line` moves |
 | `unit` | both | `s`, `ms`, `us`, `ns` or `cycles` |
 | `words` | `trace` | Your word for each event, and a list of `ignored` ones |
 | `most_urgent` | `priorities` | `largest` or `smallest` |
@@ -66,6 +66,7 @@ Of reading the files, in any format, if they're accepted:
   Each has its row's kind, line and level, and exactly its time.
 - The lines are just the table's rows, with their names and priorities. Each has its row's budget,
   unless a budget field names it, and then it has that one.
+- No cell is read as two of an event's values, or as a budget and something else.
 
 Of the report, for any files that can be read:
 - A handler is counted as preempted exactly when a higher priority's handler starts on top of it.

@@ -30,6 +30,9 @@ pub fn MostUrgent.parse(self, text: Str) -> Int? { @convert(try i32.of(try text.
 
 pub data TableColumns { line: Column = 1, priority: Column = 2, budget: Column = 3 }
 
+// The line and the priority may share a column, as on chips where a line's number is its priority.
+pub fn TableColumns.overlap(self) -> Bool { @budget == @line or @budget == @priority }
+
 pub data TableFormat is Json {
   layout: Layout = Layout {},
   columns: TableColumns = TableColumns {},
@@ -89,6 +92,10 @@ pub fn TableFormat.read(self, file: [u8], budgets: [Text]) -> List<Line> {
         and result.size == listed.size
         and every at, line in result { @is_amended(line, listed[at], budgets) }
     }
+  }
+
+  if @columns.overlap() {
+    fail Rejection { source: :priorities, reason: "the team's format has two values in one column" }
   }
 
   var lines = @read_lines(file)

@@ -20,6 +20,13 @@ test "a team can have its own columns, unit and order of priorities" {
   expect nmi.priority > uart.priority and uart.name == "UART" and uart.budget == 900
 }
 
+test "a line's number may be its priority, but a budget needs its own column" {
+  numbered = TableFormat { columns: TableColumns { priority: 1, budget: 2 } }
+  expect numbered.read("7,5", []) == [Line { name: "7", priority: 7, budget: 5_000 }]
+  overlapping = TableFormat { columns: TableColumns { budget: each(1, 2) } }
+  expect overlapping.read("7,5", []) fails Rejection { source: :priorities, .. }
+}
+
 fn refusal(file: Str, budgets: [Text]) -> Text {
   _ = TableFormat {}.read(file, budgets) catch e { return e.message() }
   "none"

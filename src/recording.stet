@@ -9,6 +9,11 @@ import ./units { Unit }
 // `level` is read in a mask's row. It's none for a team whose masks have no levels.
 pub data TraceColumns { time: Column = 1, event: Column = 2, line: Column = 3, level: Column? = 3 }
 
+// The line and the level may share a column, since no event has both.
+pub fn TraceColumns.overlap(self) -> Bool {
+  @time == @event or @line == @time or @line == @event or @level == @time or @level == @event
+}
+
 pub type Word = Text where 1 <= it.size <= 100
 
 // What the event column says. A row with one of the `ignored` words isn't an event.
@@ -121,6 +126,10 @@ pub fn TraceFormat.read(self, file: [u8], lines: [Line], most_urgent: MostUrgent
 
   claim if succeeds {
     every event in result.events { @columns.are_apart_in(event.action) }
+  }
+
+  if @columns.overlap() {
+    fail Rejection { source: :trace, reason: "the team's format has two values in one column" }
   }
 
   var recorded = Trace(copy lines), positions = Map<Text, Size>()

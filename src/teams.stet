@@ -72,6 +72,17 @@ fn show_format(caller: SignedIn<Text>, request: Request) -> Format {
 
 // Audits that were already uploaded keep the format that they came in.
 fn set_format(caller: SignedIn<Text>, request: Request, format: Format) -> Response {
+  // As `where` clauses, these would stop the store from loading a format that it already has.
+  error.check(
+    not format.trace.columns.overlap(),
+    "a trace's time and event each need a column of their own (level is in 3 by default)",
+  )
+
+  error.check(
+    not format.priorities.columns.overlap(),
+    "a table's budget needs a column of its own (it's in 3 by default)",
+  )
+
   database.write(request, caller, (state, tx) => {
     viewer = access.writer_for(state, tx)
     state.formats.put(viewer.team(), Private(viewer.team(), format))
