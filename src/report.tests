@@ -1,8 +1,9 @@
 import random
 import ./boards { Board, Step, any_board, board_of, random_steps }
+import ./layout { Layout }
 import ./model
 import ./priorities { TableFormat }
-import ./recording { TraceFormat }
+import ./recording { TraceColumns, TraceFormat }
 import ./trace { Event }
 import ./writers { Files, files_of }
 
@@ -37,6 +38,20 @@ test "priorities and levels are reported in the team's own numbers" {
 test "a rejection names the unmatched exit's index and row" {
   expect of_files(Format {}, "# log\n\n1,raise,A\n2,exit,A", "A,1,5", []) fails e
     and e.message() == "Trace, event 1, row 4: this handler exit has no matching entry."
+}
+
+test "a line's events aren't dropped because its name starts like a comment" {
+  format = Format {
+    trace: TraceFormat { columns: TraceColumns { line: 1, time: 3, level: none } },
+    priorities: TableFormat { layout: Layout { comment: "" } },
+  }
+
+  trace_file = "# line, event, time\n,mask,0\n#5,raise,1\n,unmask,899\n#5,enter,900"
+  expect of_files(format, trace_file, "#5,1,50", []) fails Rejection {
+    event_index: some(1),
+    row: some(3),
+    ..,
+  }
 }
 
 test "the longest possible wait is reported, but a cost that overflows is refused" {
