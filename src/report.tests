@@ -68,24 +68,30 @@ test "the longest possible wait is reported, but a cost that overflows is refuse
 
 expect json.try_decode<Format>(`{"trace":{"unit":"cycles"}}`) is none
 
-// Writes the board's two files, and audits them.
-fn audit(board: Board) -> Report {
-  rows = board.events.map(event => match event.action {
-    :raise(line) => "{event.time},raise,{board.lines[line].name}"
-    :enter(line) => "{event.time},enter,{board.lines[line].name}"
-    :exit(line) => "{event.time},exit,{board.lines[line].name}"
-    :mask(some(level)) => "{event.time},mask,{level}"
-    :mask(none) => "{event.time},mask"
-    :unmask => "{event.time},unmask"
-  })
-
-  table = board.lines.map(line => "{line.name},{line.priority},{line.budget}")
-  format = Format {
-    trace: TraceFormat { unit: :ns },
-    priorities: TableFormat { unit: :ns, most_urgent: board.most_urgent },
+// Returns the event's time, word, and line or level.
+fn cells_of(board: Board, event: Event) -> [Text; 3] {
+  (word, subject): (Text, Text) = match event.action {
+    :raise(line) => ("raise", board.lines[line].name)
+    :enter(line) => ("enter", board.lines[line].name)
+    :exit(line) => ("exit", board.lines[line].name)
+    :mask(some(level)) => ("mask", "{level}")
+    :mask(none) => ("mask", "")
+    :unmask => ("unmask", "")
   }
 
-  of_files(format, rows.join("\n"), table.join("\n"), [])
+  ["{event.time}", word, subject]
+}
+
+// Writes the board's table, and audits these rows with it.
+fn audit_rows(board: Board, format: TraceFormat, rows: [Text]) -> Report {
+  table = board.lines.map(line => "{line.name},{line.priority},{line.budget}")
+  priorities = TableFormat { unit: :ns, most_urgent: board.most_urgent }
+  of_files(Format { trace: format, priorities }, rows.join("\n"), table.join("\n"), [])
+}
+
+fn audit(board: Board) -> Report {
+  rows = board.events.map(event => cells_of(board, event).join(","))
+  audit_rows(board, TraceFormat { unit: :ns }, rows)
 }
 
 test "the report agrees with the model" (steps: List<Step>, most_urgent: MostUrgent) {
@@ -127,4 +133,30 @@ test "an exit that's added anywhere is rejected by its index and row, in any for
   expect files.audit() fails Rejection { event_index, row, .. }
     and event_index == index
     and row == files.board.events[index].row
+}
+
+// The file has no comments, and the mark is how some names, words, times or levels start.
+test "no event passes for a comment, whichever of its values comes first" (seed: u64) {
+  var rng = random.new(seed)
+  board = any_board(edit rng)
+  first = rng.below(3)
+  comment = ["#", "U", "UART1", "Z", "e", "unmask", "mask", "r", "1", "-"][rng.below(10)]
+  [time, event, line] = [[1, 2, 3], [3, 1, 2], [2, 3, 1]][first]
+  format = TraceFormat {
+    layout: Layout { comment },
+    columns: TraceColumns { time, event, line, level: line },
+    unit: :ns,
+  }
+
+  rows = board.events.map(it => {
+    cells = cells_of(board, it)
+    List.filled_by(3, column => cells[(first + column) % 3]).join(",")
+  })
+
+  if rows.find_where(row => row.starts_with(comment)) is some(index) {
+    expect audit_rows(board, format, rows) fails Rejection { event_index, .. }
+      and event_index == index
+  } else {
+    expect audit_rows(board, format, rows) == model.report_of(board)
+  }
 }
