@@ -55,6 +55,8 @@
 - A separator between a pair of double quotes is part of its cell, unless the separator is a space.
   A quote that's never closed is just text. Cells that the format doesn't name are ignored.
 - A comment may be indented, but not by a tab if tabs are the separator.
+- A trace is rejected if a row could be an event or a comment, because the comment mark is how its
+  time, word, line or level starts, as with a line called #5.
 - A line's name has to be UTF-8. Stray bytes in a comment or an unused cell do no harm.
 - A time is a plain decimal that isn't negative, and is a whole number of nanoseconds or cycles.
 - Budget fields are in the table's unit.

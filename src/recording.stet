@@ -159,7 +159,18 @@ pub fn TraceFormat.read(self, file: [u8], lines: [Line], most_urgent: MostUrgent
 
     number = at + 1
     prove row.bytes == rows[at]
-    if not @layout.is_record(number, row) { continue }
+    if not @layout.is_record(number, row) {
+      if number > @layout.skip_rows and @starts_with_event(row, positions, most_urgent) {
+        fail Rejection {
+          source: :trace,
+          row: number,
+          event_index: recorded.events.size,
+          reason: "it could be an event or a comment, so the format needs another comment mark",
+        }
+      }
+
+      continue
+    }
 
     {
       action = @read_action(row, positions, most_urgent) else {
@@ -187,6 +198,23 @@ pub fn TraceFormat.read(self, file: [u8], lines: [Line], most_urgent: MostUrgent
   }
 
   recorded
+}
+
+// The row reads as an event, and its first cell is one of that event's values, such as a line
+// called #5. That isn't so of an event that's commented out, since the mark spoils its first cell.
+fn TraceFormat.starts_with_event(
+  self,
+  row: Str,
+  positions: Map<Text, Size>,
+  most_urgent: MostUrgent,
+) -> Bool {
+  if @unit.parse(@layout.cell(row, @columns.time)) is none { return false }
+  action = (@read_action(row, positions, most_urgent) catch _ { none }) else return false
+  @columns.time == 1 or @columns.event == 1 or match action {
+    :raise(_) | :enter(_) | :exit(_) => @columns.line == 1
+    :mask(level) => level is not none and @columns.level == 1
+    :unmask => false
+  }
 }
 
 // Returns none for a row that's ignored.
