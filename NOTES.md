@@ -66,8 +66,9 @@
 - Each upload makes a new audit, even if it repeats an idempotency key.
 - Two audits run at once, and only one for each team. One that the server can't run is retried for an
   hour, and then ends as `failed`.
-- A queued audit's files have a second copy in DATA/spool, which goes within a few minutes of its end
-  or its deletion. An audit that's restored from a backup without that copy ends as `failed`.
+- A queued audit's files have a second copy in DATA/spool, which goes when it's deleted, or within
+  a few minutes of its end or its team's. An audit that's restored from a backup without that copy
+  ends as `failed`.
 - A queued audit's page reloads as soon as the audit ends. If it has lost its event stream, or the
   audit is deleted, it notices within 15 seconds of being able to reach the server.
 

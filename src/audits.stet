@@ -8,6 +8,7 @@ import ./audit_pages
 import ./pages
 import ./rejection { Rejection }
 import ./report { Report }
+import ./spool
 import ./state { Audit, Outcome, State, database }
 
 pub fn add_routes(edit router: http.Router<Text>) {
@@ -85,11 +86,17 @@ pub fn results(state: State, caller: SignedIn<Text>, id: Str, is_browser: Bool) 
 }
 
 fn delete(caller: SignedIn<Text>, request: Request, id: Str) -> Response {
-  database.write(request, caller, (state, tx) => {
+  asker = access.viewer_for(database.state(), caller)
+  response = database.write(request, caller, (state, tx) => {
     viewer = access.writer_for(state, tx)
     _ = viewer.audit(state, id)  // This fails unless the team has such an audit.
     state.audits.remove(viewer.key(id))
     state.outcomes.remove(viewer.key(id))
     http.empty(204)
   })
+
+  // The files have left the team's quota, so their copies can't wait for the sweeper. It does get
+  // any that can't be removed now, and the audit is deleted either way.
+  spool.remove(asker.team(), id) catch _ {}
+  response
 }

@@ -139,6 +139,19 @@ test "an audit that can't be read for a while keeps its files, and is tried agai
   })
 }
 
+test "whatever fails as a queued audit is deleted, it's either gone or gets its result" {
+  set_time_limit(5m)
+  scenarios.run(main.main, () => {
+    ann = sign_up("ann")
+    (id, hidden) = queue_and_hold(ann)
+    deleted = simulate(() => ann.delete("/audits/{id}"))
+    if ann.get("/audits/{id}").status() == 404 { return }
+    expect deleted.end is not :status(204)
+    write_file(hidden, example_table)
+    expect ended(ann, id).int_at("over_budget") == 1
+  })
+}
+
 test "an audit whose files are lost ends as failed" {
   scenarios.run(main.main, () => {
     ann = sign_up("ann")

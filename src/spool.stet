@@ -1,5 +1,6 @@
 // The copies of an audit's files that the queue reads, since an attachment can only be sent to a
 // client. They're saved before their audit is, and swept away once it's no longer queued.
+// Deleting an audit removes them at once.
 import io
 import tasks
 import server/http
