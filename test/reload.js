@@ -1,5 +1,6 @@
 // Runs the script that a queued audit's page loads, with Node's own fetch and EventSource. Only
-// `location` and the timer are stand-ins, so this can't show how a page is drawn.
+// `location`, `document`, the timer and a browser's limit on connections are stand-ins, so this
+// can't show how a page is drawn.
 const assert = require("node:assert/strict");
 const { spawn } = require("node:child_process");
 const { once } = require("node:events");
@@ -33,6 +34,9 @@ function uploadSlowAudit() {
   return upload(raises + masks, rows(1024, (line) => `L${line},1,50\n`));
 }
 
+// Over HTTP/1.1, a browser's tabs share six connections to a site, and other requests wait for one.
+const newBrowser = () => new http.Agent({ maxSockets: 6 });
+
 // A tab reaches the server through a gateway of its own, which adds the cookie. While `isDown`, it
 // answers 502, as a real one does during a restart.
 class Tab {
@@ -41,6 +45,12 @@ class Tab {
   fetched = 0;
   timers = [];
   reloads = [];
+  streams = [];
+  document = Object.assign(new EventTarget(), { hidden: false });
+
+  constructor(browser = newBrowser()) {
+    this.browser = browser;
+  }
 
   async open(path) {
     const gateway = http.createServer((request, response) => this.forward(request, response));
@@ -62,27 +72,38 @@ class Tab {
     }
 
     const headers = { ...request.headers, cookie };
-    http.get(site + request.url, { headers }, (reply) => {
+    const sent = http.get(site + request.url, { headers, agent: this.browser }, (reply) => {
       reply.pipe(response.writeHead(reply.statusCode, reply.headers));
     });
+    sent.on("error", () => response.destroy());
+    response.on("close", () => sent.destroy());
   }
 
   load() {
     return fetch(this.address, { headers: { accept: "text/html" } });
   }
 
+  // The old page keeps its streams until the new one has come.
+  async reload() {
+    const page = await (await this.load()).text();
+    for (const stream of this.streams) stream.close();
+    return page;
+  }
+
   runScript() {
-    const base = this.address;
+    const { address: base, streams, document } = this;
     vm.runInNewContext(this.script, {
       EventSource: class extends EventSource {
         constructor(path) {
           super(new URL(path, base));
+          streams.push(this);
         }
       },
+      document,
       fetch: (path, options) => fetch(new URL(path, base), options).finally(() => this.fetched++),
       location: {
         pathname: base.pathname,
-        reload: () => this.reloads.push(this.load().then((page) => page.text())),
+        reload: () => this.reloads.push(this.reload()),
       },
       setInterval: (action) => this.timers.push(action),
     });
@@ -122,6 +143,10 @@ async function main() {
     [audit, audit, audit, unwanted].map((path) => new Tab().open(path)),
   );
 
+  const browser = newBrowser();
+  const six = await Promise.all(Array.from({ length: 6 }, () => new Tab(browser).open(audit)));
+  for (const tab of six) tab.runScript();
+
   for (const directive of ["script-src", "connect-src"]) {
     expectOwnSiteAllowed(watching.policy, directive);
   }
@@ -144,6 +169,9 @@ async function main() {
   // This one's stream was refused, and an EventSource doesn't try again after that.
   await cutOff.fireTimers();
   await cutOff.expectReload("1 line is over budget");
+
+  for (const tab of six) tab.fireTimers();
+  await until("six tabs of one browser reload", () => six.every((tab) => tab.reloads.length > 0));
   process.exit(0);
 }
 
