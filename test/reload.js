@@ -109,6 +109,12 @@ class Tab {
     });
   }
 
+  setHidden(hidden) {
+    if (hidden === this.document.hidden) return;
+    this.document.hidden = hidden;
+    this.document.dispatchEvent(new Event("visibilitychange"));
+  }
+
   async fireTimers() {
     await Promise.all(this.timers.map((action) => action()));
   }
@@ -120,6 +126,43 @@ class Tab {
     assert.ok(page.includes(shown) && !page.includes("<script"), page);
     assert.equal(this.reloads.length, 1);
   }
+}
+
+// Waits for something in one browser. It may take timers only if six or more tabs are in view.
+function untilInBrowser(tabs, what, condition) {
+  const shown = tabs.filter((tab) => !tab.document.hidden).length;
+  return until(`${what}, with ${shown} of ${tabs.length} tabs in view`, () => {
+    if (condition()) return true;
+    if (shown >= 6) for (const tab of tabs) if (tab.reloads.length === 0) tab.fireTimers();
+    return false;
+  });
+}
+
+// Opens tabs in one browser, one after another, and hides all but the first few. Each new one has
+// to load, however many are already waiting for their audit.
+async function openCrowd(path, count, shown) {
+  const [browser, tabs] = [newBrowser(), []];
+  while (tabs.length < count) {
+    const tab = new Tab(browser);
+    tab.open(path);
+    await untilInBrowser(tabs, "another page loads", () => tab.script);
+    tab.runScript();
+    tab.setHidden(tabs.length >= shown);
+    tabs.push(tab);
+  }
+
+  return tabs;
+}
+
+// Those in view reload by themselves, and each of the others by the time that it's been shown.
+async function expectAllReload(tabs) {
+  for (const tab of tabs) {
+    tab.setHidden(false);
+    const waiting = () => tabs.filter((other) => !other.document.hidden && !other.reloads.length);
+    await untilInBrowser(waiting(), "the pages reload", () => waiting().length === 0);
+  }
+
+  for (const tab of tabs) assert.match(await tab.reloads[0], /1 line is over budget/);
 }
 
 // A browser would enforce this, and Node doesn't.
@@ -143,9 +186,11 @@ async function main() {
     [audit, audit, audit, unwanted].map((path) => new Tab().open(path)),
   );
 
-  const browser = newBrowser();
-  const six = await Promise.all(Array.from({ length: 6 }, () => new Tab(browser).open(audit)));
-  for (const tab of six) tab.runScript();
+  const crowds = await Promise.all(
+    [1, 5, 6, 7, 13].flatMap((count) =>
+      [...new Set([0, 1, count])].map((shown) => openCrowd(audit, count, shown)),
+    ),
+  );
 
   for (const directive of ["script-src", "connect-src"]) {
     expectOwnSiteAllowed(watching.policy, directive);
@@ -170,8 +215,7 @@ async function main() {
   await cutOff.fireTimers();
   await cutOff.expectReload("1 line is over budget");
 
-  for (const tab of six) tab.fireTimers();
-  await until("six tabs of one browser reload", () => six.every((tab) => tab.reloads.length > 0));
+  for (const crowd of crowds) await expectAllReload(crowd);
   process.exit(0);
 }
 
