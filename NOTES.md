@@ -69,8 +69,9 @@
 - A queued audit's files have a second copy in DATA/spool, which goes when it's deleted, or within
   a few minutes of its end or its team's. An audit that's restored from a backup without that copy
   ends as `failed`.
-- A queued audit's page reloads as soon as the audit ends. If it has lost its event stream, or the
-  audit is deleted, it notices within 15 seconds of being able to reach the server.
+- A queued audit's page reloads as soon as the audit ends. If it has lost its event stream, the audit
+  is deleted, or six such pages are in view at once, it notices within about 15 seconds of being
+  able to reach the server. A hidden tab notices as soon as it's shown, if it hasn't already.
 
 **Teams**
 - An engineer is in one team, and all of its engineers have the same rights.

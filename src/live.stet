@@ -26,14 +26,30 @@ fn watch(caller: SignedIn<Text>, edit out: http.Stream, request: Request, id: St
 //
 // A browser gives up on a stream that's refused, as by a gateway during a restart, so the page also
 // asks on a timer.
+//
+// A browser's tabs share six connections to the site, and a stream holds one. So a hidden tab has
+// no stream, and the timer gives up the page's own before it asks.
 const script: Literal = """
-  async function check() \{
+  let events;
+  async function keepsWaiting() \{
     const headers = \{accept: "application/json"};
     const reply = await fetch(location.pathname, \{headers}).catch(() => null);
-    if (!reply || reply.status === 429 || reply.status >= 500) return;
-    if (!reply.ok || (await reply.json()).status !== "queued") location.reload();
+    if (!reply || reply.status === 429 || reply.status >= 500) return true;
+    if (reply.ok && (await reply.json()).status === "queued") return true;
+    events?.close();
+    location.reload();
+    return false;
   }
-  const events = new EventSource(location.pathname + "/events");
-  events.addEventListener("changed", check);
-  setInterval(check, 15000);
+  function listen() \{
+    events?.close();
+    if (document.hidden) return;
+    events = new EventSource(location.pathname + "/events");
+    events.addEventListener("changed", keepsWaiting);
+  }
+  listen();
+  document.addEventListener("visibilitychange", listen);
+  setInterval(async () => \{
+    events?.close();
+    if (await keepsWaiting()) listen();
+  }, 15000);
   """

@@ -200,6 +200,7 @@ async function main() {
   for (const tab of [watching, cutOff, deleted]) tab.runScript();
   await until("the pages have asked", () => watching.fetched && deleted.fetched && cutOff.refused);
   await cutOff.fireTimers();
+  await until("it has no stream", () => cutOff.streams.every((it) => it.readyState === it.CLOSED));
   cutOff.isDown = false;
 
   await fetch(site + unwanted, { method: "DELETE", headers: { cookie } });
@@ -212,6 +213,7 @@ async function main() {
   await late.expectReload("1 line is over budget");
 
   // This one's stream was refused, and an EventSource doesn't try again after that.
+  assert.equal(cutOff.reloads.length, 0);
   await cutOff.fireTimers();
   await cutOff.expectReload("1 line is over budget");
 
