@@ -152,6 +152,20 @@ test "whatever fails as a queued audit is deleted, it's either gone or gets its 
   })
 }
 
+test "an audit that's deleted as its files are read isn't logged as a failure" {
+  scenarios.run(main.main, () => {
+    ann = sign_up("ann")
+    since = scenarios.checkpoint()
+    simulate(only: [], () => {
+      set_disk_fault(:slow(10ms))
+      expect ann.delete("/audits/{send_files(ann).text_at("id")}").status() == 204
+      wait(10s)
+    })
+
+    expect not since.was_logged("failed")
+  })
+}
+
 test "an audit whose files are lost ends as failed" {
   scenarios.run(main.main, () => {
     ann = sign_up("ann")
