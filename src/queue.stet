@@ -46,7 +46,7 @@ pub fn add(edit tx: Tx, team: Str, id: Str) {
   Audits {}.add(edit tx, team, QueuedAudit { team, id })
 }
 
-// Returns none if the audit was deleted while it waited.
+// Returns none if the audit was deleted.
 fn work(job: jobs.Job<QueuedAudit>) -> Outcome? {
   audit = try access.audit_for_job(database.state(), job)
 
@@ -56,6 +56,9 @@ fn work(job: jobs.Job<QueuedAudit>) -> Outcome? {
     limits: tasks.Limits { cpu: :total(max_cpu) },
     () => outcome_of(job.value, audit),
   ) catch e {
+    // Its files may have gone because it was deleted just now.
+    if access.audit_for_job(database.state(), job) is none { return none }
+
     failure = match e {
       tasks.StopReport(stop) => error.other("the audit was stopped: {stop.reason}")
       io.Error(unread) => unread.error()
