@@ -68,10 +68,14 @@ Of reading the files, in any format, if they're accepted:
   unless a budget field names it, and then it has that one.
 - No cell is read as two of an event's values, or as a budget and something else.
 
+Those take rows and cells to be as NOTES.md says. They can't tell that a lost newline or two stray
+quotes have run some together.
+
 Of the report, for any files that can be read:
 - A handler is counted as preempted exactly when a higher priority's handler starts on top of it.
 - A line's worst latency is a gap that's really in the trace, and no raise of that line waited longer.
-  [src/harm.stet](src/harm.stet) also proves that no wait between two rows of the file is missed.
+  [src/harm.stet](src/harm.stet) also proves that no wait between two of the file's events is
+  missed. An ignored row isn't an event, so its time doesn't count.
 - A line is flagged exactly when one of its raises waited longer than its budget.
 - A line is shown with its own budget, priority and count of waits.
 - A line is charged for just the windows that masked its priority and overlapped its pending time,
@@ -101,14 +105,18 @@ They don't rule out a panic or running out of time, which ends an audit as `fail
 - That well-formed files are accepted, how many nanoseconds each unit is, the count of priority
   conflicts, and which of a line's equally long waits is named. Drawn traces are written in drawn
   formats, and their whole report is compared with a plain model's.
+- That a row which could be an event or a comment is rejected, and that no part of an upload's form
+  is ignored.
 - That the report which is sent as JSON is that of the uploaded files and budget fields, in the
   format that the team had then, and that the page shows its figures.
 - That the list of audits, the downloads and the event stream give away nothing of another team's.
 - That an accepted audit gets its result despite crashes and disk faults.
+- That a deleted audit's files don't stay in the spool.
 - That teams take turns, even behind two backlogs, and that no team has both workers.
-- That a queued audit's page reloads when the audit ends. test/reload.sh runs the page's script in
-  Node against the built server, and is skipped without `nodejs`. No page has been run or drawn in a
-  browser.
+- That a queued audit's page reloads when the audit ends, even with many tabs open. test/reload.sh
+  runs the page's script in Node against the built server, and is skipped without `nodejs`. No page
+  has been run or drawn in a browser.
 
-The largest trace, 32 MiB or about two million events, takes about a second and up to 350 MB. One
-in which 1,024 lines stay pending through millions of windows takes about 80 seconds.
+The largest trace, 32 MiB or about two million events, takes about a second and up to 350 MB, or
+about 500 MB if its rows are very short. One in which 1,024 lines stay pending through millions of
+windows takes about 80 seconds. Reports stay in memory, and a team's may come to 600 MB.
