@@ -12,6 +12,26 @@
   events, so a rejection also gives the row of the file, which counts from 1.
 - **Should a file whose rows end in CR alone be read?** We refuse it, and say why. Taking every CR as
   a row's end would renumber the logs that end rows in LF CR, and change what `skip_rows` skips.
+- **Should a format say how many cells a row has?** It doesn't, so a damaged row can be misread with
+  no warning. A lost newline makes `0,mask,2` and `1,raise,A` one mask at level 21. Two stray quotes,
+  as in `0,mask,5" fan,0,3" fan`, hide the level between them. A budget of `1,000` is 1. A count
+  would catch these, but refuse logs whose rows vary. Or a quote could count only at the start of a
+  cell, as in Excel, but that would split `note="a,b"`.
+- **Is a line that's never served within its budget?** We count its wait up to the last event, and
+  not an ignored row. So `1,raise,A` and then only `9000,TASK` is "at least 0 us", and the audit says
+  that no line is over budget. We could flag every such line, or read the times of ignored rows.
+- **Does an entry serve every raise before it?** We say so, as a pending bit does. If a device queues
+  them, then raises at 0 and 1 with entries at 2 and 900 have a worst latency of 899, and we say 2.
+  A line whose raises were all lost is "never raised", even if its handler ran.
+- **Do masks nest?** We say not, so after two masks the first unmask ends the window, and the rest
+  of the outer one is charged to nothing. Nor is level 0 special, though a BASEPRI of 0 masks nothing.
+  A team has to log only the outermost pair, and a BASEPRI of 0 as an unmask.
+- **May anyone sign up?** They may, and each new team has full quotas. One team can fill 600 MB of
+  memory with reports in half a minute, and once memory is full no team's result is saved. Two can
+  hold both workers for over a minute at a time, and deleting an audit doesn't stop it once it's
+  running. For strangers, it would need closed sign-up, or quotas on reports and CPU time.
+- **Should a queued audit survive a restore from a backup?** It ends as `failed` unless DATA/spool is
+  restored too, though its files can still be downloaded. The queue can't read an attachment.
 
 ## Rules that must always hold
 1. A handler is never counted as preempted by an interrupt of equal or lower priority.
