@@ -54,6 +54,21 @@ test "a line's events aren't dropped because its name starts like a comment" {
   }
 }
 
+// Audits a trace whose rows are parted by " / ", in a format that's given as a team would send it.
+fn audit_text(format: Str, rows: Str, table: Str = "A,2,5") -> Report {
+  (trace_file, table_file) = (rows.replace(" / ", "\n"), table.replace(" / ", "\n"))
+  of_files(json.decode_strict<Format>(format), trace_file, table_file, [])
+}
+
+const ignoring_task = `{"trace":{"words":{"ignored":["TASK"]}}}`
+
+test "rows that ran together are rejected, even if the first is ignored" {
+  joined = each("4,unmask,5,raise,A", "4,TASK,idle5,raise,A")
+  rows = "1,raise,A / 2,enter,A / 3,exit,A / {joined} / 90,enter,A"
+  expect audit_text(ignoring_task, rows) fails Rejection { row: some(4), reason, .. }
+    and reason.contains("max_cells")
+}
+
 test "the longest possible wait is reported, but a cost that overflows is refused" {
   rest = "0,mask\n9223372036854775.807,unmask"
   report = of_files(Format {}, "0,raise,A\n{rest}", "A,1,5", [])

@@ -38,6 +38,13 @@ test "a missing file, a bad table or a bad budget is refused at once" {
   })
 }
 
+test "a budget of 1,000 is refused, and not read as 1" {
+  scenarios.run(main.main, () => {
+    sent = send_files(sign_up("ann"), "1,raise,A", "A,2,1,000")
+    expect sent.status() == 422 and sent.contains("row 1") and sent.contains("max_cells")
+  })
+}
+
 test "budgets that are sent as a file, or under another name, are refused" {
   scenarios.run(main.main, () => {
     sent = post_form(sign_up("ann"), [
