@@ -1,5 +1,6 @@
 // How a team's text file is cut into rows and cells.
 import json { Json }
+import server/store
 import ./rejection { Rejection, Source }
 
 const possible_separators = ascii_set(",;:| \t")
@@ -13,12 +14,31 @@ pub type Column = Int where 1 <= it <= 1_000
 pub type CommentMark = Text where it.size <= 100
 
 // A separator of one space stands for any run of spaces and tabs. `skip_rows` is for a header. An
-// empty `comment` means that the file has no comments.
+// empty `comment` means that the file has no comments. `max_cells` is none if it's left out, and
+// then follows the file's columns. It's `some(none)`, or null, for no limit.
 pub data Layout is Json {
   separator: Separator = ",",
   skip_rows: Size = 0,
   comment: CommentMark = "#",
+  max_cells: Column?? = none,
 }
+
+// A layout that was saved before there was a `max_cells` has no limit.
+pub Layout is store.Row {
+  version = 2
+
+  fn upgrade(take old: LayoutV1) -> Layout {
+    Layout {
+      separator: old.separator,
+      skip_rows: old.skip_rows,
+      comment: old.comment,
+      max_cells: some(none),
+    }
+  }
+}
+
+data LayoutV1 { separator: Separator = ",", skip_rows: Size = 0, comment: CommentMark = "#" }
+pub LayoutV1 is store.Row
 
 const byte_order_mark = "\u{feff}"
 

@@ -33,12 +33,17 @@ pub data TableColumns { line: Column = 1, priority: Column = 2, budget: Column =
 // The line and the priority may share a column, as on chips where a line's number is its priority.
 pub fn TableColumns.overlap(self) -> Bool { @budget == @line or @budget == @priority }
 
+pub fn TableColumns.highest(self) -> Column { max(@line, max(@priority, @budget)) }
+
 pub data TableFormat is Json {
   layout: Layout = Layout {},
   columns: TableColumns = TableColumns {},
   unit: Unit = :us,
   most_urgent: MostUrgent = :largest,
 }
+
+// How many cells a row may have, or none for any number.
+pub fn TableFormat.max_cells(self) -> Column? { @layout.max_cells else some(@columns.highest()) }
 
 spec fn TableFormat.says(self, row: [u8], line: Line) -> Bool {
   line.name == @layout.cell_of(row, @columns.line)

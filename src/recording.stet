@@ -14,6 +14,10 @@ pub fn TraceColumns.overlap(self) -> Bool {
   @time == @event or @line == @time or @line == @event or @level == @time or @level == @event
 }
 
+pub fn TraceColumns.highest(self) -> Column {
+  max(max(@time, @event), max(@line, @level else @line))
+}
+
 pub type Word = Text where 1 <= it.size <= 100
 
 // What the event column says. A row with one of the `ignored` words isn't an event.
@@ -38,6 +42,9 @@ pub data TraceFormat is Json {
   words: Words = Words {},
   unit: Unit = :us,
 }
+
+// How many cells a row may have, or none for any number.
+pub fn TraceFormat.max_cells(self) -> Column? { @layout.max_cells else some(@columns.highest()) }
 
 // What's wrong with a row, before it's known which event that is.
 data BadEvent { reason: Text }

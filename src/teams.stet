@@ -7,6 +7,7 @@ import server/private_rows { Private }
 import server/verbs { Verbs }
 import ./access
 import ./formats { Format }
+import ./layout { Column }
 import ./state { database }
 
 pub fn add_routes(edit router: http.Router<Text>) {
@@ -67,7 +68,7 @@ fn remove_engineer(caller: SignedIn<Text>, request: Request, id: Str) -> Respons
 }
 
 fn show_format(caller: SignedIn<Text>, request: Request) -> Format {
-  database.read(request, state => access.viewer_for(state, caller).format(state))
+  database.read(request, state => access.viewer_for(state, caller).format(state).spelled_out())
 }
 
 // Audits that were already uploaded keep the format that they came in.
@@ -83,9 +84,16 @@ fn set_format(caller: SignedIn<Text>, request: Request, format: Format) -> Respo
     "a table's budget needs a column of its own (it's in 3 by default)",
   )
 
+  check_max_cells(format.trace.max_cells(), format.trace.columns.highest())
+  check_max_cells(format.priorities.max_cells(), format.priorities.columns.highest())
   database.write(request, caller, (state, tx) => {
     viewer = access.writer_for(state, tx)
     state.formats.put(viewer.team(), Private(viewer.team(), format))
-    http.json_of(200, format)
+    http.json_of(200, format.spelled_out())
   })
+}
+
+fn check_max_cells(max_cells: Column?, highest: Column) {
+  limit = max_cells else return
+  error.check(limit >= highest, "max_cells can't be below {highest}, its file's highest column")
 }

@@ -1,5 +1,5 @@
 import tasks
-import server/scenarios { as_user, day, move_clock, wait }
+import server/scenarios { Reply, as_user, day, move_clock, wait }
 import ./main
 import ./scenes { ended, join, new_invitation, send_files, sign_up }
 
@@ -28,6 +28,29 @@ test "a format can be read and sent back unchanged" {
   })
 }
 
+fn limits_in(shown: Reply) -> Text {
+  "{shown.json_at("trace.layout.max_cells")} {shown.json_at("priorities.layout.max_cells")}"
+}
+
+test "a format shows the max_cells that's in force, which is its highest column if it's left out" {
+  scenarios.run(main.main, () => {
+    ann = sign_up("ann")
+    expect limits_in(ann.get("/team/format")) == "3 3"
+    for (format, limits) in [
+      (`{"trace":{"columns":{"line":5,"level":5}}}`, "5 3"),
+      (`{"trace":{"columns":{"level":6}},"priorities":{"columns":{"budget":4}}}`, "6 4"),
+      (`{"trace":{"columns":{"time":7,"level":null}}}`, "7 3"),
+      (`{"trace":{"columns":{"event":8}},"priorities":{"columns":{"line":9}}}`, "8 9"),
+      (`{"trace":{"layout":{"max_cells":3}},"priorities":{"columns":{"priority":5}}}`, "3 5"),
+      (`{"trace":{"layout":{"max_cells":null}}}`, "null 3"),
+      (`{"priorities":{"layout":{"max_cells":1000}}}`, "3 1000"),
+    ] {
+      saved = ann.put("/team/format", format)
+      expect limits_in(saved) == limits and ann.get("/team/format").body == saved.body
+    }
+  })
+}
+
 test "a format that makes no sense is refused" {
   scenarios.run(main.main, () => {
     ann = sign_up("ann")
@@ -37,6 +60,10 @@ test "a format that makes no sense is refused" {
       `{"trace":{"words":{"exit":"enter"}}}`,
       `{"priorities":{"layout":{"separator":""}}}`,
       `{"priorities":{"most_urgnet":"smallest"}}`,
+      `{"trace":{"layout":{"max_cells":2}}}`,
+      `{"trace":{"layout":{"max_cells":4},"columns":{"level":5}}}`,
+      `{"trace":{"layout":{"max_cells":1001}}}`,
+      `{"priorities":{"layout":{"max_cells":2}}}`,
     ] {
       expect ann.put("/team/format", format).status() == 400
     }

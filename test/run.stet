@@ -1,6 +1,7 @@
-// Checks the built server, for what a simulation can't show: the largest upload, a real kill, and
-// turns in the queue while audits take real time.
+// Checks the built server, for what a simulation can't show: the largest upload, a real kill, turns
+// in the queue while audits take real time, and the data of an earlier release.
 import exec
+import io
 import json
 import multipart
 import settings
@@ -9,6 +10,11 @@ import web
 
 const max_trace_bytes = 32 << 20
 const line_count = 1_024
+
+// The first release wrote this DATA. Dee's team had saved a format, and had one audit that was done
+// and one that was queued. `old_audit` is what that release sent for the first.
+const old_data = embed "old_data/"
+const old_audit: Str = embed "old_audit.json"
 
 data Engineer { api: web.Client, cookie: Text }
 
@@ -21,11 +27,13 @@ fn start() -> exec.Child {
   server
 }
 
-fn sign_up(name: Str) -> Engineer {
+fn sign_up(name: Str) -> Engineer { sign_in("/join", name) }
+
+fn sign_in(path: Url, name: Str) -> Engineer {
   url = settings.url("URL") else panic("URL isn't set")
   api = web.Client { site: web.site(url), timeout: 1m }
   form = "name={name}&password=a+long+password"
-  joined = api.post("/join", :bytes("application/x-www-form-urlencoded", form))
+  joined = api.post(path, :bytes("application/x-www-form-urlencoded", form))
   Engineer {
     api,
     cookie: (joined.header("set-cookie") else panic("there's no session")).cut(';').0,
@@ -122,8 +130,36 @@ fn check_free_worker(cy: Engineer, bo: Engineer) {
   _ = cy.ended(ids[0])
 }
 
+fn restore_old_data() {
+  for folder in ["blobs", "spool"] { io.make_folders("data/{folder}") }
+  for (name, contents) in old_data {
+    (first, rest) = name.cut('/')
+    io.save(if rest is some(file) { "data/{first}/{file}" } else { "data/{first}" }, contents)
+  }
+}
+
+fn check_old_data(dee: Engineer) {
+  audits = reply(dee.send("GET", "/audits")).json()
+  (queued, done) = (audits.at("audits").item(0), audits.at("audits").item(1))
+  if reply(dee.send("GET", "/audits/{done.at("id").text()}")).text() != old_audit {
+    panic("an old result has changed")
+  }
+
+  format = reply(dee.send("GET", "/team/format")).text()
+  if format.count(`"max_cells":null`) != 2 { panic("an old format has a limit") }
+
+  // Both traces have a row with four cells, and so does the queued audit's table.
+  for id in [queued.at("id").text(), dee.upload("1,raise,L0\n9,enter,L0,late")] {
+    if dee.ended(id).at("report").at("lines").item(0).at("worst").at("latency").int() != 8_000 {
+      panic("a trace in an old format has the wrong report")
+    }
+  }
+}
+
 fn main() {
+  restore_old_data()
   var server = start()
+  check_old_data(sign_in("/login", "dee"))
   (ann, bo, trace) = (sign_up("ann"), sign_up("bo"), largest_trace())
   id = ann.upload(trace)
   _ = exec.stop(server, :kill, 0s)

@@ -1,0 +1,1 @@
+A,2,5,note

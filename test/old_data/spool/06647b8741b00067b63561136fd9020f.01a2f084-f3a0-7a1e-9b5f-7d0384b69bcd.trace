@@ -1,0 +1,2 @@
+1,raise,A
+9,enter,A,late
