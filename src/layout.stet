@@ -122,10 +122,26 @@ spec fn without_quotes(cell: [u8]) -> [u8] {
   if is_quoted { cell[1..cell.size - 1] } else { cell }
 }
 
-pub spec fn Layout.cell_of(self, row: [u8], column: Column) -> [u8] {
+pub spec fn Layout.cell_of(self, row: [u8], column: Int) -> [u8] {
   opaque
   if @separator == " " { return row.word_list().get(column - 1) else [] }
   without_quotes(cell_after(row, @separator[0], 0, column - 1).trim())
+}
+
+// The row has nothing past its first `max_cells` cells.
+pub spec fn Layout.is_within(self, row: [u8], max_cells: Column?) -> Bool {
+  opaque
+  limit = max_cells else return true
+  every column: Int {
+    if column > limit { @cell_of(row, column).size == 0 }
+  }
+}
+
+// That's so of every row that isn't a header, a blank or a comment.
+pub spec fn Layout.are_within(self, rows: [List<u8>], max_cells: Column?) -> Bool {
+  every at, row in rows {
+    if @holds_record(at + 1, row) { @is_within(row, max_cells) }
+  }
 }
 
 // Returns a cell without the spaces and quotes around it. One that the row lacks is empty.

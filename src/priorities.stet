@@ -87,6 +87,7 @@ spec fn TableFormat.is_amended(self, line: Line, listed: Line, budgets: [Text]) 
 // Each of `budgets` is like "UART=12.5", and replaces that line's budget.
 pub fn TableFormat.read(self, file: [u8], budgets: [Text]) -> List<Line> {
   claim if succeeds { have_distinct_names(result) }
+  claim if succeeds { @layout.are_within(rows_of(file), @max_cells()) }
   claim if succeeds {
     @columns.budget != @columns.line and @columns.budget != @columns.priority
   }

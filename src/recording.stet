@@ -135,6 +135,8 @@ pub fn TraceFormat.read(self, file: [u8], lines: [Line], most_urgent: MostUrgent
     every event in result.events { @columns.are_apart_in(event.action) }
   }
 
+  claim if succeeds { @layout.are_within(rows, @max_cells()) }
+
   if @columns.overlap() {
     fail Rejection { source: :trace, reason: "the team's format has two values in one column" }
   }

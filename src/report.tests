@@ -150,6 +150,17 @@ test "an exit that's added anywhere is rejected by its index and row, in any for
     and row == files.board.events[index].row
 }
 
+test "a trace that has lost any one newline is rejected at that row" (seed: u64) {
+  var rng = random.new(seed)
+  board = any_board(edit rng)
+  rows = board.events.map(it => cells_of(board, it).filter(cell => cell != "").join(","))
+  for lost in 1..rows.size {
+    damaged = [rows[..lost].join("\n") + rows[lost..].join("\n")]
+    expect audit_rows(board, TraceFormat { unit: :ns }, damaged) fails Rejection { row, .. }
+      and row == lost
+  }
+}
+
 // The file has no comments, and the mark is how some names, words, times or levels start.
 test "no event passes for a comment, whichever of its values comes first" (seed: u64) {
   var rng = random.new(seed)

@@ -30,6 +30,12 @@ fn any_layout(edit rng: Rng) -> Layout {
   }
 }
 
+// `max_cells` may be left out, null, or any number that leaves room for these columns.
+fn any_max_cells(edit rng: Rng, columns: [Column]) -> Column?? {
+  highest = columns.max() else panic("a file has columns")
+  one_of<Column??>(edit rng, [none, some(none), some(some(highest + rng.below(3)))])
+}
+
 fn any_columns(edit rng: Rng) -> List<Column> {
   var columns = List.filled_by(column_count, i => Column(i + 1))
   rng.shuffle(edit columns)
@@ -37,12 +43,13 @@ fn any_columns(edit rng: Rng) -> List<Column> {
 }
 
 fn any_format(edit rng: Rng, board: Board) -> Format {
-  layout = any_layout(edit rng)
+  (layout, table_layout) = (any_layout(edit rng), any_layout(edit rng))
   (at, table_at) = (any_columns(edit rng), any_columns(edit rng))
   has_levels = board.events.any(event => event.action is :mask(some(_)))
 
   // Between spaces, only the last column can be empty, as a plain mask's level is.
-  level = if layout.separator == " " { column_count + 1 } else { at[rng.between(2, 3)] }
+  level_at: Column = if layout.separator == " " { column_count + 1 } else { at[rng.between(2, 3)] }
+  level: Column? = if has_levels or rng.chance(0.5) { level_at } else { none }
 
   // Some words begin with others, or differ only in case, and any of them can mean anything.
   var words: List<Word> = ["raise", "enter", "IRQ", "IRQ_ON", "irq", "1", "→"]
@@ -51,13 +58,11 @@ fn any_format(edit rng: Rng, board: Board) -> Format {
   units: List<Unit> = if rng.chance(0.2) { [:cycles] } else { [:s, :ms, :us, :ns] }
   Format {
     trace: TraceFormat {
-      layout,
-      columns: TraceColumns {
-        time: at[0],
-        event: at[1],
-        line: at[2],
-        level: if has_levels or rng.chance(0.5) { level } else { none },
+      layout: Layout {
+        ..layout,
+        max_cells: any_max_cells(edit rng, [at[0], at[1], at[2], level else 1]),
       },
+      columns: TraceColumns { time: at[0], event: at[1], line: at[2], level },
       words: Words {
         raise: words[0],
         enter: words[1],
@@ -69,7 +74,7 @@ fn any_format(edit rng: Rng, board: Board) -> Format {
       unit: one_of(edit rng, units),
     },
     priorities: TableFormat {
-      layout: any_layout(edit rng),
+      layout: Layout { ..table_layout, max_cells: any_max_cells(edit rng, table_at[..3]) },
       columns: TableColumns { line: table_at[0], priority: table_at[1], budget: table_at[2] },
       unit: one_of(edit rng, units),
       most_urgent: board.most_urgent,
@@ -96,18 +101,20 @@ fn time_text(edit rng: Rng, time: Time, unit: Unit) -> Text {
   if fraction.is_empty() { whole } else { "{whole}.{fraction}" }
 }
 
-// A file that's being written. `rows` counts those that have ended.
-data Sheet { layout: Layout, row_end: Text, text: Text, rows: Size = 0 }
+// A file that's being written. `rows` counts those that have ended, and `width` is how many of a
+// row's cells may be filled.
+data Sheet { layout: Layout, width: Size, row_end: Text, text: Text, rows: Size = 0 }
 
-fn Sheet.new(edit rng: Rng, layout: Layout) -> Sheet {
+fn Sheet.new(edit rng: Rng, layout: Layout, columns: [Column]) -> Sheet {
   var sheet = Sheet {
     layout,
+    width: min((layout.max_cells else columns.max()) else column_count, column_count),
     row_end: one_of<Text>(edit rng, ["\n", "\r\n"]),
     text: one_of<Text>(edit rng, ["", "\u{feff}"]),
   }
 
   for _ in 0..layout.skip_rows {
-    sheet.add_row(one_of<Text>(edit rng, ["heading", "", "# 1"]))
+    sheet.add_row(one_of<Text>(edit rng, ["heading", "", "# 1", "a,b;c:d|e\tf ".repeat(10)]))
   }
 
   sheet
@@ -118,10 +125,10 @@ fn Sheet.add_row(edit self, row: Str) {
   @rows += 1
 }
 
-// Fills the other columns with text that means nothing.
+// Fills the other columns with text that means nothing, and may add empty cells at the end.
 fn Sheet.record(self, edit rng: Rng, values: [(Column, Text)]) -> Text {
   is_spaced = @layout.separator == " "
-  var cells = List.filled_by(column_count, _ => {
+  var cells = List.filled_by(@width, _ => {
     one_of<Text>(
       edit rng,
       if is_spaced { ["7", "UART"] } else { ["7", "", "a{@layout.separator}b"] },
@@ -137,6 +144,7 @@ fn Sheet.record(self, edit rng: Rng, values: [(Column, Text)]) -> Text {
     return cells.join(one_of<Text>(edit rng, [" ", "   ", "\t"]))
   }
 
+  cells.grow_by(rng.below(4), "")
   cells
     .map(cell => {
       quote = if cell.contains(@layout.separator) or rng.chance(0.2) { `"` } else { "" }
@@ -163,8 +171,8 @@ fn Sheet.finish(self, edit rng: Rng) -> List<u8> {
 
 // Returns the trace, and notes each event's row.
 fn write_trace(edit rng: Rng, format: TraceFormat, edit board: Board) -> List<u8> {
-  var sheet = Sheet(edit rng, format.layout)
   (at, words) = (format.columns, format.words)
+  var sheet = Sheet(edit rng, format.layout, [at.time, at.event, at.line, at.level else 1])
   for edit event in board.events {
     if rng.chance(0.1) {
       sheet.add_record(edit rng, [(at.event, one_of(edit rng, words.ignored))])
@@ -192,14 +200,16 @@ fn write_trace(edit rng: Rng, format: TraceFormat, edit board: Board) -> List<u8
 
 // Returns the table, and the budget fields that put some of its budgets right.
 fn write_table(edit rng: Rng, format: TableFormat, board: Board) -> (List<u8>, List<Text>) {
-  var sheet = Sheet(edit rng, format.layout), fields = List<Text>()
+  at = format.columns
+  var sheet = Sheet(edit rng, format.layout, [at.line, at.priority, at.budget])
+  var fields = List<Text>()
   for line in board.lines {
     var budget = time_text(edit rng, line.budget, format.unit)
     if rng.chance(0.3) { fields.push("{line.name}={replace(edit budget, "999")}") }
     sheet.add_record(edit rng, [
-      (format.columns.line, line.name),
-      (format.columns.priority, "{line.priority}"),
-      (format.columns.budget, budget),
+      (at.line, line.name),
+      (at.priority, "{line.priority}"),
+      (at.budget, budget),
     ])
   }
 
