@@ -12,11 +12,6 @@
   events, so a rejection also gives the row of the file, which counts from 1.
 - **Should a file whose rows end in CR alone be read?** We refuse it, and say why. Taking every CR as
   a row's end would renumber the logs that end rows in LF CR, and change what `skip_rows` skips.
-- **Should a format say how many cells a row has?** It doesn't, so a damaged row can be misread with
-  no warning. A lost newline makes `0,mask,2` and `1,raise,A` one mask at level 21. Two stray quotes,
-  as in `0,mask,5" fan,0,3" fan`, hide the level between them. A budget of `1,000` is 1. A count
-  would catch these, but refuse logs whose rows vary. Or a quote could count only at the start of a
-  cell, as in Excel, but that would split `note="a,b"`.
 - **Is a line that's never served within its budget?** We count its wait up to the last event, and
   not an ignored row. So `1,raise,A` and then only `9000,TASK` is "at least 0 us", and the audit says
   that no line is over budget. We could flag every such line, or read the times of ignored rows.
@@ -45,6 +40,7 @@
 7. Nobody sees or changes another team's audits.
 8. No event in an accepted trace is dropped or misread.
 9. The window that cost the most is named, if any window delayed a line.
+10. No row with more cells than its format allows ever gets into a report.
 
 ## Other rules
 **The replay**
@@ -74,6 +70,11 @@
   is refused.
 - A separator between a pair of double quotes is part of its cell, unless the separator is a space.
   A quote that's never closed is just text. Cells that the format doesn't name are ignored.
+- A row with more than `max_cells` cells can't be read, even if its word is ignored. Headers and
+  comments have no limit. Cells at its end don't count if they hold only spaces or `""`.
+- A `max_cells` below the highest column that the format names for its file is refused, with 400.
+- A format that was saved before there was a `max_cells` has no limit, and nor has an audit that was
+  queued by then. A team that never saved one has the default limit.
 - A comment may be indented, but not by a tab if tabs are the separator.
 - A trace is rejected if a row could be an event or a comment, because the comment mark is how its
   time, word, line or level starts, as with a line called #5.

@@ -52,10 +52,15 @@ so for a Cortex-M set `most_urgent`. To describe your own files, send what diffe
 | Setting | In | Meaning |
 |-|-|-|
 | `layout` | both | The `separator` (one of `,` `;` `:` `\|`, a tab, or a space for any whitespace), how many header rows to skip (`skip_rows`), and what a `comment` row starts with |
+| `layout.max_cells` | both | How many cells a row may have, up to 1,000, or null for no limit. If it's left out, it's the file's highest column. A longer row is refused, since it may be two that ran together. Empty cells at its end don't count |
 | `columns` | both | Where each value is, counting from 1: a trace's `time`, `event`, `line` and `level` (null if masks have none), and a table's `line`, `priority` and `budget`. One that's left out keeps its default, so `level` stays in 3 even if `line` moves |
 | `unit` | both | `s`, `ms`, `us`, `ns` or `cycles` |
 | `words` | `trace` | Your word for each event, and a list of `ignored` ones |
 | `most_urgent` | `priorities` | `largest` or `smallest` |
+
+## Limits
+- Damage that adds no cells past `max_cells`, such as two stray quotes, can still be misread. So can
+  a row that has run on from a header or a comment.
 
 ## What's proved and what's tested
 
@@ -67,9 +72,9 @@ Of reading the files, in any format, if they're accepted:
 - The lines are just the table's rows, with their names and priorities. Each has its row's budget,
   unless a budget field names it, and then it has that one.
 - No cell is read as two of an event's values, or as a budget and something else.
+- No row but a header or a comment has anything past the `max_cells` that's in force.
 
-Those take rows and cells to be as NOTES.md says. They can't tell that a lost newline or two stray
-quotes have run some together.
+Those take rows and cells to be as NOTES.md says.
 
 Of the report, for any files that can be read:
 - A handler is counted as preempted exactly when a higher priority's handler starts on top of it.
@@ -105,6 +110,8 @@ They don't rule out a panic or running out of time, which ends an audit as `fail
 - That well-formed files are accepted, how many nanoseconds each unit is, the count of priority
   conflicts, and which of a line's equally long waits is named. Drawn traces are written in drawn
   formats, and their whole report is compared with a plain model's.
+- What `max_cells` is if it's left out, and that the first release's results, formats and queued
+  audits are kept as they were.
 - That a row which could be an event or a comment is rejected, and that no part of an upload's form
   is ignored.
 - That the report which is sent as JSON is that of the uploaded files and budget fields, in the

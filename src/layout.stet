@@ -151,30 +151,77 @@ pub fn Layout.cell(self, row: Str, column: Column) -> Str {
   if @separator == " " { return row.words().get(column - 1) else "" }
 
   separator = @separator[0]
-  var current = 1, start = 0, at = 0
-  while at < row.size {
-    invariant start <= at <= row.size and 1 <= current <= column
+  var start = 0
+  for current in 1..column {
+    invariant start <= row.size
     invariant cell_after(row, separator, 0, column - 1)
       == cell_after(row, separator, start, column - current)
-    invariant cell_end(row, separator, start) == cell_end(row, separator, at)
 
-    if row[at] == separator {
-      if current == column { return unquoted(row[start..at]) }
-      current += 1
-      start = at + 1
-    } else if row[at] == '"' {
-      // A quote that's never closed is just text, or it would hide the rest of the row.
-      if row.bytes[at + 1..].find('"') is some(length) { at += length + 1 }
+    end = find_cell_end(row, separator, start)
+    if end == row.size { return "" }
+    start = end + 1
+  }
+
+  unquoted(row[start..find_cell_end(row, separator, start)])
+}
+
+// Empty cells at the end of the row don't count.
+pub fn Layout.has_at_most(self, row: Str, max_cells: Column?) -> Bool {
+  claim result == @is_within(row, max_cells)
+
+  limit = max_cells else return true
+  if @separator == " " {
+    proof words_are_not_empty(row)
+    prove @cell_of(row, limit + 1) == (row.bytes.word_list().get(limit) else [])
+    return row.words().get(limit) is none
+  }
+
+  separator = @separator[0]
+  var current = 1, start = 0
+  loop {
+    invariant start <= row.size and 1 <= current
+    invariant every column: Int {
+      if column >= current {
+        cell_after(row, separator, 0, column - 1)
+          == cell_after(row, separator, start, column - current)
+      }
     }
 
+    invariant every column in limit + 1..current { @cell_of(row, column).size == 0 }
+
+    end = find_cell_end(row, separator, start)
+    prove @cell_of(row, current) == without_quotes(row.bytes[start..end].trim())
+    if current > limit and not unquoted(row[start..end]).is_empty() { return false }
+    if end == row.size { return true }
+    current += 1
+    start = end + 1
+  }
+}
+
+pub const too_many_cells = "it has more cells than the format's max_cells allows"
+
+fn find_cell_end(row: [u8], separator: u8, start: Size) -> Size {
+  require start <= row.size
+  claim result == cell_end(row, separator, start)
+
+  var at: Size = start
+  while at < row.size and row[at] != separator {
+    invariant at <= row.size and cell_end(row, separator, start) == cell_end(row, separator, at)
+
+    // A quote that's never closed is just text, or it would hide the rest of the row.
+    if row[at] == '"' and row[at + 1..].find('"') is some(length) { at += length + 1 }
     at += 1
   }
 
-  if current == column { unquoted(row[start..]) } else { "" }
+  at
 }
 
 fn unquoted(cell: Str) -> Str {
   claim result.bytes == without_quotes(cell.bytes.trim())
 
   cell.trim().strip_prefix(`"`)?.strip_suffix(`"`) else cell.trim()
+}
+
+proof fn words_are_not_empty(row: [u8]) {
+  claim every word in row.word_list() { word.size > 0 }
 }

@@ -38,3 +38,28 @@ test second_cell {
   " ", "  a \t b c"     => "b"
   " ", "a"              => ""
 }
+
+fn has_two_cells_at_most(separator: Separator, row: Str) -> Bool {
+  Layout { separator }.has_at_most(row, 2)
+}
+
+test has_two_cells_at_most {
+  ",", "a"            => true
+  ",", "a,b,c"        => false
+  ",", ",,c"          => false
+  ",", "a,b,,,e,"     => false
+  ",", "a,b, ,,\r"    => true
+  ",", `a,b,""`       => true
+  ",", `a,"b,c"`      => true
+  ",", `a,5" fan,c`   => false
+  "\t", "a\tb\t\t"    => true
+  "\t", "\ta\tb"      => false
+  " ", "  a \t b  \r" => true
+  " ", `a "b c"`      => false
+}
+
+test "the largest max_cells is a limit too" {
+  layout = Layout { separator: each(",", " ") }
+  row = "x{layout.separator}".repeat(1_000)
+  expect layout.has_at_most(row, 1_000) and not layout.has_at_most("{row}x", 1_000)
+}

@@ -1,6 +1,6 @@
 // Reads a priority table in a team's format, and the budget fields that come with it.
 import json { Json }
-import ./layout { Column, Layout, rows_of, text_of }
+import ./layout { Column, Layout, rows_of, text_of, too_many_cells }
 import ./rejection { Rejection, quoted }
 import ./trace { Line }
 import ./units { Unit }
@@ -112,11 +112,13 @@ pub fn TableFormat.read(self, file: [u8], budgets: [Text]) -> List<Line> {
 fn TableFormat.read_lines(self, file: [u8]) -> List<Line> {
   spec rows = rows_of(file)
   claim if succeeds { @lists(rows, result) and have_distinct_names(result) }
+  claim if succeeds { @layout.are_within(rows, @max_cells()) }
 
   var lines = List<Line>()
   text = text_of(:priorities, file)
   for at, row in text.split('\n') {
     invariant at <= rows.size and _rest.remaining() == rows[at..]
+    invariant @layout.are_within(rows[..at], @max_cells())
     invariant have_distinct_names(lines) and every line in lines { @is_in(rows, line) }
     invariant every done in 0..at {
       if @layout.holds_record(done + 1, rows[done]) {
@@ -126,6 +128,7 @@ fn TableFormat.read_lines(self, file: [u8]) -> List<Line> {
 
     number = at + 1
     if not @layout.is_record(number, row) { continue }
+    if not @layout.has_at_most(row, @max_cells()) { fail bad_row(number, too_many_cells) }
     line = @read_line(number, row)
     if lines.size == max_lines { fail bad_row(number, "there are over {max_lines} lines") }
     if lines.any(other => other.name == line.name) {

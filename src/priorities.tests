@@ -46,7 +46,8 @@ test refusal {
 
 test "a name that isn't UTF-8 is refused, since it can't be told from others" {
   expect TableFormat {}.read(concat(["T", [0xe4], ",1,5"]), []) fails Rejection { row: some(1), .. }
-  expect TableFormat {}.read(concat(["Tä,1,5,", [0xe4]]), []).size == 1
+  with_notes = TableFormat { layout: Layout { max_cells: 4 } }
+  expect with_notes.read(concat(["Tä,1,5,", [0xe4]]), []).size == 1
 }
 
 fn table_of(count: Size) -> Text { List.filled_by(count, i => "IRQ{i},1,5").join("\n") }

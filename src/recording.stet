@@ -1,6 +1,6 @@
 // Reads a trace file in a team's format.
 import json { Json }
-import ./layout { Column, Layout, rows_of, text_of }
+import ./layout { Column, Layout, rows_of, text_of, too_many_cells }
 import ./priorities { MostUrgent }
 import ./rejection { Rejection, quoted }
 import ./trace { Action, Event, Line, Trace }
@@ -152,6 +152,7 @@ pub fn TraceFormat.read(self, file: [u8], lines: [Line], most_urgent: MostUrgent
   for at, row in text.split('\n') {
     invariant at <= rows.size and _rest.remaining() == rows[at..]
     invariant recorded.lines == lines
+    invariant @layout.are_within(rows[..at], @max_cells())
     invariant every event in recorded.events {
       event.row <= at and @is_in(rows, event, lines, most_urgent)
     }
@@ -182,6 +183,7 @@ pub fn TraceFormat.read(self, file: [u8], lines: [Line], most_urgent: MostUrgent
     }
 
     {
+      if not @layout.has_at_most(row, @max_cells()) { fail BadEvent { reason: too_many_cells } }
       action = @read_action(row, positions, most_urgent) else {
         prove not @holds_event(number, row)
         continue

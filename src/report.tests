@@ -69,6 +69,22 @@ test "rows that ran together are rejected, even if the first is ignored" {
     and reason.contains("max_cells")
 }
 
+fn worst_of_a(report: Report) -> Int? { report.lines[0].worst?.latency }
+
+test "a team may allow more cells, or any number" {
+  late = "1,raise,A / 9,enter,A,late"
+  expect audit_text("\{}", late) fails Rejection { row: some(2), .. }
+  expect worst_of_a(audit_text(`{"trace":{"layout":{"max_cells":4}}}`, late)) == 8_000
+
+  joined = "1,raise,A / 2,enter,A / 3,exit,A / 4,unmask,5,raise,A / 90,enter,A"
+  expect worst_of_a(audit_text(`{"trace":{"layout":{"max_cells":null}}}`, joined)) == 1_000
+}
+
+test "empty cells at the end of a row don't count, and a comment has no limit" {
+  report = audit_text("\{}", "1,raise,A,, / # a,b,c,d / 9,enter,A", "A,2,5,,")
+  expect worst_of_a(report) == 8_000 and report.lines[0].is_over_budget
+}
+
 test "the longest possible wait is reported, but a cost that overflows is refused" {
   rest = "0,mask\n9223372036854775.807,unmask"
   report = of_files(Format {}, "0,raise,A\n{rest}", "A,1,5", [])
