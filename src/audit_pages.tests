@@ -104,6 +104,17 @@ test "the results page explains a rejection, a starved line and a conflict" {
   })
 }
 
+test "the results page flags a line that's starved while only ignored rows go by" {
+  scenarios.run(main.main, () => {
+    ann = in_browser(sign_up("ann"))
+    expect ann.put("/team/format", `{"trace":{"words":{"ignored":["TASK"]}}}`).status() == 200
+    page = results_of(ann, "1,raise,A\n9000,TASK", "A,2,5")
+    expect page.contains(">1 line is over budget<")
+    expect words_in(page)
+      .contains("at least 8999 us (from event 0 (row 1) to the end of the trace)")
+  })
+}
+
 test "a team's text can't become markup" {
   scenarios.run(main.main, () => {
     ann = in_browser(sign_up("ann"))

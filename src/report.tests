@@ -85,6 +85,24 @@ test "empty cells at the end of a row don't count, and a comment has no limit" {
   expect worst_of_a(report) == 8_000 and report.lines[0].is_over_budget
 }
 
+test "a starved line waits until the last ignored row" {
+  report = audit_text(ignoring_task, "1,raise,A / 9000,TASK")
+  expect worst_of_a(report) == 8_999_000 and report.lines[0].is_over_budget
+}
+
+test "an ignored row is passed over if its time is earlier or can't be read" {
+  report = audit_text(ignoring_task, "0,mask / 1,raise,A / 9000,TASK / 20,TASK / x,TASK")
+  expect report.events == 2 and report.masked_windows == 1 and report.lines[0].is_over_budget
+  expect report.lines[0].worst is some(WorstWait { latency: 8_999_000, entered: none, .. })
+  expect report.costliest_window
+    is some(WindowReport { closed: none, length: 9_000_000, cost: 8_999_000, .. })
+}
+
+test "an ignored row's time doesn't count once an event follows it" {
+  last = each("3,enter,A", "3,unmask")
+  expect worst_of_a(audit_text(ignoring_task, "1,raise,A / 9000,TASK / {last}")) == 2_000
+}
+
 test "the longest possible wait is reported, but a cost that overflows is refused" {
   rest = "0,mask\n9223372036854775.807,unmask"
   report = of_files(Format {}, "0,raise,A\n{rest}", "A,1,5", [])
