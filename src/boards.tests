@@ -3,8 +3,9 @@ import random
 import ./priorities { MostUrgent }
 import ./trace { Action, Event, Line, Time }
 
-// Unlike a Trace's, these priorities and levels are the team's own numbers.
-pub data Board { lines: List<Line>, events: List<Event>, most_urgent: MostUrgent }
+// Unlike a Trace's, these priorities and levels are the team's own numbers. `idle` is how long the
+// capture went on after the last event.
+pub data Board { lines: List<Line>, events: List<Event>, most_urgent: MostUrgent, idle: Time = 0 }
 
 // There are few lines and levels, so that steps often meet.
 pub type SampleLine = Size where it < 4

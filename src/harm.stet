@@ -11,16 +11,16 @@ spec fn row_says(format: Format, rows: [List<u8>], at: Int, word: [u8], name: [u
 
 spec fn row_is_at(format: Format, rows: [List<u8>], at: Int, time: Int) -> Bool {
   0 <= at < rows.size
-    and format.trace.holds_event(at + 1, rows[at])
+    and format.trace.layout.holds_record(at + 1, rows[at])
     and format.trace.unit.spells(
       format.trace.layout.cell_of(rows[at], format.trace.columns.time),
       time,
     )
 }
 
-// One row raises a line at `start`. A later one is any event at `end`, such as the line's entry,
-// and no row between them enters the line. Then the report has that line, with a latency at least
-// that long, and flags it if that's over its budget.
+// One row raises a line at `start`. A later one is at `end`, and is any event, such as the line's
+// entry, or an ignored row that no event follows. No row between them enters the line. Then the
+// report has that line, with a latency at least that long, and flags it if that's over its budget.
 pub proof fn no_wait_in_the_file_is_missed(
   format: Format,
   trace_file: [u8],
@@ -36,6 +36,9 @@ pub proof fn no_wait_in_the_file_is_missed(
 
   require raised < later, row_says(format, rows, raised, format.trace.words.raise, name)
   require row_is_at(format, rows, raised, start), row_is_at(format, rows, later, end)
+  require format.trace.holds_event(later + 1, rows[later])
+    or every at in later..rows.size { not format.trace.holds_event(at + 1, rows[at]) }
+
   require every at in raised..later {
     not row_says(format, rows, at, format.trace.words.enter, name)
   }

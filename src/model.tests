@@ -12,6 +12,12 @@ fn place(board: Board, index: Size) -> Place {
   Place { event_index: index, row: board.events[index].row, time: board.events[index].time }
 }
 
+// How long it is from this event to the next, or to the end of the capture.
+fn time_after(board: Board, index: Size) -> Int {
+  next = board.events.get(index + 1) else return board.idle
+  next.time - board.events[index].time
+}
+
 // For each event, the raise that the line has been pending since, once that event has happened.
 fn pending_since(board: Board, line: Size) -> List<Size?> {
   var states = List<Size?>(), since: Size? = none
@@ -39,8 +45,13 @@ fn masked_since(board: Board) -> List<Size?> {
 
 // Returns the event that ended what began at `start`, if any did, and how long it lasted.
 fn end_of(board: Board, states: [Size?], start: Size) -> (Place?, Int) {
-  end = states[start..].find_where(since => since != start).map(it => place(board, start + it))
-  (end, (end?.time else board.events[board.events.size - 1].time) - board.events[start].time)
+  var length = 0
+  for index in start..states.size {
+    if states[index] != start { return (place(board, index), length) }
+    length += time_after(board, index)
+  }
+
+  (none, length)
 }
 
 fn starts_in(states: [Size?]) -> List<Size> {
@@ -61,14 +72,12 @@ fn level_at(board: Board, opened: Size) -> Int? {
 fn held_back(board: Board, line: Size) -> List<Int> {
   (pending, masked) = (pending_since(board, line), masked_since(board))
   var held = List.filled(board.events.size, 0)
-  for index in 0..board.events.size - 1 {
+  for index in 0..board.events.size {
     opened = masked[index] else continue
     is_above =
       level_at(board, opened) is some(level) and outranks(board, board.lines[line].priority, level)
 
-    if pending[index] is not none and not is_above {
-      held[opened] += board.events[index + 1].time - board.events[index].time
-    }
+    if pending[index] is not none and not is_above { held[opened] += time_after(board, index) }
   }
 
   held

@@ -9,7 +9,7 @@ import ./recording { TraceColumns, TraceFormat, Word, Words }
 import ./trace { Action, Time }
 import ./units { Unit }
 
-// `board` has the rows that its events were written in.
+// `board` has the rows that its events were written in, and how long ignored rows went on after.
 pub data Files {
   board: Board,
   format: Format,
@@ -169,13 +169,23 @@ fn Sheet.finish(self, edit rng: Rng) -> List<u8> {
   copy (if rng.chance(0.5) { @text.trim_suffix(@row_end) } else { @text[..] }).bytes
 }
 
+// Adds an ignored row at this time, or else with one that can't be read.
+fn Sheet.add_ignored(edit self, edit rng: Rng, format: TraceFormat, time: Time?) {
+  text = time.map(it => time_text(edit rng, it, format.unit))
+    else one_of<Text>(edit rng, ["x", "-1", "9e99", "9.0000000001", "9".repeat(20)])
+
+  word = one_of(edit rng, format.words.ignored)
+  @add_record(edit rng, [(format.columns.event, word), (format.columns.time, text)])
+}
+
 // Returns the trace, and notes each event's row.
 fn write_trace(edit rng: Rng, format: TraceFormat, edit board: Board) -> List<u8> {
   (at, words) = (format.columns, format.words)
   var sheet = Sheet(edit rng, format.layout, [at.time, at.event, at.line, at.level else 1])
   for edit event in board.events {
     if rng.chance(0.1) {
-      sheet.add_record(edit rng, [(at.event, one_of(edit rng, words.ignored))])
+      time = one_of<Time?>(edit rng, [none, event.time / 2, event.time, event.time * 2 + 9_000])
+      sheet.add_ignored(edit rng, format, time)
     }
 
     var values: List<(Column, Text)> = match event.action {
@@ -194,6 +204,13 @@ fn write_trace(edit rng: Rng, format: TraceFormat, edit board: Board) -> List<u8
     sheet.add_record(edit rng, values)
     event.row = sheet.rows
   }
+
+  // Only an ignored row can show that the capture went on, and it needn't be the last of them.
+  end = (board.events.last()?.time else 0) + board.idle
+  var times = List.filled_by(rng.below(3), _ => one_of<Time?>(edit rng, [none, end / 2, end]))
+  if board.idle > 0 { times.push(end) }
+  rng.shuffle(edit times)
+  for time in times { sheet.add_ignored(edit rng, format, time) }
 
   sheet.finish(edit rng)
 }
@@ -219,6 +236,7 @@ fn write_table(edit rng: Rng, format: TableFormat, board: Board) -> (List<u8>, L
 
 pub fn files_of(edit rng: Rng, take board: Board) -> Files {
   format = any_format(edit rng, board)
+  board.idle = one_of<Time>(edit rng, [0, 0, 1, 9_000, 20_000_000_001])
   trace = write_trace(edit rng, format.trace, edit board)
   (table, budgets) = write_table(edit rng, format.priorities, board)
   Files { board, format, trace, table, budgets }
