@@ -12,9 +12,6 @@
   events, so a rejection also gives the row of the file, which counts from 1.
 - **Should a file whose rows end in CR alone be read?** We refuse it, and say why. Taking every CR as
   a row's end would renumber the logs that end rows in LF CR, and change what `skip_rows` skips.
-- **Is a line that's never served within its budget?** We count its wait up to the last event, and
-  not an ignored row. So `1,raise,A` and then only `9000,TASK` is "at least 0 us", and the audit says
-  that no line is over budget. We could flag every such line, or read the times of ignored rows.
 - **Does an entry serve every raise before it?** We say so, as a pending bit does. If a device queues
   them, then raises at 0 and 1 with entries at 2 and 900 have a worst latency of 899, and we say 2.
   A line whose raises were all lost is "never raised", even if its handler ran.
@@ -41,13 +38,16 @@
 8. No event in an accepted trace is dropped or misread.
 9. The window that cost the most is named, if any window delayed a line.
 10. No row with more cells than its format allows ever gets into a report.
+11. A line that's still waiting is measured to the trace's end, ignored rows included.
 
 ## Other rules
 **The replay**
 - Events with the same time happen in the file's order.
 - Raises of a line that's already pending join its wait, which counts from the first.
-- A line that's still pending when the trace ends has waited until the last event. That counts toward
-  its worst latency and its budget.
+- A trace ends at the latest time among its last event and the ignored rows after it. An ignored row
+  isn't an event. One whose time is earlier, or can't be read, is passed over and rejects nothing.
+- A wait or a window that's still open lasts until the trace ends. Such a wait counts toward its
+  line's worst latency and its budget.
 - An entry with no raise is accepted, and has no latency.
 - A latency that equals the budget is within it.
 - Only the innermost running handler is preempted. An entry on top of a handler of equal or higher
@@ -55,7 +55,7 @@
 - An exit matches only the innermost running handler. So a capture that begins inside a handler is
   rejected. One that ends inside a handler is accepted.
 - Masking is a switch, and doesn't nest. A window lasts until an unmask, a mask at another level or
-  the last event. An unmask with no mask does nothing.
+  the trace's end. An unmask with no mask does nothing.
 - A window that only touches a pending time isn't charged.
 - Of equal waits or equally costly windows, the first is named.
 

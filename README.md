@@ -55,7 +55,7 @@ so for a Cortex-M set `most_urgent`. To describe your own files, send what diffe
 | `layout.max_cells` | both | How many cells a row may have, up to 1,000, or null for no limit. If it's left out, it's the file's highest column. A longer row is refused, since it may be two that ran together. Empty cells at its end don't count |
 | `columns` | both | Where each value is, counting from 1: a trace's `time`, `event`, `line` and `level` (null if masks have none), and a table's `line`, `priority` and `budget`. One that's left out keeps its default, so `level` stays in 3 even if `line` moves |
 | `unit` | both | `s`, `ms`, `us`, `ns` or `cycles` |
-| `words` | `trace` | Your word for each event, and a list of `ignored` ones |
+| `words` | `trace` | Your word for each event, and a list of `ignored` ones. An ignored row after the last event shows that the trace went on until its time |
 | `most_urgent` | `priorities` | `largest` or `smallest` |
 
 ## Limits
@@ -69,6 +69,7 @@ so for a Cortex-M set `most_urgent`. To describe your own files, send what diffe
 Of reading the files, in any format, if they're accepted:
 - The trace's events are just the rows that aren't headers, comments, blank or ignored, in order.
   Each has its row's kind, line and level, and exactly its time.
+- The trace ends at the latest time among its last event and the ignored rows after it.
 - The lines are just the table's rows, with their names and priorities. Each has its row's budget,
   unless a budget field names it, and then it has that one.
 - No cell is read as two of an event's values, or as a budget and something else.
@@ -79,8 +80,8 @@ Those take rows and cells to be as NOTES.md says.
 Of the report, for any files that can be read:
 - A handler is counted as preempted exactly when a higher priority's handler starts on top of it.
 - A line's worst latency is a gap that's really in the trace, and no raise of that line waited longer.
-  [src/harm.stet](src/harm.stet) also proves that no wait between two of the file's events is
-  missed. An ignored row isn't an event, so its time doesn't count.
+  [src/harm.stet](src/harm.stet) also proves that no wait is missed, from a raise in the file to a
+  later event, or to an ignored row after the last event.
 - A line is flagged exactly when one of its raises waited longer than its budget.
 - A line is shown with its own budget, priority and count of waits.
 - A line is charged for just the windows that masked its priority and overlapped its pending time,

@@ -81,7 +81,7 @@ pub spec fn no_gap_exceeds(trace: Trace, line: Int, limit: Int) -> Bool {
   every until in 1..=trace.events.size {
     every raised in 0..until {
       if stays_pending(trace, line, raised, until) {
-        trace.events[min(until, trace.events.size - 1)].time - trace.events[raised].time <= limit
+        (trace.events.get(until)?.time else trace.end) - trace.events[raised].time <= limit
       }
     }
   }

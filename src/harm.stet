@@ -9,15 +9,6 @@ spec fn row_says(format: Format, rows: [List<u8>], at: Int, word: [u8], name: [u
     and format.trace.layout.cell_of(rows[at], format.trace.columns.line) == name
 }
 
-spec fn row_is_at(format: Format, rows: [List<u8>], at: Int, time: Int) -> Bool {
-  0 <= at < rows.size
-    and format.trace.layout.holds_record(at + 1, rows[at])
-    and format.trace.unit.spells(
-      format.trace.layout.cell_of(rows[at], format.trace.columns.time),
-      time,
-    )
-}
-
 // One row raises a line at `start`. A later one is at `end`, and is any event, such as the line's
 // entry, or an ignored row that no event follows. No row between them enters the line. Then the
 // report has that line, with a latency at least that long, and flags it if that's over its budget.
@@ -35,7 +26,7 @@ pub proof fn no_wait_in_the_file_is_missed(
   spec rows = rows_of(trace_file)
 
   require raised < later, row_says(format, rows, raised, format.trace.words.raise, name)
-  require row_is_at(format, rows, raised, start), row_is_at(format, rows, later, end)
+  require format.trace.is_at(rows, raised, start), format.trace.is_at(rows, later, end)
   require format.trace.holds_event(later + 1, rows[later])
     or every at in later..rows.size { not format.trace.holds_event(at + 1, rows[at]) }
 
@@ -52,14 +43,14 @@ pub proof fn no_wait_in_the_file_is_missed(
     }
   }
 
-  // The two rows are two events of the trace, and the line is pending from one to the other.
+  // The first row is an event of the trace, and the line is pending from there until the second
+  // row's event, or else until the trace ends.
   if of_files(format, trace_file, table_file, budgets) returns report
       and format.priorities.read(table_file, budgets) returns table
       and format.trace.read(trace_file, table, format.priorities.most_urgent) returns trace {
     prove format.trace.records(rows, trace, format.priorities.most_urgent)
-    if trace.events.find_where(event => event.row == raised + 1) is some(first)
-        and trace.events.find_where(event => event.row == later + 1) is some(last) {
-      prove first < last
+    if trace.events.find_where(event => event.row == raised + 1) is some(first) {
+      last = trace.events.find_where(event => event.row == later + 1) else trace.events.size
       (layout, column) = (format.trace.layout, format.trace.columns.time)
       units.spells_one_time(
         format.trace.unit,
@@ -67,12 +58,19 @@ pub proof fn no_wait_in_the_file_is_missed(
         trace.events[first].time,
         start,
       )
-      units.spells_one_time(
-        format.trace.unit,
-        layout.cell_of(rows[later], column),
-        trace.events[last].time,
-        end,
-      )
+      if last < trace.events.size {
+        units.spells_one_time(
+          format.trace.unit,
+          layout.cell_of(rows[later], column),
+          trace.events[last].time,
+          end,
+        )
+      } else {
+        prove every event in trace.events { event.row <= later }
+        prove end <= trace.end
+      }
+
+      prove first < last
       prove trace.events[first].action is :raise(_)
       if trace.events[first].action is :raise(line) {
         prove trace.lines[line].name == name

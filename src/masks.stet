@@ -32,7 +32,7 @@ pub spec fn is_window_of(trace: Trace, window: Window) -> Bool {
   stays_masked(trace, window.level, window.opened, window.until)
     and not stays_masked(trace, window.level, window.opened, window.until + 1)
     and window.start == trace.events[window.opened].time
-    and window.end == trace.events[min(window.until, trace.events.size - 1)].time
+    and window.end == (trace.events.get(window.until)?.time else trace.end)
 }
 
 pub spec fn are_in_order(windows: [Window]) -> Bool {

@@ -3,7 +3,7 @@ import json { Json }
 import ./layout { Column, Layout, rows_of, text_of, too_many_cells }
 import ./priorities { MostUrgent }
 import ./rejection { Rejection, quoted }
-import ./trace { Action, Event, Line, Trace }
+import ./trace { Action, Event, Line, Time, Trace }
 import ./units { Unit }
 
 // `level` is read in a mask's row. It's none for a team whose masks have no levels.
@@ -115,6 +115,24 @@ pub spec fn TraceFormat.records(
     }
 }
 
+// The row at `at` is an event or an ignored row, and has this time.
+pub spec fn TraceFormat.is_at(self, rows: [List<u8>], at: Int, time: Int) -> Bool {
+  0 <= at < rows.size
+    and @layout.holds_record(at + 1, rows[at])
+    and @unit.spells(@layout.cell_of(rows[at], @columns.time), time)
+}
+
+// The trace ends at the latest time among its last event and the first `count` rows' later ones.
+pub spec fn TraceFormat.has_end(self, rows: [List<u8>], count: Int, trace: Trace) -> Bool {
+  last = trace.events.last() else return true
+  (trace.end == last.time or any at in last.row..count { @is_at(rows, at, trace.end) })
+    and every at in last.row..count {
+      every time: Time {
+        if @is_at(rows, at, time) { time <= trace.end }
+      }
+    }
+}
+
 // Each of the event's values has a cell to itself.
 spec fn TraceColumns.are_apart_in(self, action: Action) -> Bool {
   @time != @event and match action {
@@ -136,6 +154,7 @@ pub fn TraceFormat.read(self, file: [u8], lines: [Line], most_urgent: MostUrgent
   }
 
   claim if succeeds { @layout.are_within(rows, @max_cells()) }
+  claim if succeeds { @has_end(rows, rows.size, result) }
 
   if @columns.overlap() {
     fail Rejection { source: :trace, reason: "the team's format has two values in one column" }
@@ -151,7 +170,7 @@ pub fn TraceFormat.read(self, file: [u8], lines: [Line], most_urgent: MostUrgent
   text = text_of(:trace, file)
   for at, row in text.split('\n') {
     invariant at <= rows.size and _rest.remaining() == rows[at..]
-    invariant recorded.lines == lines
+    invariant recorded.lines == lines and @has_end(rows, at, recorded)
     invariant @layout.are_within(rows[..at], @max_cells())
     invariant every event in recorded.events {
       event.row <= at and @is_in(rows, event, lines, most_urgent)
@@ -184,14 +203,15 @@ pub fn TraceFormat.read(self, file: [u8], lines: [Line], most_urgent: MostUrgent
 
     {
       if not @layout.has_at_most(row, @max_cells()) { fail BadEvent { reason: too_many_cells } }
+      time_cell = @layout.cell(row, @columns.time)
       action = @read_action(row, positions, most_urgent) else {
         prove not @holds_event(number, row)
+        if @unit.parse(time_cell) is some(time) { recorded.extend_to(time) }
         continue
       }
 
       prove @says(row, action, lines, most_urgent)
       prove @holds_event(number, row)
-      time_cell = @layout.cell(row, @columns.time)
       time = @unit.parse(time_cell)
         else fail BadEvent { reason: "{quoted(time_cell)} isn't a time in {@unit}" }
       prove @is_in(rows, Event { time, action, row: number }, lines, most_urgent)

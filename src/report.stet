@@ -150,7 +150,7 @@ spec fn is_real_gap(trace: Trace, line: Int, worst: WorstWait) -> Bool {
     and is_place_of(trace, worst.raised, worst.raised.event_index)
     and is_end_at(trace, worst.entered, until)
     and worst.latency
-      == trace.events[min(until, trace.events.size - 1)].time
+      == (trace.events.get(until)?.time else trace.end)
         - trace.events[worst.raised.event_index].time
 }
 

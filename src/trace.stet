@@ -20,7 +20,13 @@ pub fn Action.line(self) -> Size? {
 // `row` is where the event is in its file, for a person to find it.
 pub data Event { time: Time, action: Action, row: Size }
 
-pub type Trace { pub readonly lines: List<Line>, pub readonly events: List<Event> = [] }
+// `end` is the time of the last event, or later if the capture is known to have gone on.
+pub type Trace {
+  pub readonly lines: List<Line>,
+  pub readonly events: List<Event> = [],
+  pub readonly end: Time = 0,
+}
+  claim every event in @events { event.time <= @end }
   claim every event in @events {
     if event.action.line() is some(line) { line < @lines.size }
   }
@@ -30,19 +36,25 @@ pub type Trace { pub readonly lines: List<Line>, pub readonly events: List<Event
 
 pub fn Trace.new(take lines: List<Line>) -> Trace { Trace { lines } }
 
-// Returns false, and adds nothing, if the event is earlier than the last one.
+// The trace then ends at this event. Returns false, and adds nothing, if it's earlier than the
+// last.
 pub fn Trace.add(edit self, event: Event) -> Bool {
   require if event.action.line() is some(line) { line < @lines.size }
   claim @lines == old @lines and @events == if result { old @events + [event] } else { old @events }
+  claim @end == if result { event.time } else { old @end }
 
   if @events.last() is some(last) and event.time < last.time { return false }
   @events.push(event)
+  @end = event.time
   true
 }
 
+// Notes that the capture was still running at this time.
+pub fn Trace.extend_to(edit self, time: Time) { @end = max(@end, time) }
+
 // The time of the event at `index`. One past the last event stands for the end of the trace.
 pub fn Trace.time_at(self, index: Size) -> Time {
-  require index <= @events.size, @events.size > 0
+  require index <= @events.size
 
-  @events[min(index, @events.size - 1)].time
+  if index < @events.size { @events[index].time } else { @end }
 }

@@ -33,6 +33,15 @@ pub spec fn Unit.spells(self, text: [u8], ticks: Int) -> Bool {
 // Reads a number such as 12 or 12.5. Returns none unless it's a whole number of ticks that fits.
 pub fn Unit.parse(self, text: Str) -> Time? {
   claim if result is some(time) { @spells(text, time) }
+  claim every time: Time {
+    if @spells(text, time) { result == time }
+  }
+
+  prove every time: Time {
+    if @spells(text, time) { @adds_up_to(text, time) }
+  } by {
+    spelled_time_adds_up(self, text, time)
+  }
 
   (whole, after_point) = text.cut('.')
   ticks = try (try whole.parse_digits(10)).checked_mul(Int(10).pow(@places))
@@ -64,6 +73,46 @@ proof fn zeros_scale(digits: [u8], kept: Int) {
     == value_of_digits(digits[..kept], 10) * Int(10).power(digits.size - kept)
 
   if kept < digits.size { zeros_scale(digits[..digits.size - 1], kept) }
+}
+
+// The digits past this unit's places are zeros, and the rest come to `ticks`.
+spec fn Unit.adds_up_to(self, text: [u8], ticks: Int) -> Bool {
+  (whole, after_point) = text.cut('.')
+  fraction = after_point else []
+  kept = min(@places, fraction.size)
+  (every i in kept..fraction.size { fraction[i] == '0' })
+    and ticks
+      == value_of_digits(whole, 10) * Int(10).power(@places)
+        + value_of_digits(fraction[..kept], 10) * Int(10).power(@places - kept)
+}
+
+proof fn spelled_time_adds_up(unit: Unit, text: [u8], ticks: Int) {
+  claim if unit.spells(text, ticks) { unit.adds_up_to(text, ticks) }
+
+  if not unit.spells(text, ticks) { return }
+  (whole, after_point) = text.cut('.')
+  fraction = after_point else []
+  rest = ticks - value_of_digits(whole, 10) * Int(10).power(unit.places)
+  prove rest * Int(10).power(fraction.size)
+    == value_of_digits(fraction, 10) * Int(10).power(unit.places)
+  if fraction.size <= unit.places {
+    power_of_sum(10, fraction.size, unit.places - fraction.size)
+    prove rest == value_of_digits(fraction, 10) * Int(10).power(unit.places - fraction.size)
+  } else {
+    power_of_sum(10, unit.places, fraction.size - unit.places)
+    multiple_ends_in_zeros(fraction, unit.places, rest)
+  }
+}
+
+proof fn multiple_ends_in_zeros(digits: [u8], kept: Int, value: Int) {
+  require 0 <= kept <= digits.size, every digit in digits { digit.is_digit() }
+  require value_of_digits(digits, 10) == value * Int(10).power(digits.size - kept)
+  claim value == value_of_digits(digits[..kept], 10)
+  claim every i in kept..digits.size { digits[i] == '0' }
+
+  if kept < digits.size {
+    multiple_ends_in_zeros(digits[..digits.size - 1], kept, value)
+  }
 }
 
 pub proof fn spells_one_time(unit: Unit, text: [u8], time: Int, other: Int) {

@@ -29,7 +29,7 @@ pub spec fn is_wait_of(trace: Trace, line: Int, wait: Wait) -> Bool {
   stays_pending(trace, line, wait.raised, wait.until)
     and (wait.until == trace.events.size or is_entry(trace, line, wait.until))
     and wait.start == trace.events[wait.raised].time
-    and wait.end == trace.events[min(wait.until, trace.events.size - 1)].time
+    and wait.end == (trace.events.get(wait.until)?.time else trace.end)
 }
 
 // The line has been raised and not yet entered, just before the event at `index`.
