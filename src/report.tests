@@ -103,6 +103,41 @@ test "an ignored row's time doesn't count once an event follows it" {
   expect worst_of_a(audit_text(ignoring_task, "1,raise,A / 9000,TASK / {last}")) == 2_000
 }
 
+const nested_masks = `{"trace":{"masks":"nested"}}`
+
+// The window's first and last events, its length, its level and its cost.
+fn figures_of(found: WindowReport?) -> (Size, Size?, Int, Int?, Int) {
+  window = found else panic("a window is named")
+  (window.opened.event_index, window.closed?.event_index, window.length, window.level, window.cost)
+}
+
+test "an inner unmask ends a window only if masks are a switch" {
+  rows = "0,mask / 1,raise,A / 2,mask / 3,unmask / 50,unmask / 51,enter,A"
+  nested = audit_text(nested_masks, rows)
+  switch = audit_text(each("\{}", `{"trace":{"masks":"switch"}}`), rows)
+  expect figures_of(nested.costliest_window) == (0, 4, 50_000, none, 49_000)
+  expect figures_of(switch.costliest_window) == (0, 3, 3_000, none, 2_000)
+  expect [nested, switch].all(it => it.masked_windows == 1 and worst_of_a(it) == 50_000)
+}
+
+test "a stricter inner mask splits the outer one's window" {
+  rows = "0,mask,2 / 1,raise,A / 10,mask / 12,raise,B / 20,unmask / 20,enter,B / 22,exit,B / "
+    + "45,unmask / 45,enter,A"
+
+  report = audit_text(nested_masks, rows, "A,2,5 / B,4,5")
+  expect report.masked_windows == 3 and report.delaying_windows == 3
+  expect figures_of(report.costliest_window) == (4, 7, 25_000, 2, 25_000)
+  expect figures_of(report.lines[1].costliest_window) == (2, 4, 10_000, none, 8_000)
+  expect report.lines.map(it => (it.masked_time, it.masked_windows)) == [(44_000, 3), (8_000, 1)]
+}
+
+test "an inner mask that's no stricter makes no window" {
+  rows = "0,mask,4 / 1,raise,B / 2,mask,2 / 3,unmask / 9,unmask / 9,enter,B"
+  report = audit_text(nested_masks, rows, "A,2,5 / B,4,5")
+  expect report.masked_windows == 1
+  expect figures_of(report.costliest_window) == (0, 4, 9_000, 4, 8_000)
+}
+
 test "the longest possible wait is reported, but a cost that overflows is refused" {
   rest = "0,mask\n9223372036854775.807,unmask"
   report = of_files(Format {}, "0,raise,A\n{rest}", "A,1,5", [])
