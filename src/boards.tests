@@ -1,11 +1,17 @@
 // What happened on a made-up board, before anyone wrote it in a file.
 import random
 import ./priorities { MostUrgent }
-import ./trace { Action, Event, Line, Time }
+import ./trace { Action, Event, Line, Masking, Time }
 
 // Unlike a Trace's, these priorities and levels are the team's own numbers. `idle` is how long the
 // capture went on after the last event.
-pub data Board { lines: List<Line>, events: List<Event>, most_urgent: MostUrgent, idle: Time = 0 }
+pub data Board {
+  lines: List<Line>,
+  events: List<Event>,
+  most_urgent: MostUrgent,
+  masks: Masking,
+  idle: Time = 0,
+}
 
 // There are few lines and levels, so that steps often meet.
 pub type SampleLine = Size where it < 4
@@ -15,7 +21,13 @@ pub type Level = Int where -1 <= it <= 2
 pub type Step = raise(SampleLine) | enter(SampleLine) | exit | mask(Level?) | unmask | tick
 
 // Two of the lines have the same priority. Each event is given the row of a file with no others.
-pub fn board_of(steps: [Step], most_urgent: MostUrgent, tick: Time = 1, start: Time = 0) -> Board {
+pub fn board_of(
+  steps: [Step],
+  most_urgent: MostUrgent,
+  masks: Masking,
+  tick: Time = 1,
+  start: Time = 0,
+) -> Board {
   var events = List<Event>(), running = List<Size>(), now = start
   for step in steps {
     action: Action = match step {
@@ -43,7 +55,7 @@ pub fn board_of(steps: [Step], most_urgent: MostUrgent, tick: Time = 1, start: T
     Line { name: "Zähler", priority: -1, budget: 5 * tick },
   ]
 
-  Board { lines, events, most_urgent }
+  Board { lines, events, most_urgent, masks }
 }
 
 pub fn random_steps(edit rng: random.Rng, count: Size) -> List<Step> {
@@ -66,7 +78,8 @@ pub fn random_steps(edit rng: random.Rng, count: Size) -> List<Step> {
 // Times may need all of a unit's places, and more digits than a float has.
 pub fn any_board(edit rng: random.Rng) -> Board {
   most_urgent: MostUrgent = if rng.chance(0.5) { :largest } else { :smallest }
+  masks: Masking = if rng.chance(0.5) { :switch } else { :nested }
   tick = [1, 250, 1_000, 1_000_000_007][rng.below(4)]
   start = [0, 999_999_990, 1_798_761_600_000_000_001][rng.below(3)]
-  board_of(random_steps(edit rng, rng.between(1, 60)), most_urgent, tick, start)
+  board_of(random_steps(edit rng, rng.between(1, 60)), most_urgent, masks, tick, start)
 }

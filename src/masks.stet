@@ -10,6 +10,21 @@ pub data Window { opened: Size, until: Size, start: Time, end: Time, level: Int?
 // `window` is a position in the list of windows, and `delay` is how long it held one line back.
 pub data Charge { window: Size, delay: Time }
 
+// The levels of the masks that are open just before the event at `index`, with the latest last.
+pub spec fn open_before(trace: Trace, index: Int) -> [Int?] {
+  if not 0 < index <= trace.events.size { return [] }
+  open = open_before(trace, index - 1)
+  match trace.events[index - 1].action {
+    :mask(level) => if trace.masking is :nested { open + [level] } else { [level] }
+    :unmask if open.size > 0 => open[..open.size - 1]
+    else => open
+  }
+}
+
+pub spec fn holds_back(level: Int?, priority: Int) -> Bool {
+  if level is some(highest) { priority <= highest }
+}
+
 fn ends_window(action: Action, level: Int?) -> Bool {
   match action {
     :unmask => true

@@ -30,18 +30,36 @@ fn pending_since(board: Board, line: Size) -> List<Size?> {
   states
 }
 
-// The same for the event that opened the masked window.
-fn masked_since(board: Board) -> List<Size?> {
-  var states = List<Size?>(), since: Size? = none
+// A plain mask holds back most, and then the most urgent level.
+fn strictest(board: Board, open: [Int?]) -> Int? {
+  if open.has(none) { return none }
+  levels = open.filter_map(level => level)
+  if board.most_urgent is :largest { levels.max() } else { levels.min() }
+}
+
+data Masked { opened: Size, level: Int? }
+
+// For each event, the window that's open once that event has happened.
+fn windows_after(board: Board) -> List<Masked?> {
+  var states = List<Masked?>(), open = List<Int?>(), window: Masked? = none
   for index, event in board.events {
-    is_repeat = since is some(opened) and board.events[opened].action == event.action
-    if event.action is :mask(_) and not is_repeat { since = index }
-    if event.action is :unmask { since = none }
-    states.push(since)
+    if event.action is :mask(_) | :unmask and board.masks is :switch { open.clear() }
+    if event.action is :mask(level) { open.push(level) }
+    if event.action is :unmask { _ = open.pop() }
+    level = strictest(board, open)
+    if open.is_empty() {
+      window = none
+    } else if not (window is some(current) and current.level == level) {
+      window = Masked { opened: index, level }
+    }
+
+    states.push(window)
   }
 
   states
 }
+
+fn masked_since(board: Board) -> List<Size?> { windows_after(board).map(window => window?.opened) }
 
 // Returns the event that ended what began at `start`, if any did, and how long it lasted.
 fn end_of(board: Board, states: [Size?], start: Size) -> (Place?, Int) {
@@ -63,21 +81,17 @@ fn starts_in(states: [Size?]) -> List<Size> {
   starts
 }
 
-fn level_at(board: Board, opened: Size) -> Int? {
-  :mask(level) = board.events[opened].action else panic("a mask opens each window")
-  level
-}
-
 // For each event, how long the window that it opened held this line back.
 fn held_back(board: Board, line: Size) -> List<Int> {
-  (pending, masked) = (pending_since(board, line), masked_since(board))
+  (pending, masked) = (pending_since(board, line), windows_after(board))
   var held = List.filled(board.events.size, 0)
   for index in 0..board.events.size {
-    opened = masked[index] else continue
-    is_above =
-      level_at(board, opened) is some(level) and outranks(board, board.lines[line].priority, level)
+    window = masked[index] else continue
+    is_above = window.level is some(level) and outranks(board, board.lines[line].priority, level)
 
-    if pending[index] is not none and not is_above { held[opened] += time_after(board, index) }
+    if pending[index] is not none and not is_above {
+      held[window.opened] += time_after(board, index)
+    }
   }
 
   held
@@ -92,7 +106,7 @@ fn costliest(board: Board, costs: [Int]) -> WindowReport? {
     opened: place(board, opened),
     closed,
     length,
-    level: level_at(board, opened),
+    level: windows_after(board)[opened]?.level,
     cost,
   }
 }

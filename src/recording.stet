@@ -3,7 +3,7 @@ import json { Json }
 import ./layout { Column, Layout, rows_of, text_of, too_many_cells }
 import ./priorities { MostUrgent }
 import ./rejection { Rejection, quoted }
-import ./trace { Action, Event, Line, Time, Trace }
+import ./trace { Action, Event, Line, Masking, Time, Trace }
 import ./units { Unit }
 
 // `level` is read in a mask's row. It's none for a team whose masks have no levels.
@@ -41,6 +41,7 @@ pub data TraceFormat is Json {
   columns: TraceColumns = TraceColumns {},
   words: Words = Words {},
   unit: Unit = :us,
+  masks: Masking = :switch,
 }
 
 // How many cells a row may have, or none for any number.
@@ -146,7 +147,7 @@ spec fn TraceColumns.are_apart_in(self, action: Action) -> Bool {
 pub fn TraceFormat.read(self, file: [u8], lines: [Line], most_urgent: MostUrgent) -> Trace {
   spec rows = rows_of(file)
   claim if succeeds {
-    result.lines == lines and @records(rows, result, most_urgent)
+    result.lines == lines and result.masking == @masks and @records(rows, result, most_urgent)
   }
 
   claim if succeeds {
@@ -160,7 +161,7 @@ pub fn TraceFormat.read(self, file: [u8], lines: [Line], most_urgent: MostUrgent
     fail Rejection { source: :trace, reason: "the team's format has two values in one column" }
   }
 
-  var recorded = Trace(copy lines), positions = Map<Text, Size>()
+  var recorded = Trace(copy lines, @masks), positions = Map<Text, Size>()
   for position, line in lines {
     invariant every name, at in positions { at < lines.size and lines[at].name == name }
 
@@ -170,7 +171,8 @@ pub fn TraceFormat.read(self, file: [u8], lines: [Line], most_urgent: MostUrgent
   text = text_of(:trace, file)
   for at, row in text.split('\n') {
     invariant at <= rows.size and _rest.remaining() == rows[at..]
-    invariant recorded.lines == lines and @has_end(rows, at, recorded)
+    invariant recorded.lines == lines and recorded.masking == @masks
+    invariant @has_end(rows, at, recorded)
     invariant @layout.are_within(rows[..at], @max_cells())
     invariant every event in recorded.events {
       event.row <= at and @is_in(rows, event, lines, most_urgent)

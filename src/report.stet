@@ -7,6 +7,7 @@ import ./findings {
   no_gap_exceeds, total_costs,
 }
 import ./formats { Format }
+import ./held_back { time_held_back }
 import ./layout { rows_of }
 import ./masks { Window }
 import ./nesting { UnmatchedExit, is_unmatched_exit, times_preempted }
@@ -203,6 +204,12 @@ fn of_trace(trace: Trace, unit: Unit, most_urgent: MostUrgent) -> Report {
         costs_to(windows, all_waits[line], trace.lines[line].priority),
         most_urgent,
       )
+    }
+  }
+
+  claim if succeeds {
+    every line, reported in result.lines {
+      reported.masked_time == time_held_back(trace, line, trace.events.size)
     }
   }
 

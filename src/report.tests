@@ -4,7 +4,7 @@ import ./layout { Layout }
 import ./model
 import ./priorities { TableFormat }
 import ./recording { TraceColumns, TraceFormat }
-import ./trace { Event }
+import ./trace { Event, Masking }
 import ./writers { Files, files_of }
 
 const example_trace: [u8] = embed "../examples/trace.csv"
@@ -170,7 +170,8 @@ fn cells_of(board: Board, event: Event) -> [Text; 3] {
 fn audit_rows(board: Board, format: TraceFormat, rows: [Text]) -> Report {
   table = board.lines.map(line => "{line.name},{line.priority},{line.budget}")
   priorities = TableFormat { unit: :ns, most_urgent: board.most_urgent }
-  of_files(Format { trace: format, priorities }, rows.join("\n"), table.join("\n"), [])
+  trace = TraceFormat { ..format, masks: board.masks }
+  of_files(Format { trace, priorities }, rows.join("\n"), table.join("\n"), [])
 }
 
 fn audit(board: Board) -> Report {
@@ -178,8 +179,12 @@ fn audit(board: Board) -> Report {
   audit_rows(board, TraceFormat { unit: :ns }, rows)
 }
 
-test "the report agrees with the model" (steps: List<Step>, most_urgent: MostUrgent) {
-  board = board_of(steps, most_urgent)
+test "the report agrees with the model" (
+  steps: List<Step>,
+  most_urgent: MostUrgent,
+  masks: Masking,
+) {
+  board = board_of(steps, most_urgent, masks)
   if board.events.is_empty() {
     expect audit(board) fails Rejection { source: :trace, event_index: none, .. }
   } else {
@@ -189,7 +194,7 @@ test "the report agrees with the model" (steps: List<Step>, most_urgent: MostUrg
 
 test "the report agrees with the model on a long trace" (seed: u64, most_urgent: MostUrgent) {
   var rng = random.new(seed)
-  board = board_of(random_steps(edit rng, 300), most_urgent)
+  board = board_of(random_steps(edit rng, 300), most_urgent, each(Masking.all))
   expect audit(board) == model.report_of(board)
 }
 

@@ -60,6 +60,7 @@ test "a format that makes no sense is refused" {
       `{"trace":{"words":{"exit":"enter"}}}`,
       `{"priorities":{"layout":{"separator":""}}}`,
       `{"priorities":{"most_urgnet":"smallest"}}`,
+      `{"trace":{"masks":"stacked"}}`,
       `{"trace":{"layout":{"max_cells":2}}}`,
       `{"trace":{"layout":{"max_cells":4},"columns":{"level":5}}}`,
       `{"trace":{"layout":{"max_cells":1001}}}`,

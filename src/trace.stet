@@ -17,12 +17,17 @@ pub fn Action.line(self) -> Size? {
   }
 }
 
+// With `switch`, a mask replaces any that's open. With `nested`, it opens one more. Either way, an
+// unmask closes the latest that's open, if any is.
+pub type Masking = switch | nested
+
 // `row` is where the event is in its file, for a person to find it.
 pub data Event { time: Time, action: Action, row: Size }
 
 // `end` is the time of the last event, or later if the capture is known to have gone on.
 pub type Trace {
   pub readonly lines: List<Line>,
+  pub readonly masking: Masking,
   pub readonly events: List<Event> = [],
   pub readonly end: Time = 0,
 }
@@ -34,7 +39,9 @@ pub type Trace {
     every i in 0..j { @events[i].time <= @events[j].time }
   }
 
-pub fn Trace.new(take lines: List<Line>) -> Trace { Trace { lines } }
+pub fn Trace.new(take lines: List<Line>, masking: Masking = :switch) -> Trace {
+  Trace { lines, masking }
+}
 
 // The trace then ends at this event. Returns false, and adds nothing, if it's earlier than the
 // last.

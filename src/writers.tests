@@ -72,6 +72,7 @@ fn any_format(edit rng: Rng, board: Board) -> Format {
         ignored: copy words[5..],
       },
       unit: one_of(edit rng, units),
+      masks: board.masks,
     },
     priorities: TableFormat {
       layout: Layout { ..table_layout, max_cells: any_max_cells(edit rng, table_at[..3]) },
