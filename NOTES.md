@@ -15,9 +15,8 @@
 - **Does an entry serve every raise before it?** We say so, as a pending bit does. If a device queues
   them, then raises at 0 and 1 with entries at 2 and 900 have a worst latency of 899, and we say 2.
   A line whose raises were all lost is "never raised", even if its handler ran.
-- **Do masks nest?** We say not, so after two masks the first unmask ends the window, and the rest
-  of the outer one is charged to nothing. Nor is level 0 special, though a BASEPRI of 0 masks nothing.
-  A team has to log only the outermost pair, and a BASEPRI of 0 as an unmask.
+- **Is level 0 special?** We say not, though a BASEPRI of 0 masks nothing. A team has to log that as
+  an unmask.
 - **May anyone sign up?** They may, and each new team has full quotas. One team can fill 600 MB of
   memory with reports in half a minute, and once memory is full no team's result is saved. Two can
   hold both workers for over a minute at a time, and deleting an audit doesn't stop it once it's
@@ -39,6 +38,8 @@
 9. The window that cost the most is named, if any window delayed a line.
 10. No row with more cells than its format allows ever gets into a report.
 11. A line that's still waiting is measured to the trace's end, ignored rows included.
+12. With nested masks, a line's masked time is exactly the time when it was pending and some open
+    mask held it back.
 
 ## Other rules
 **The replay**
@@ -54,8 +55,11 @@
   priority is accepted, and reported as a priority conflict.
 - An exit matches only the innermost running handler. So a capture that begins inside a handler is
   rejected. One that ends inside a handler is accepted.
-- Masking is a switch, and doesn't nest. A window lasts until an unmask, a mask at another level or
-  the trace's end. An unmask with no mask does nothing.
+- If `masks` is `switch`, a mask replaces any that's open. If it's `nested`, every mask opens one
+  more. An unmask closes the latest that's open, and does nothing if none is.
+- The mask in force is the open one that holds back most: a plain one, else the most urgent level.
+- A window lasts while the level in force stays the same. So an inner mask that's no stricter makes
+  no window. A stricter one ends the outer window, and its unmask opens a new one at the outer level.
 - A window that only touches a pending time isn't charged.
 - Of equal waits or equally costly windows, the first is named.
 

@@ -56,6 +56,7 @@ so for a Cortex-M set `most_urgent`. To describe your own files, send what diffe
 | `columns` | both | Where each value is, counting from 1: a trace's `time`, `event`, `line` and `level` (null if masks have none), and a table's `line`, `priority` and `budget`. One that's left out keeps its default, so `level` stays in 3 even if `line` moves |
 | `unit` | both | `s`, `ms`, `us`, `ns` or `cycles` |
 | `words` | `trace` | Your word for each event, and a list of `ignored` ones. An ignored row after the last event shows that the trace went on until its time |
+| `masks` | `trace` | `switch` (the default) if a mask replaces the one before, or `nested` if each mask has an unmask of its own |
 | `most_urgent` | `priorities` | `largest` or `smallest` |
 
 ## Limits
@@ -86,6 +87,8 @@ Of the report, for any files that can be read:
 - A line is shown with its own budget, priority and count of waits.
 - A line is charged for just the windows that masked its priority and overlapped its pending time,
   and its masked time is the sum of those overlaps.
+- A line's masked time is exactly the time when it was pending and some open mask held it back,
+  whether masks nest or are a switch.
 - The window that cost the most is named, for each line and for the whole trace, unless none delayed
   anything. Its ends, length, level and cost are right, and so are the counts of windows.
 - A trace with a handler exit that has no matching entry is rejected, with the first such exit's

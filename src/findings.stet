@@ -1,5 +1,6 @@
 // Puts the parts of the replay together. The claims here are the spec's rules, in terms of the
 // trace's events alone.
+import ./held_back { time_held_back }
 import ./masks { Charge, Window, cost_to, delays, is_charged, is_window_of }
 import ./nesting { UnmatchedExit, is_unmatched_exit, times_preempted }
 import ./trace { Line, Time, Trace }
@@ -90,6 +91,7 @@ pub spec fn no_gap_exceeds(trace: Trace, line: Int, limit: Int) -> Bool {
 spec fn is_true_of(trace: Trace, line: Int, found: LineFindings) -> Bool {
   0 <= line < trace.lines.size
     and found.preemptions == times_preempted(trace, line, trace.events.size)
+    and found.masked_time == time_held_back(trace, line, trace.events.size)
     and found.wait_count == waits_begun(trace, line, trace.events.size)
     and match found.worst {
       some(worst) => is_wait_of(trace, line, worst) and no_gap_exceeds(trace, line, worst.latency())
@@ -176,11 +178,21 @@ pub fn of_trace(trace: Trace) -> Findings {
     spec line_costs = costs_to(windows, line_waits, trace.lines[line].priority)
     prove are_charges_of(charges, line_costs)
     proof charges_add_up(charges, line_costs)
+    proof held_back.costs_add_up(trace, line, windows, line_waits)
     add_charges(edit costs, charges)
     prove every at, cost in costs {
       cost == total_cost(windows[at], trace.lines, all_waits, line + 1)
     }
 
+    costliest = charges
+      .max_by(charge => charge.delay)
+      .map(charge => CostlyWindow { window: windows[charge.window], cost: charge.delay })
+
+    prove if charges.max_by(charge => charge.delay) is some(largest) {
+      is_first_largest(line_costs, largest.window)
+    }
+
+    prove is_costliest(costliest, windows, line_costs)
     worst = line_waits.max_by(wait => wait.latency())
     lines.push(LineFindings {
       wait_count: line_waits.size,
@@ -189,9 +201,7 @@ pub fn of_trace(trace: Trace) -> Findings {
       preemptions: nested.preemptions[line],
       window_count: charges.size,
       masked_time: charges.sum(charge => charge.delay),
-      costliest: charges
-        .max_by(charge => charge.delay)
-        .map(charge => CostlyWindow { window: windows[charge.window], cost: charge.delay }),
+      costliest,
     })
   }
 

@@ -1,9 +1,9 @@
 // Finds the masked windows of a trace, and charges them to the lines that they delayed.
-import ./trace { Action, Time, Trace }
+import ./trace { Time, Trace }
 import ./waits { Wait }
 
-// Masking is a switch, and doesn't nest. A window lasts until an unmask, a mask at another level or
-// the end of the trace. `opened` and `until` are events' indexes, as in a Wait.
+// A window lasts while the level in force stays the same, so with nested masks an unmask may open
+// one. `opened` and `until` are events' indexes, as in a Wait.
 pub data Window { opened: Size, until: Size, start: Time, end: Time, level: Int? }
   where start <= end
 
@@ -25,27 +25,37 @@ pub spec fn holds_back(level: Int?, priority: Int) -> Bool {
   if level is some(highest) { priority <= highest }
 }
 
-fn ends_window(action: Action, level: Int?) -> Bool {
-  match action {
-    :unmask => true
-    :mask(new_level) => new_level != level
-    :raise(_) | :enter(_) | :exit(_) => false
+// The level of the open mask that holds back most, or none if no mask is open.
+pub spec fn in_force(open: [Int?]) -> Int?? {
+  claim (result is none) == (open.size == 0)
+  claim if result is some(level) {
+    open.has(level) and every other in open {
+      if level is some(highest) { other is some(lower) and lower <= highest }
+    }
   }
+
+  latest = open.last() else return none
+  outer = in_force(open[..open.size - 1]) else return some(latest)
+  some(stricter(outer, latest))
 }
 
-// The event at `opened` sets this mask, and nothing lifts or changes it before `until`.
+fn stricter(level: Int?, other: Int?) -> Int? { max(try level, try other) }
+
+// This level is in force once the event at `index` has happened.
+pub spec fn is_masked_after(trace: Trace, level: Int?, index: Int) -> Bool {
+  in_force(open_before(trace, index + 1)) == some(level)
+}
+
+// The event at `opened` puts this level in force, and nothing lifts or changes it before `until`.
 spec fn stays_masked(trace: Trace, level: Int?, opened: Int, until: Int) -> Bool {
   0 <= opened < until <= trace.events.size
-    and trace.events[opened].action == :mask(level)
-    and every i in opened..until {
-      trace.events[i].action is not :unmask
-        and if trace.events[i].action is :mask(other) { other == level }
-    }
+    and not is_masked_after(trace, level, opened - 1)
+    and every i in opened..until { is_masked_after(trace, level, i) }
 }
 
 pub spec fn is_window_of(trace: Trace, window: Window) -> Bool {
   stays_masked(trace, window.level, window.opened, window.until)
-    and not stays_masked(trace, window.level, window.opened, window.until + 1)
+    and not is_masked_after(trace, window.level, window.until)
     and window.start == trace.events[window.opened].time
     and window.end == (trace.events.get(window.until)?.time else trace.end)
 }
@@ -56,44 +66,48 @@ pub spec fn are_in_order(windows: [Window]) -> Bool {
   }
 }
 
-spec fn covers(windows: [Window], index: Int) -> Bool {
+// No event is in two windows, even ones that took no time.
+pub spec fn are_apart(windows: [Window]) -> Bool {
+  every j in 0..windows.size {
+    every i in 0..j { windows[i].until <= windows[j].opened }
+  }
+}
+
+pub spec fn covers(windows: [Window], index: Int) -> Bool {
   any window in windows { window.opened <= index < window.until }
 }
 
 pub fn windows_of(trace: Trace) -> List<Window> {
   claim every window in result { is_window_of(trace, window) }
-  claim every index, event in trace.events {
-    if event.action is :mask(_) { covers(result, index) }
+  claim every index in 0..trace.events.size {
+    if open_before(trace, index + 1).size > 0 { covers(result, index) }
   }
 
-  claim are_in_order(result)
+  claim are_in_order(result) and are_apart(result)
 
-  // So no window is counted twice, even if it took no time.
-  claim every j in 0..result.size {
-    every i in 0..j { result[i].until <= result[j].opened }
-  }
-
-  var windows = List<Window>(), open: (Size, Int?)? = none
-  for index, event in trace.events {
-    invariant every window in windows {
-      window.until <= (open?.0 else index) and window.until < index
-    }
-
+  var windows = List<Window>(), open: (Size, Int?)? = none, levels = List<Int?>()
+  for index in 0..trace.events.size {
+    invariant are_levels_of(levels, open_before(trace, index))
+    invariant open.map(it => it.1) == in_force(open_before(trace, index))
+    invariant every window in windows { window.until <= (open?.0 else index) }
+    invariant every window in windows { is_window_of(trace, window) }
+    invariant are_apart(windows)
     invariant if open is some((opened, level)) { stays_masked(trace, level, opened, index) }
 
-    // Each mask so far is in a window that has ended, or in the one that's open.
+    // Each masked event so far is in a window that has ended, or in the one that's open.
     invariant every i in 0..index {
-      if trace.events[i].action is :mask(_) {
+      if open_before(trace, i + 1).size > 0 {
         covers(windows, i) or open is some((opened, _)) and opened <= i
       }
     }
 
-    if open is some((opened, level)) and ends_window(event.action, level) {
+    follow(edit levels, trace, index)
+    if open is some((opened, level)) and levels.last() != some(level) {
       windows.push(window_between(trace, opened, index, level))
       open = none
     }
 
-    if open is none and event.action is :mask(level) { open = (index, level) }
+    if open is none and levels.last() is some(level) { open = (index, level) }
   }
 
   if open is some((opened, level)) {
@@ -103,14 +117,36 @@ pub fn windows_of(trace: Trace) -> List<Window> {
   windows
 }
 
+// For each open mask, `levels` has the level that's in force while that one is the latest. So an
+// unmask needn't search the rest, however deep they nest.
+spec fn are_levels_of(levels: [Int?], open: [Int?]) -> Bool {
+  levels.size == open.size
+    and every depth, level in levels { in_force(open[..depth + 1]) == some(level) }
+}
+
+// Brings `levels` past the event at `index`.
+fn follow(edit levels: List<Int?>, trace: Trace, index: Size) {
+  proved require index < trace.events.size, are_levels_of(levels, open_before(trace, index))
+  claim are_levels_of(levels, open_before(trace, index + 1))
+  claim levels.last() == in_force(open_before(trace, index + 1))
+
+  match trace.events[index].action {
+    :mask(level) => {
+      if trace.masking is :switch { levels.clear() }
+      levels.push(stricter(levels.last() else level, level))
+    }
+    :unmask => _ = levels.pop()
+    :raise(_) | :enter(_) | :exit(_) => {}
+  }
+}
+
 fn window_between(trace: Trace, opened: Size, until: Size, level: Int?) -> Window {
   Window { opened, until, start: trace.time_at(opened), end: trace.time_at(until), level }
 }
 
 // The window masks this priority, and shares some time with the wait. Touching isn't enough.
 pub spec fn delays(window: Window, wait: Wait, priority: Int) -> Bool {
-  max(window.start, wait.start) < min(window.end, wait.end)
-    and if window.level is some(level) { priority <= level }
+  max(window.start, wait.start) < min(window.end, wait.end) and holds_back(window.level, priority)
 }
 
 pub spec fn delay_to(window: Window, wait: Wait, priority: Int) -> Int {

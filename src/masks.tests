@@ -1,4 +1,5 @@
 import ./samples { high, low, middle, trace_of }
+import ./trace { Action }
 
 fn charges_to(line: Size, events: [(u32, Action)]) -> List<Charge> {
   sample = trace_of(events)
@@ -20,6 +21,26 @@ test "a window lasts until an unmask, another level or the end of the trace" {
     Window { opened: 1, until: 3, start: 1, end: 3, level: none },
     Window { opened: 4, until: 5, start: 4, end: 6, level: 2 },
     Window { opened: 5, until: 7, start: 6, end: 9, level: 1 },
+  ]
+}
+
+test "with nested masks, a window lasts while the level in force stays the same" {
+  events: List<(u32, Action)> = [
+    (0, :unmask),  // No mask is open, so this doesn't cancel the next.
+    (1, :mask(2)),
+    (2, :mask(2)),
+    (3, :mask(none)),
+    (4, :mask(3)),
+    (5, :unmask),
+    (6, :unmask),
+    (7, :unmask),
+    (9, :raise(low)),
+  ]
+
+  expect windows_of(trace_of(events, :nested)) == [
+    Window { opened: 1, until: 3, start: 1, end: 3, level: 2 },
+    Window { opened: 3, until: 6, start: 3, end: 6, level: none },
+    Window { opened: 6, until: 9, start: 6, end: 9, level: 2 },
   ]
 }
 
