@@ -138,6 +138,25 @@ test "an inner mask that's no stricter makes no window" {
   expect figures_of(report.costliest_window) == (0, 4, 9_000, 4, 8_000)
 }
 
+fn audit_basepri(trace_format: Str) -> Report {
+  format = `{"priorities":{"most_urgent":"smallest"},"trace":TRACE}`.replace("TRACE", trace_format)
+  rows = "0,mask,5 / 1,raise,B / 4,mask,0 / 4,enter,B / 10,raise,C / 40,exit,B / 40,enter,C"
+  audit_text(format, rows, "B,6,50 / C,7,50")
+}
+
+test "a BASEPRI of 0 isn't blamed if it's the unmask_level" {
+  report = audit_basepri(each(`{"unmask_level":0}`, `{"unmask_level":0,"masks":"nested"}`))
+  expect report.masked_windows == 1
+  expect figures_of(report.costliest_window) == (0, 2, 4_000, 5, 3_000)
+  expect report.lines[1].worst?.latency == 30_000 and report.lines[1].masked_time == 0
+}
+
+test "level 0 is like any other if there's no unmask_level" {
+  report = audit_basepri(each("\{}", `{"unmask_level":null}`))
+  expect report.masked_windows == 2
+  expect figures_of(report.costliest_window) == (2, none, 36_000, 0, 30_000)
+}
+
 test "the longest possible wait is reported, but a cost that overflows is refused" {
   rest = "0,mask\n9223372036854775.807,unmask"
   report = of_files(Format {}, "0,raise,A\n{rest}", "A,1,5", [])
