@@ -10,6 +10,7 @@ pub data Board {
   events: List<Event>,
   most_urgent: MostUrgent,
   masks: Masking,
+  unmask_level: i32? = none,
   idle: Time = 0,
 }
 
@@ -81,5 +82,6 @@ pub fn any_board(edit rng: random.Rng) -> Board {
   masks: Masking = if rng.chance(0.5) { :switch } else { :nested }
   tick = [1, 250, 1_000, 1_000_000_007][rng.below(4)]
   start = [0, 999_999_990, 1_798_761_600_000_000_001][rng.below(3)]
-  board_of(random_steps(edit rng, rng.between(1, 60)), most_urgent, masks, tick, start)
+  board = board_of(random_steps(edit rng, rng.between(1, 60)), most_urgent, masks, tick, start)
+  Board { ..board, unmask_level: if rng.chance(0.5) { i32(rng.between(-1, 2)) } else { none } }
 }

@@ -44,8 +44,13 @@ fn windows_after(board: Board) -> List<Masked?> {
   var states = List<Masked?>(), open = List<Int?>(), window: Masked? = none
   for index, event in board.events {
     if event.action is :mask(_) | :unmask and board.masks is :switch { open.clear() }
-    if event.action is :mask(level) { open.push(level) }
-    if event.action is :unmask { _ = open.pop() }
+    match event.action {
+      :unmask => _ = open.pop()
+      :mask(some(level)) if board.unmask_level is some(off) and level == off => _ = open.pop()
+      :mask(level) => open.push(level)
+      :raise(_) | :enter(_) | :exit(_) => {}
+    }
+
     level = strictest(board, open)
     if open.is_empty() {
       window = none

@@ -36,13 +36,17 @@ fn are_distinct(words: [Text], ignored: [Text]) -> Bool {
   Set.of(words).size == words.size and not words.any(word => ignored.has(word))
 }
 
-pub data TraceFormat is Json {
+// A mask at `unmask_level` is an unmask. That level is as the team writes it.
+pub data TraceFormat {
   layout: Layout = Layout {},
   columns: TraceColumns = TraceColumns {},
   words: Words = Words {},
   unit: Unit = :us,
   masks: Masking = :switch,
+  unmask_level: i32? = none,
 }
+
+pub TraceFormat is Json { writes_null = true }
 
 // How many cells a row may have, or none for any number.
 pub fn TraceFormat.max_cells(self) -> Column? { @layout.max_cells else some(@columns.highest()) }
@@ -66,6 +70,13 @@ spec fn TraceFormat.says_level(self, row: [u8], level: Int?, most_urgent: MostUr
   if level is some(priority) { most_urgent.spells(cell, priority) } else { cell.size == 0 }
 }
 
+spec fn TraceFormat.says_unmask_level(self, row: [u8]) -> Bool {
+  @columns.level is some(column)
+    and @unmask_level is some(level)
+    and parsed_int(@layout.cell_of(row, column)) is some(number)
+    and number == level
+}
+
 spec fn TraceFormat.says(
   self,
   row: [u8],
@@ -78,8 +89,9 @@ spec fn TraceFormat.says(
     :raise(line) => word == @words.raise and @says_line(row, line, lines)
     :enter(line) => word == @words.enter and @says_line(row, line, lines)
     :exit(line) => word == @words.exit and @says_line(row, line, lines)
-    :mask(level) => word == @words.mask and @says_level(row, level, most_urgent)
-    :unmask => word == @words.unmask
+    :mask(level) =>
+      word == @words.mask and @says_level(row, level, most_urgent) and not @says_unmask_level(row)
+    :unmask => word == @words.unmask or word == @words.mask and @says_unmask_level(row)
   }
 }
 
@@ -138,8 +150,7 @@ pub spec fn TraceFormat.has_end(self, rows: [List<u8>], count: Int, trace: Trace
 spec fn TraceColumns.are_apart_in(self, action: Action) -> Bool {
   @time != @event and match action {
     :raise(_) | :enter(_) | :exit(_) => @line != @time and @line != @event
-    :mask(_) => @level != some(@time) and @level != some(@event)
-    :unmask => true
+    :mask(_) | :unmask => @level != some(@time) and @level != some(@event)
   }
 }
 

@@ -189,7 +189,7 @@ fn cells_of(board: Board, event: Event) -> [Text; 3] {
 fn audit_rows(board: Board, format: TraceFormat, rows: [Text]) -> Report {
   table = board.lines.map(line => "{line.name},{line.priority},{line.budget}")
   priorities = TableFormat { unit: :ns, most_urgent: board.most_urgent }
-  trace = TraceFormat { ..format, masks: board.masks }
+  trace = TraceFormat { ..format, masks: board.masks, unmask_level: board.unmask_level }
   of_files(Format { trace, priorities }, rows.join("\n"), table.join("\n"), [])
 }
 

@@ -61,6 +61,7 @@ test "a format that makes no sense is refused" {
       `{"priorities":{"layout":{"separator":""}}}`,
       `{"priorities":{"most_urgnet":"smallest"}}`,
       `{"trace":{"masks":"stacked"}}`,
+      `{"trace":{"unmask_level":2147483648}}`,
       `{"trace":{"layout":{"max_cells":2}}}`,
       `{"trace":{"layout":{"max_cells":4},"columns":{"level":5}}}`,
       `{"trace":{"layout":{"max_cells":1001}}}`,

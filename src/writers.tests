@@ -73,6 +73,7 @@ fn any_format(edit rng: Rng, board: Board) -> Format {
       },
       unit: one_of(edit rng, units),
       masks: board.masks,
+      unmask_level: board.unmask_level,
     },
     priorities: TableFormat {
       layout: Layout { ..table_layout, max_cells: any_max_cells(edit rng, table_at[..3]) },

@@ -147,7 +147,9 @@ fn check_old_data(dee: Engineer) {
 
   format = reply(dee.send("GET", "/team/format")).text()
   if format.count(`"max_cells":null`) != 2 { panic("an old format has a limit") }
-  if not format.contains(`"masks":"switch"`) { panic("an old format's masks have changed") }
+  if not format.contains(`"masks":"switch","unmask_level":null`) {
+    panic("an old format's masks have changed")
+  }
 
   // Both traces have a row with four cells, and so does the queued audit's table.
   for id in [queued.at("id").text(), dee.upload("1,raise,L0\n9,enter,L0,late")] {
