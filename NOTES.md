@@ -15,8 +15,6 @@
 - **Does an entry serve every raise before it?** We say so, as a pending bit does. If a device queues
   them, then raises at 0 and 1 with entries at 2 and 900 have a worst latency of 899, and we say 2.
   A line whose raises were all lost is "never raised", even if its handler ran.
-- **Is level 0 special?** We say not, though a BASEPRI of 0 masks nothing. A team has to log that as
-  an unmask.
 - **May anyone sign up?** They may, and each new team has full quotas. One team can fill 600 MB of
   memory with reports in half a minute, and once memory is full no team's result is saved. Two can
   hold both workers for over a minute at a time, and deleting an audit doesn't stop it once it's
@@ -57,6 +55,8 @@
   rejected. One that ends inside a handler is accepted.
 - If `masks` is `switch`, a mask replaces any that's open. If it's `nested`, every mask opens one
   more. An unmask closes the latest that's open, and does nothing if none is.
+- A mask at the format's `unmask_level` is an unmask, so with `nested` it closes only the latest
+  mask. That setting does nothing in a format whose masks have no levels.
 - The mask in force is the open one that holds back most: a plain one, else the most urgent level.
 - A window lasts while the level in force stays the same. So an inner mask that's no stricter makes
   no window. A stricter one ends the outer window, and its unmask opens a new one at the outer level.

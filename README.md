@@ -45,7 +45,8 @@ Both files are text, with one record in each row. [examples/](examples) shows th
 
 The events are `raise`, `enter`, `exit`, `mask` and `unmask`. A mask may have a level, and then
 holds back only that priority and those below it. **By default, a larger priority is more urgent,**
-so for a Cortex-M set `most_urgent`. To describe your own files, send what differs from the default:
+so for a Cortex-M set `most_urgent`, and an `unmask_level` of 0 if you log BASEPRI. To describe your
+own files, send what differs from the default:
 
     curl -b cookies -X PUT 127.0.0.1:8080/team/format --json @examples/format.json
 
@@ -57,6 +58,7 @@ so for a Cortex-M set `most_urgent`. To describe your own files, send what diffe
 | `unit` | both | `s`, `ms`, `us`, `ns` or `cycles` |
 | `words` | `trace` | Your word for each event, and a list of `ignored` ones. An ignored row after the last event shows that the trace went on until its time |
 | `masks` | `trace` | `switch` (the default) if a mask replaces the one before, or `nested` if each mask has an unmask of its own |
+| `unmask_level` | `trace` | A mask at this level is an unmask, as a BASEPRI of 0 is. By default it's null, for none |
 | `most_urgent` | `priorities` | `largest` or `smallest` |
 
 ## Limits
@@ -69,7 +71,8 @@ so for a Cortex-M set `most_urgent`. To describe your own files, send what diffe
 
 Of reading the files, in any format, if they're accepted:
 - The trace's events are just the rows that aren't headers, comments, blank or ignored, in order.
-  Each has its row's kind, line and level, and exactly its time.
+  Each has its row's kind, line and level, and exactly its time. A mask at the `unmask_level` is an
+  unmask.
 - The trace ends at the latest time among its last event and the ignored rows after it.
 - The lines are just the table's rows, with their names and priorities. Each has its row's budget,
   unless a budget field names it, and then it has that one.

@@ -217,12 +217,13 @@ pub fn TraceFormat.read(self, file: [u8], lines: [Line], most_urgent: MostUrgent
     {
       if not @layout.has_at_most(row, @max_cells()) { fail BadEvent { reason: too_many_cells } }
       time_cell = @layout.cell(row, @columns.time)
-      action = @read_action(row, positions, most_urgent) else {
+      written = @read_action(row, positions, most_urgent) else {
         prove not @holds_event(number, row)
         if @unit.parse(time_cell) is some(time) { recorded.extend_to(time) }
         continue
       }
 
+      action = @meaning_of(written, most_urgent)
       prove @says(row, action, lines, most_urgent)
       prove @holds_event(number, row)
       time = @unit.parse(time_cell)
@@ -276,6 +277,12 @@ fn TraceFormat.read_action(
   if word == @words.unmask { return :unmask }
   if @words.ignored.any(ignored => ignored == word) { return none }
   fail BadEvent { reason: "{quoted(word)} isn't one of the team's words for an event" }
+}
+
+// This isn't part of `read_action`, since `starts_with_event` has to know that a row has a level.
+fn TraceFormat.meaning_of(self, written: Action, most_urgent: MostUrgent) -> Action {
+  level = @unmask_level else return written
+  if written == :mask(most_urgent.convert(level)) { :unmask } else { written }
 }
 
 fn TraceFormat.read_line(self, row: Str, positions: Map<Text, Size>) -> Size {

@@ -33,6 +33,25 @@ test "masks have no levels if the format has no column for them" {
   expect format.read("1,mask,main.c", sample_lines, :largest).events[0].action == :mask(none)
 }
 
+test "a mask at the unmask_level is an unmask, whichever way priorities count" {
+  file = "1,mask,3\n2,mask,03\n3,mask"
+  events = TraceFormat { unmask_level: 3 }.read(file, sample_lines, each(MostUrgent.all)).events
+  expect events.map(event => event.action) == [:unmask, :unmask, :mask(none)]
+}
+
+test "a mask at the unmask_level doesn't pass for a comment" {
+  format = TraceFormat {
+    layout: Layout { comment: "-" },
+    columns: TraceColumns { line: 1, level: 1, time: 3 },
+    unmask_level: -1,
+  }
+
+  expect format.read("5,mask,1\n-1,mask,2", sample_lines, :largest) fails Rejection {
+    row: some(2),
+    ..,
+  }
+}
+
 test "a mask's time isn't taken for its level" {
   format = TraceFormat { columns: TraceColumns { event: 1, line: 2, time: 3 } }
   expect format.read("mask,,100", sample_lines, :smallest) fails Rejection { source: :trace, .. }
