@@ -1,26 +1,7 @@
 # Notes
 
 ## Open questions about the spec
-- **What is "a format of the team's own"?** We take it that teams differ. A trace and a table are
-  text with one record in each row, and each team describes its own columns, words and units.
-- **Lower than what, in "a masked window that delayed a lower priority"?** We take it to mean the
-  mask's level. A plain mask is above every priority, so it delays any line. A mask with a level,
-  like ARM's BASEPRI, delays the lines at that priority and below.
-- **What does a window cost?** We add up the time that it overlapped the pending time of each line
-  that it masks, even if a handler was holding that line up too.
-- **Does an event's index count from 0?** We say so. Headers, comments and ignored rows aren't
-  events, so a rejection also gives the row of the file, which counts from 1.
-- **Should a file whose rows end in CR alone be read?** We refuse it, and say why. Taking every CR as
-  a row's end would renumber the logs that end rows in LF CR, and change what `skip_rows` skips.
-- **Does an entry serve every raise before it?** We say so, as a pending bit does. If a device queues
-  them, then raises at 0 and 1 with entries at 2 and 900 have a worst latency of 899, and we say 2.
-  A line whose raises were all lost is "never raised", even if its handler ran.
-- **May anyone sign up?** They may, and each new team has full quotas. One team can fill 600 MB of
-  memory with reports in half a minute, and once memory is full no team's result is saved. Two can
-  hold both workers for over a minute at a time, and deleting an audit doesn't stop it once it's
-  running. For strangers, it would need closed sign-up, or quotas on reports and CPU time.
-- **Should a queued audit survive a restore from a backup?** It ends as `failed` unless DATA/spool is
-  restored too, though its files can still be downloaded. The queue can't read an attachment.
+None.
 
 ## Rules that must always hold
 1. A handler is never counted as preempted by an interrupt of equal or lower priority.
@@ -42,17 +23,21 @@
 ## Other rules
 **The replay**
 - Events with the same time happen in the file's order.
-- Raises of a line that's already pending join its wait, which counts from the first.
+- Raises of a line that's already pending join its wait, which counts from the first. An entry serves
+  them all, as with a pending bit.
 - A trace ends at the latest time among its last event and the ignored rows after it. An ignored row
   isn't an event. One whose time is earlier, or can't be read, is passed over and rejects nothing.
 - A wait or a window that's still open lasts until the trace ends. Such a wait counts toward its
   line's worst latency and its budget.
-- An entry with no raise is accepted, and has no latency.
+- An entry with no raise is accepted, and has no latency. So a line whose raises were all lost is
+  "never raised", even if its handler ran.
 - A latency that equals the budget is within it.
 - Only the innermost running handler is preempted. An entry on top of a handler of equal or higher
   priority is accepted, and reported as a priority conflict.
 - An exit matches only the innermost running handler. So a capture that begins inside a handler is
   rejected. One that ends inside a handler is accepted.
+- A plain mask is above every priority, so it delays any line. A mask with a level delays the lines
+  at that priority and below.
 - If `masks` is `switch`, a mask replaces any that's open. If it's `nested`, every mask opens one
   more. An unmask closes the latest that's open, and does nothing if none is.
 - A mask at the format's `unmask_level` is an unmask, so with `nested` it closes only the latest
@@ -60,10 +45,16 @@
 - The mask in force is the open one that holds back most: a plain one, else the most urgent level.
 - A window lasts while the level in force stays the same. So an inner mask that's no stricter makes
   no window. A stricter one ends the outer window, and its unmask opens a new one at the outer level.
+- A window's cost is the sum of the time that it overlapped the pending time of each line that it
+  masks, even if a handler was holding that line up too.
 - A window that only touches a pending time isn't charged.
 - Of equal waits or equally costly windows, the first is named.
 
 **Uploads**
+- A trace and a table are text with one record in each row, and each team describes its own columns,
+  words and units.
+- An event's index counts from 0. Headers, comments and ignored rows aren't events, so a rejection
+  also gives the row of the file, which counts from 1.
 - A bad table or budget field is refused at once, with 422. A bad trace is accepted, and its audit
   ends as `rejected`.
 - A form with any part but the two files and `budget` text fields is refused, with 400.
@@ -71,7 +62,7 @@
   costliest window whose cost is over 2^63 - 1. A row that can't be read is named ahead of an
   unmatched exit.
 - Rows end in LF or CR LF. A file with a CR in the middle of any row, even a header or a comment,
-  is refused.
+  is refused, with the reason. So is one whose rows end in CR alone.
 - A separator between a pair of double quotes is part of its cell, unless the separator is a space.
   A quote that's never closed is just text. Cells that the format doesn't name are ignored.
 - A row with more than `max_cells` cells can't be read, even if its word is ignored. Headers and
@@ -93,12 +84,14 @@
   hour, and then ends as `failed`.
 - A queued audit's files have a second copy in DATA/spool, which goes when it's deleted, or within
   a few minutes of its end or its team's. An audit that's restored from a backup without that copy
-  ends as `failed`.
+  ends as `failed`, though its files can still be downloaded.
 - A queued audit's page reloads as soon as the audit ends. If it has lost its event stream, the audit
   is deleted, or six such pages are in view at once, it notices within about 15 seconds of being
   able to reach the server. A hidden tab notices as soon as it's shown, if it hasn't already.
 
 **Teams**
+- Anyone may sign up, and each new team has full quotas. There's none on reports' memory or on a
+  team's CPU time, and deleting an audit doesn't stop it once it's running.
 - An engineer is in one team, and all of its engineers have the same rights.
 - An invitation works once, for a week. When anyone leaves a team, its open invitations are withdrawn.
 - A removed engineer keeps their account, in a new and empty team. Nobody can remove themselves.

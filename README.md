@@ -64,6 +64,11 @@ own files, send what differs from the default:
 ## Limits
 - Damage that adds no cells past `max_cells`, such as two stray quotes, can still be misread. So can
   a row that has run on from a header or a comment.
+- A device that queues its raises isn't modelled. An entry serves every raise before it, so raises at
+  0 and 1 with entries at 2 and 900 have a worst latency of 2, and not 899.
+- Sign-up is open, so the service belongs on a trusted network. One team can fill the server's
+  memory with reports, and two can hold up everyone's audits.
+- A backup needs all of `DATA`. A queued audit that's restored without DATA/spool ends as `failed`.
 
 ## What's proved and what's tested
 
