@@ -131,10 +131,6 @@ proof fn windows_cover_masks(trace: Trace, windows: [Window], priority: Int, ind
   require are_all_windows(trace, windows), 0 <= index < trace.events.size
   claim masks_at(windows, priority, index)
     == any level in open_before(trace, index + 1) { holds_back(level, priority) }
-
-  prove every window in windows {
-    if window.opened <= index < window.until { masks.is_masked_after(trace, window.level, index) }
-  }
 }
 
 proof fn total_is_time_held_back(

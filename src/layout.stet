@@ -153,7 +153,6 @@ pub fn Layout.cell(self, row: Str, column: Column) -> Str {
   separator = @separator[0]
   var start = 0
   for current in 1..column {
-    invariant start <= row.size
     invariant cell_after(row, separator, 0, column - 1)
       == cell_after(row, separator, start, column - current)
 
@@ -171,7 +170,6 @@ pub fn Layout.has_at_most(self, row: Str, max_cells: Column?) -> Bool {
 
   limit = max_cells else return true
   if @separator == " " {
-    proof words_are_not_empty(row)
     prove @cell_of(row, limit + 1) == (row.bytes.word_list().get(limit) else [])
     return row.words().get(limit) is none
   }
@@ -179,7 +177,6 @@ pub fn Layout.has_at_most(self, row: Str, max_cells: Column?) -> Bool {
   separator = @separator[0]
   var current = 1, start = 0
   loop {
-    invariant start <= row.size and 1 <= current
     invariant every column: Int {
       if column >= current {
         cell_after(row, separator, 0, column - 1)
@@ -206,8 +203,6 @@ fn find_cell_end(row: [u8], separator: u8, start: Size) -> Size {
 
   var at: Size = start
   while at < row.size and row[at] != separator {
-    invariant at <= row.size and cell_end(row, separator, start) == cell_end(row, separator, at)
-
     // A quote that's never closed is just text, or it would hide the rest of the row.
     if row[at] == '"' and row[at + 1..].find('"') is some(length) { at += length + 1 }
     at += 1
@@ -220,8 +215,4 @@ fn unquoted(cell: Str) -> Str {
   claim result.bytes == without_quotes(cell.bytes.trim())
 
   cell.trim().strip_prefix(`"`)?.strip_suffix(`"`) else cell.trim()
-}
-
-proof fn words_are_not_empty(row: [u8]) {
-  claim every word in row.word_list() { word.size > 0 }
 }

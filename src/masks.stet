@@ -26,7 +26,7 @@ pub spec fn holds_back(level: Int?, priority: Int) -> Bool {
 }
 
 // The level of the open mask that holds back most, or none if no mask is open.
-pub spec fn in_force(open: [Int?]) -> Int?? {
+spec fn in_force(open: [Int?]) -> Int?? {
   claim (result is none) == (open.size == 0)
   claim if result is some(level) {
     open.has(level) and every other in open {
@@ -42,7 +42,7 @@ pub spec fn in_force(open: [Int?]) -> Int?? {
 fn stricter(level: Int?, other: Int?) -> Int? { max(try level, try other) }
 
 // This level is in force once the event at `index` has happened.
-pub spec fn is_masked_after(trace: Trace, level: Int?, index: Int) -> Bool {
+spec fn is_masked_after(trace: Trace, level: Int?, index: Int) -> Bool {
   in_force(open_before(trace, index + 1)) == some(level)
 }
 
@@ -87,11 +87,10 @@ pub fn windows_of(trace: Trace) -> List<Window> {
 
   var windows = List<Window>(), open: (Size, Int?)? = none, levels = List<Int?>()
   for index in 0..trace.events.size {
+    // `levels` follows the open masks, and the open window is at the level in force.
     invariant are_levels_of(levels, open_before(trace, index))
     invariant open.map(it => it.1) == in_force(open_before(trace, index))
     invariant every window in windows { window.until <= (open?.0 else index) }
-    invariant every window in windows { is_window_of(trace, window) }
-    invariant are_apart(windows)
     invariant if open is some((opened, level)) { stays_masked(trace, level, opened, index) }
 
     // Each masked event so far is in a window that has ended, or in the one that's open.

@@ -237,9 +237,6 @@ fn of_trace(trace: Trace, unit: Unit, most_urgent: MostUrgent) -> Report {
   var lines = List<LineReport>()
   for at, line in found.lines {
     invariant lines.size == at
-    invariant every done, reported in lines {
-      reported.masked_time == time_held_back(trace, done, trace.events.size)
-    }
 
     invariant every done, reported in lines {
       has_costs(

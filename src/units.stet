@@ -93,8 +93,6 @@ proof fn spelled_time_adds_up(unit: Unit, text: [u8], ticks: Int) {
   (whole, after_point) = text.cut('.')
   fraction = after_point else []
   rest = ticks - value_of_digits(whole, 10) * Int(10).power(unit.places)
-  prove rest * Int(10).power(fraction.size)
-    == value_of_digits(fraction, 10) * Int(10).power(unit.places)
   if fraction.size <= unit.places {
     power_of_sum(10, fraction.size, unit.places - fraction.size)
     prove rest == value_of_digits(fraction, 10) * Int(10).power(unit.places - fraction.size)
