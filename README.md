@@ -137,5 +137,5 @@ They don't rule out a panic or running out of time, which ends an audit as `fail
   has been run or drawn in a browser.
 
 The largest trace, 32 MiB or about two million events, takes about a second and up to 350 MB, or
-about 500 MB if its rows are very short. One in which 1,024 lines stay pending through millions of
+about 700 MB if its rows are very short. One in which 1,024 lines stay pending through millions of
 windows takes about 80 seconds. Reports stay in memory, and a team's may come to 600 MB.

@@ -108,6 +108,24 @@ fn check_largest(ann: Engineer, id: Str, trace: Str) {
   if ann.send_trace("{trace}\n").status() != 413 { panic("a trace over the limit wasn't refused") }
 }
 
+// Neither may take longer for each mask or cell than for the one before.
+fn check_deepest_and_widest(eve: Engineer) {
+  _ = reply(
+    eve.send("PUT", "/team/format", :bytes("application/json", `{"trace":{"masks":"nested"}}`))
+  )
+  depth = (max_trace_bytes - 100) / 16
+  deepest = "0,raise,L0\n{"0,mask\n".repeat(depth)}{"1,unmask\n".repeat(depth - 1)}9,unmask"
+  report = eve.ended(eve.upload(deepest))
+  if report.at("report").at("costliest_window").at("cost").int() != 9_000 {
+    panic("the deepest masks have the wrong cost")
+  }
+
+  widest = eve.ended(eve.upload("0,raise,L0".pad_end(max_trace_bytes - 1, ',') + "x"))
+  if not widest.at("rejection").at("reason").text().contains("max_cells") {
+    panic("the widest row wasn't rejected for its last cell")
+  }
+}
+
 fn check_turns(ann: Engineer, bo: Engineer) {
   slow = slow_trace(100_000)
   backlog = List.filled_by(20, _ => ann.upload(slow))
@@ -168,6 +186,7 @@ fn main() {
   _ = exec.stop(server, :kill, 0s)
   server = start()
   check_largest(ann, id, trace)
+  check_deepest_and_widest(sign_up("eve"))
   check_free_worker(sign_up("cy"), bo)
   check_turns(ann, bo)
   if exec.stop(server, :term, 20s) is not :exited(0) { panic("the server didn't stop cleanly") }
