@@ -135,7 +135,7 @@ pub spec fn TraceFormat.is_at(self, rows: [List<u8>], at: Int, time: Int) -> Boo
     and @unit.spells(@layout.cell_of(rows[at], @columns.time), time)
 }
 
-// The trace ends at the latest time among its last event and the first `count` rows' later ones.
+// The trace ends at the latest time among its last event and the rows after it, up to row `count`.
 pub spec fn TraceFormat.has_end(self, rows: [List<u8>], count: Int, trace: Trace) -> Bool {
   last = trace.events.last() else return true
   (trace.end == last.time or any at in last.row..count { @is_at(rows, at, trace.end) })

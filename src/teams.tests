@@ -1,5 +1,5 @@
 import tasks
-import server/scenarios { Reply, as_user, day, move_clock, wait }
+import server/scenarios { Reply, as_user, day, kill, move_clock, start, wait }
 import ./main
 import ./scenes { ended, join, new_invitation, send_files, sign_up }
 
@@ -46,6 +46,8 @@ test "a format shows the max_cells that's in force, which is its highest column 
       (`{"priorities":{"layout":{"max_cells":1000}}}`, "3 1000"),
     ] {
       saved = ann.put("/team/format", format)
+      kill()
+      start([])
       expect limits_in(saved) == limits and ann.get("/team/format").body == saved.body
     }
   })
