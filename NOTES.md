@@ -19,6 +19,11 @@ None.
 11. A line that's still waiting is measured to the trace's end, ignored rows included.
 12. With nested masks, a line's masked time is exactly the time when it was pending and some open
     mask held it back.
+13. A wait's causes add up to exactly its latency, and masking or a handler is charged exactly the
+    time that the rules under "Misses and causes" give it.
+14. Every miss is counted once, and no miss that's left off `worst_misses` went further over budget
+    than one that's on it.
+15. A line has misses exactly when it's flagged as over budget.
 
 ## Other rules
 **The replay**
@@ -29,7 +34,7 @@ None.
   isn't an event. One whose time is earlier, or can't be read, is passed over and rejects nothing.
 - A wait or a window that's still open lasts until the trace ends. Such a wait counts toward its
   line's worst latency and its budget.
-- An entry with no raise is accepted, and has no latency. So a line whose raises were all lost is
+- An entry with no raise is accepted, and has no latency. So a line whose raises weren't logged is
   "never raised", even if its handler ran.
 - A latency that equals the budget is within it.
 - Only the innermost running handler is preempted. An entry on top of a handler of equal or higher
@@ -49,6 +54,26 @@ None.
   masks, even if a handler was holding that line up too.
 - A window that only touches a pending time isn't charged.
 - Of equal waits or equally costly windows, the first is named.
+
+**Misses and causes**
+- A miss is a wait that's longer than its line's budget, even one that's still open at the trace's end.
+- A lost raise is one that came while its line was already pending. It puts no line over budget.
+- `worst_misses` has the 100 misses, of all lines together, that went furthest over budget. The
+  furthest comes first, and of equals, the one whose raise is earlier in the file.
+- Each of those has causes, and so does each line's worst wait, even if it isn't a miss.
+- Every moment of a wait goes to the first of these that applies:
+  1. Masking, if the mask in force holds that line back.
+  2. The innermost running handler, if it's at least as urgent as the line. That may be the line's
+     own. A handler that never exits runs until the trace ends.
+  3. Unexplained.
+- A wait's `window` is the one that cost that wait the most, and its `cost` is to that wait alone.
+- A wait's `handlers` are the five that took the most of it, with each one's runs added together.
+  The longest comes first, equals go in the table's order, and one that took no time is left out.
+- The results page leaves out a cause that took no time, and has no table of misses if there are
+  none. If some aren't listed, it says how many there are in all.
+- A report that was saved before misses were counted has null for `worst_misses`, `misses`,
+  `lost_raises` and `causes`, and its page says to upload the files again. An audit that was still
+  queued then gets them all.
 
 **Uploads**
 - A trace and a table are text with one record in each row, and each team describes its own columns,
