@@ -2,6 +2,7 @@
 // trace's events alone.
 import ./held_back { time_held_back }
 import ./masks { Charge, Window, cost_to, delays, is_charged, is_window_of }
+import ./misses { is_miss }
 import ./nesting { UnmatchedExit, is_unmatched_exit, times_preempted }
 import ./trace { Line, Time, Trace }
 import ./waits { Wait, is_wait_of, stays_pending, waits_begun }
@@ -11,6 +12,8 @@ pub data CostlyWindow { window: Window, cost: i128 }
 
 pub data LineFindings {
   wait_count: Size,
+  miss_count: Size,
+  lost_raises: Size,
   worst: Wait?,
   is_over_budget: Bool,
   preemptions: Int,
@@ -151,6 +154,7 @@ pub fn of_trace(trace: Trace) -> Findings {
 
   nested = nesting.replay(trace)
   windows = masks.windows_of(trace)
+  lost_raises = waits.lost_raises(trace)
   var lines = List<LineFindings>(), costs = List.filled(windows.size, i128(0))
   for line, line_waits in waits.by_line(trace) {
     invariant lines.size == line and every done, found in lines { is_true_of(trace, done, found) }
@@ -196,8 +200,10 @@ pub fn of_trace(trace: Trace) -> Findings {
     worst = line_waits.max_by(wait => wait.latency())
     lines.push(LineFindings {
       wait_count: line_waits.size,
+      miss_count: line_waits.count(wait => is_miss(wait, trace.lines[line].budget)),
+      lost_raises: lost_raises[line],
       worst,
-      is_over_budget: worst is some(wait) and wait.latency() > trace.lines[line].budget,
+      is_over_budget: worst is some(wait) and is_miss(wait, trace.lines[line].budget),
       preemptions: nested.preemptions[line],
       window_count: charges.size,
       masked_time: charges.sum(charge => charge.delay),

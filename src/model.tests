@@ -145,12 +145,15 @@ fn line_report(board: Board, line: Size) -> LineReport {
     }
   }
 
+  waits = starts_in(pending)
   LineReport {
     name: board.lines[line].name,
     priority: board.lines[line].priority,
     budget: board.lines[line].budget,
     is_over_budget: (worst?.latency else 0) > board.lines[line].budget,
-    waits: starts_in(pending).size,
+    waits: waits.size,
+    misses: waits.count(raised => end_of(board, pending, raised).1 > board.lines[line].budget),
+    lost_raises: board.events.count(event => event.action == :raise(line)) - waits.size,
     worst,
     preemptions: nested_entries(board).count(it => it.under == line and it.is_preemption),
     masked_windows: held.count(time => time > 0),

@@ -26,12 +26,15 @@ pub data WorstWait { latency: Time, raised: Place, entered: Place? }
 // `closed` is none if the mask was still on when the trace ended.
 pub data WindowReport { opened: Place, closed: Place?, length: Time, level: Int?, cost: Time }
 
+// `misses` and `lost_raises` are none only in a report that was saved before they were counted.
 pub data LineReport {
   name: Text,
   priority: Int,
   budget: Time,
   is_over_budget: Bool,
   waits: Size,
+  misses: Size? = none,
+  lost_raises: Size? = none,
   worst: WorstWait?,
   preemptions: Int,
   masked_windows: Size,
@@ -275,6 +278,8 @@ fn line_report(
     budget: line.budget,
     is_over_budget: found.is_over_budget,
     waits: found.wait_count,
+    misses: found.miss_count,
+    lost_raises: found.lost_raises,
     worst: found.worst.map(wait => WorstWait {
       latency: wait.latency(),
       raised: place_of(trace, wait.raised),

@@ -157,6 +157,24 @@ test "level 0 is like any other if there's no unmask_level" {
   expect figures_of(report.costliest_window) == (2, none, 36_000, 0, 30_000)
 }
 
+const four_lines = "HI,5,10 / MID,3,10 / PEER,3,100 / LO,1,100"
+
+const three_misses = "0,raise,HI / 10,enter,HI / 11,exit,HI / 20,raise,HI / 25,raise,HI / "
+  + "26,raise,HI / 35,enter,HI / 36,exit,HI / 40,raise,LO / 50,raise,MID / 65,enter,MID / 142,TASK"
+
+test "a wait that's longer than its budget is a miss, even if it's still open" {
+  lines = audit_text(ignoring_task, three_misses, four_lines).lines
+  expect lines.map(it => it.waits) == [2, 1, 0, 1]
+  expect lines.map(it => it.misses) == [1, 1, 0, 1]
+  expect lines.map(it => it.lost_raises) == [2, 0, 0, 0]
+}
+
+test "a lost raise doesn't put a line over budget" {
+  report = audit_text("\{}", "0,raise,HI / 0,raise,HI / 0,enter,HI", four_lines)
+  expect report.lines[0] is LineReport { lost_raises: some(1), misses: some(0), .. }
+  expect not report.lines[0].is_over_budget
+}
+
 test "the longest possible wait is reported, but a cost that overflows is refused" {
   rest = "0,mask\n9223372036854775.807,unmask"
   report = of_files(Format {}, "0,raise,A\n{rest}", "A,1,5", [])

@@ -121,6 +121,22 @@ pub fn by_line(trace: Trace) -> List<List<Wait>> {
   found
 }
 
+// Returns how often each line was raised while it was already pending.
+pub fn lost_raises(trace: Trace) -> List<Size> {
+  var lost = List.filled(trace.lines.size, Size(0))
+  var is_pending = List.filled(trace.lines.size, false)
+  for event in trace.events {
+    match event.action {
+      :raise(line) if is_pending[line] => lost[line] += 1
+      :raise(line) => is_pending[line] = true
+      :enter(line) => is_pending[line] = false
+      :exit(_) | :mask(_) | :unmask => {}
+    }
+  }
+
+  lost
+}
+
 fn wait_between(trace: Trace, raised: Size, until: Size) -> Wait {
   Wait { raised, until, start: trace.time_at(raised), end: trace.time_at(until) }
 }

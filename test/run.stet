@@ -156,10 +156,16 @@ fn restore_old_data() {
   }
 }
 
+// What's sent now for an audit that ended before misses were counted.
+fn with_null_fields(sent_then: Str) -> Text {
+  sent_then.replace(`,"worst":`, `,"misses":null,"lost_raises":null,"worst":`)
+}
+
 fn check_old_data(dee: Engineer) {
   audits = reply(dee.send("GET", "/audits")).json()
   (queued, done) = (audits.at("audits").item(0), audits.at("audits").item(1))
-  if reply(dee.send("GET", "/audits/{done.at("id").text()}")).text() != old_audit {
+  if reply(dee.send("GET", "/audits/{done.at("id").text()}")).text()
+      != with_null_fields(old_audit) {
     panic("an old result has changed")
   }
 
