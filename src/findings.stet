@@ -1,20 +1,19 @@
 // Puts the parts of the replay together. The claims here are the spec's rules, in terms of the
 // trace's events alone.
+import ./causes { ExplainedWait }
 import ./held_back { time_held_back }
-import ./masks { Charge, Window, cost_to, delays, is_charged, is_window_of }
+import ./masks { Charge, CostlyWindow, Window, cost_to, delays, is_charged, is_window_of }
 import ./misses { is_miss }
 import ./nesting { UnmatchedExit, is_unmatched_exit, times_preempted }
+import ./timeline
 import ./trace { Line, Time, Trace }
 import ./waits { Wait, is_wait_of, stays_pending, waits_begun }
-
-// A window's cost to several lines can add up to more than a Time.
-pub data CostlyWindow { window: Window, cost: i128 }
 
 pub data LineFindings {
   wait_count: Size,
   miss_count: Size,
   lost_raises: Size,
-  worst: Wait?,
+  worst: ExplainedWait?,
   is_over_budget: Bool,
   preemptions: Int,
   window_count: Size,  // the windows that were charged to this line
@@ -97,7 +96,8 @@ spec fn is_true_of(trace: Trace, line: Int, found: LineFindings) -> Bool {
     and found.masked_time == time_held_back(trace, line, trace.events.size)
     and found.wait_count == waits_begun(trace, line, trace.events.size)
     and match found.worst {
-      some(worst) => is_wait_of(trace, line, worst) and no_gap_exceeds(trace, line, worst.latency())
+      some(ExplainedWait { wait, .. }) =>
+        is_wait_of(trace, line, wait) and no_gap_exceeds(trace, line, wait.latency())
       none => every i in 0..trace.events.size { not waits.is_raise(trace, line, i) }
     }
     and found.is_over_budget == not no_gap_exceeds(trace, line, trace.lines[line].budget)
@@ -154,6 +154,7 @@ pub fn of_trace(trace: Trace) -> Findings {
 
   nested = nesting.replay(trace)
   windows = masks.windows_of(trace)
+  stretches = timeline.of_trace(trace)
   lost_raises = waits.lost_raises(trace)
   var lines = List<LineFindings>(), costs = List.filled(windows.size, i128(0))
   for line, line_waits in waits.by_line(trace) {
@@ -202,7 +203,7 @@ pub fn of_trace(trace: Trace) -> Findings {
       wait_count: line_waits.size,
       miss_count: line_waits.count(wait => is_miss(wait, trace.lines[line].budget)),
       lost_raises: lost_raises[line],
-      worst,
+      worst: worst.map(wait => causes.explain(trace, windows, stretches, line, wait)),
       is_over_budget: worst is some(wait) and is_miss(wait, trace.lines[line].budget),
       preemptions: nested.preemptions[line],
       window_count: charges.size,

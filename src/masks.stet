@@ -7,6 +7,9 @@ import ./waits { Wait }
 pub data Window { opened: Size, until: Size, start: Time, end: Time, level: Int? }
   where start <= end
 
+// A window's cost to several lines can add up to more than a Time.
+pub data CostlyWindow { window: Window, cost: i128 }
+
 // `window` is a position in the list of windows, and `delay` is how long it held one line back.
 pub data Charge { window: Size, delay: Time }
 
@@ -24,6 +27,8 @@ pub spec fn open_before(trace: Trace, index: Int) -> [Int?] {
 pub spec fn holds_back(level: Int?, priority: Int) -> Bool {
   if level is some(highest) { priority <= highest }
 }
+
+pub fn applies_to(level: Int?, priority: Int) -> Bool { priority <= (level else return true) }
 
 // The level of the open mask that holds back most, or none if no mask is open.
 spec fn in_force(open: [Int?]) -> Int?? {
@@ -118,13 +123,13 @@ pub fn windows_of(trace: Trace) -> List<Window> {
 
 // For each open mask, `levels` has the level that's in force while that one is the latest. So an
 // unmask needn't search the rest, however deep they nest.
-spec fn are_levels_of(levels: [Int?], open: [Int?]) -> Bool {
+pub spec fn are_levels_of(levels: [Int?], open: [Int?]) -> Bool {
   levels.size == open.size
     and every depth, level in levels { in_force(open[..depth + 1]) == some(level) }
 }
 
 // Brings `levels` past the event at `index`.
-fn follow(edit levels: List<Int?>, trace: Trace, index: Size) {
+pub fn follow(edit levels: List<Int?>, trace: Trace, index: Size) {
   proved require index < trace.events.size, are_levels_of(levels, open_before(trace, index))
   claim are_levels_of(levels, open_before(trace, index + 1))
   claim levels.last() == in_force(open_before(trace, index + 1))
@@ -151,6 +156,11 @@ pub spec fn delays(window: Window, wait: Wait, priority: Int) -> Bool {
 pub spec fn delay_to(window: Window, wait: Wait, priority: Int) -> Int {
   if not delays(window, wait, priority) { return 0 }
   min(window.end, wait.end) - max(window.start, wait.start)
+}
+
+pub fn delay_of(window: Window, wait: Wait, priority: Int) -> Time {
+  shared = min(window.end, wait.end) - max(window.start, wait.start)
+  if shared > 0 and applies_to(window.level, priority) { shared } else { 0 }
 }
 
 // How long the window held back a line with these waits and this priority.
@@ -244,8 +254,8 @@ pub fn charges(windows: [Window], line_waits: [Wait], priority: Int) -> List<Cha
 
       window = windows[at]
       if window.start >= wait.end { break }
-      delay = min(window.end, wait.end) - max(window.start, wait.start)
-      if delay <= 0 or (window.level is some(level) and priority > level) { continue }
+      delay = delay_of(window, wait, priority)
+      if delay == 0 { continue }
 
       // A window spans two waits of a line if its handler started despite the mask.
       if edit found.last() is some(last) and last.window == at {

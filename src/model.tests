@@ -1,7 +1,7 @@
 // A slow, plain auditor, written from SPEC.md and NOTES.md. It calls none of the real one's code,
 // and never intersects two spans: it asks what was pending and masked from each event to the next.
 import ./boards { Board }
-import ./report { LineReport, Place, Report, WindowReport, WorstWait }
+import ./report { CausesReport, HandlerReport, LineReport, Place, Report, WindowReport, WorstWait }
 import ./units { Unit }
 
 fn outranks(board: Board, priority: Int, other: Int) -> Bool {
@@ -135,13 +135,64 @@ fn nested_entries(board: Board) -> List<Nested> {
   nested
 }
 
+// For each event, the innermost handler that's running once that event has happened.
+fn innermost_after(board: Board) -> List<Size?> {
+  var states = List<Size?>(), running = List<Size>()
+  for event in board.events {
+    if event.action is :exit(_) { _ = running.pop() }
+    if event.action is :enter(line) { running.push(line) }
+    states.push(running.last())
+  }
+
+  states
+}
+
+// What the wait that began at `raised` went to.
+fn causes_of(board: Board, line: Size, raised: Size) -> CausesReport {
+  (masked, innermost) = (windows_after(board), innermost_after(board))
+  priority = board.lines[line].priority
+  var held = List.filled(board.events.size, 0), ran = List.filled(board.lines.size, 0)
+  var unexplained = 0
+  for index, since in pending_since(board, line) {
+    if since != raised { continue }
+    if masked[index] is some(window)
+        and not (window.level is some(level) and outranks(board, priority, level)) {
+      held[window.opened] += time_after(board, index)
+    } else if innermost[index] is some(handler)
+        and not outranks(board, priority, board.lines[handler].priority) {
+      ran[handler] += time_after(board, index)
+    } else {
+      unexplained += time_after(board, index)
+    }
+  }
+
+  var handlers = List<HandlerReport>()
+  while handlers.size < 5 and ran.find_max_by(time => time) is some(longest) and ran[longest] > 0 {
+    handlers.push(HandlerReport { name: board.lines[longest].name, time: ran[longest] })
+    ran[longest] = 0
+  }
+
+  CausesReport {
+    masked: held.sum(),
+    window: costliest(board, held),
+    handlers,
+    other_handlers: ran.sum(),
+    unexplained,
+  }
+}
+
 fn line_report(board: Board, line: Size) -> LineReport {
   (pending, held) = (pending_since(board, line), held_back(board, line))
   var worst: WorstWait? = none
   for raised in starts_in(pending) {
     (entered, latency) = end_of(board, pending, raised)
     if latency > (worst?.latency else -1) {
-      worst = WorstWait { latency, raised: place(board, raised), entered }
+      worst = WorstWait {
+        latency,
+        raised: place(board, raised),
+        entered,
+        causes: causes_of(board, line, raised),
+      }
     }
   }
 

@@ -2,14 +2,15 @@
 part harm
 
 import json { Json }
+import ./causes { Causes }
 import ./findings {
-  CostlyWindow, LineFindings, costs_to, count_delaying, delayed_line, is_first_largest,
-  no_gap_exceeds, total_costs,
+  LineFindings, costs_to, count_delaying, delayed_line, is_first_largest, no_gap_exceeds,
+  total_costs,
 }
 import ./formats { Format }
 import ./held_back { time_held_back }
 import ./layout { rows_of }
-import ./masks { Window }
+import ./masks { CostlyWindow, Window }
 import ./nesting { UnmatchedExit, is_unmatched_exit, times_preempted }
 import ./priorities { MostUrgent }
 import ./rejection { Rejection }
@@ -20,11 +21,23 @@ import ./waits { is_entry, is_raise, stays_pending, waits_begun }
 // Where an event is in the trace.
 pub data Place { event_index: Size, row: Size, time: Time }
 
-// `entered` is none if the line was still pending when the trace ended.
-pub data WorstWait { latency: Time, raised: Place, entered: Place? }
-
 // `closed` is none if the mask was still on when the trace ended.
 pub data WindowReport { opened: Place, closed: Place?, length: Time, level: Int?, cost: Time }
+
+pub data HandlerReport { name: Text, time: Time }
+
+// What one wait's time went to. The cost of `window` is to that wait alone.
+pub data CausesReport {
+  masked: Time,
+  window: WindowReport?,
+  handlers: List<HandlerReport>,
+  other_handlers: Time,
+  unexplained: Time,
+}
+
+// `entered` is none if the line was still pending when the trace ended. `causes` is none only in a
+// report that was saved before they were worked out.
+pub data WorstWait { latency: Time, raised: Place, entered: Place?, causes: CausesReport? = none }
 
 // `misses` and `lost_raises` are none only in a report that was saved before they were counted.
 pub data LineReport {
@@ -57,6 +70,7 @@ pub data Report {
 pub Report is Json { writes_null = true }
 pub LineReport is Json { writes_null = true }
 pub WindowReport is Json { writes_null = true }
+pub CausesReport is Json { writes_null = true }
 pub WorstWait is Json { writes_null = true }
 
 pub fn of_files(format: Format, trace_file: [u8], table_file: [u8], budgets: [Text]) -> Report {
@@ -280,15 +294,29 @@ fn line_report(
     waits: found.wait_count,
     misses: found.miss_count,
     lost_raises: found.lost_raises,
-    worst: found.worst.map(wait => WorstWait {
-      latency: wait.latency(),
-      raised: place_of(trace, wait.raised),
-      entered: end_of(trace, wait.until),
+    worst: found.worst.map(worst => WorstWait {
+      latency: worst.wait.latency(),
+      raised: place_of(trace, worst.wait.raised),
+      entered: end_of(trace, worst.wait.until),
+      causes: causes_report(trace, worst.causes, most_urgent),
     }),
     preemptions: found.preemptions,
     masked_windows: found.window_count,
     masked_time: found.masked_time,
     costliest_window: found.costliest.map(costly => window_report(trace, costly, most_urgent)),
+  }
+}
+
+fn causes_report(trace: Trace, found: Causes, most_urgent: MostUrgent) -> CausesReport {
+  CausesReport {
+    masked: found.masked,
+    window: found.window.map(costly => window_report(trace, costly, most_urgent)),
+    handlers: found.handlers.map(share => HandlerReport {
+      name: trace.lines[share.line].name,
+      time: share.time,
+    }),
+    other_handlers: found.other_handlers,
+    unexplained: found.unexplained,
   }
 }
 

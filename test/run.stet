@@ -158,7 +158,9 @@ fn restore_old_data() {
 
 // What's sent now for an audit that ended before misses were counted.
 fn with_null_fields(sent_then: Str) -> Text {
-  sent_then.replace(`,"worst":`, `,"misses":null,"lost_raises":null,"worst":`)
+  sent_then
+    .replace(`,"worst":`, `,"misses":null,"lost_raises":null,"worst":`)
+    .replace(`},"preemptions":`, `,"causes":null},"preemptions":`)
 }
 
 fn check_old_data(dee: Engineer) {
