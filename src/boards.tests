@@ -85,3 +85,31 @@ pub fn any_board(edit rng: random.Rng) -> Board {
   board = board_of(random_steps(edit rng, rng.between(1, 60)), most_urgent, masks, tick, start)
   Board { ..board, unmask_level: if rng.chance(0.5) { i32(rng.between(-1, 2)) } else { none } }
 }
+
+// It has too many misses to list, many of them equal, and waits behind more than five handlers.
+pub fn crowded_board(edit rng: random.Rng) -> Board {
+  lines = List.filled_by(9, line => Line {
+    name: "L{line}",
+    priority: rng.below(3),
+    budget: rng.below(3),
+  })
+
+  var events = List<Event>(), now = 0
+  for _ in 0..200 {
+    served = rng.below(lines.size)
+    mask: Action = if rng.chance(0.2) { :mask(rng.below(3)) } else { :unmask }
+    actions: List<Action> = [
+      :raise(rng.below(lines.size)),
+      mask,
+      :raise(served),
+      :enter(served),
+      :exit(served),
+    ]
+    for action in actions {
+      now += rng.below(3)
+      events.push(Event { time: now, action, row: events.size + 1 })
+    }
+  }
+
+  Board { lines, events, most_urgent: :largest, masks: :switch }
+}

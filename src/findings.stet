@@ -23,6 +23,7 @@ pub data LineFindings {
 
 pub data Findings {
   lines: List<LineFindings>,
+  worst_misses: List<ExplainedWait>,
   window_count: Size,
   delaying_window_count: Size,
   costliest: CostlyWindow?,
@@ -155,9 +156,10 @@ pub fn of_trace(trace: Trace) -> Findings {
   nested = nesting.replay(trace)
   windows = masks.windows_of(trace)
   stretches = timeline.of_trace(trace)
+  waits_by_line = waits.by_line(trace)
   lost_raises = waits.lost_raises(trace)
   var lines = List<LineFindings>(), costs = List.filled(windows.size, i128(0))
-  for line, line_waits in waits.by_line(trace) {
+  for line, line_waits in waits_by_line {
     invariant lines.size == line and every done, found in lines { is_true_of(trace, done, found) }
 
     invariant every done, found in lines {
@@ -215,6 +217,8 @@ pub fn of_trace(trace: Trace) -> Findings {
   prove every at, cost in costs { cost == totals[at] }
   Findings {
     lines,
+    worst_misses: misses.worst_of(trace.lines, waits_by_line)
+      .map(miss => causes.explain(trace, windows, stretches, miss.line, miss.wait)),
     window_count: windows.size,
     delaying_window_count: costs.count(cost => cost > 0),
     costliest: costliest_of(windows, costs),

@@ -1,7 +1,9 @@
 // A slow, plain auditor, written from SPEC.md and NOTES.md. It calls none of the real one's code,
 // and never intersects two spans: it asks what was pending and masked from each event to the next.
 import ./boards { Board }
-import ./report { CausesReport, HandlerReport, LineReport, Place, Report, WindowReport, WorstWait }
+import ./report {
+  CausesReport, HandlerReport, LineReport, MissReport, Place, Report, WindowReport, WorstWait,
+}
 import ./units { Unit }
 
 fn outranks(board: Board, priority: Int, other: Int) -> Bool {
@@ -213,6 +215,29 @@ fn line_report(board: Board, line: Size) -> LineReport {
   }
 }
 
+fn worst_misses(board: Board) -> List<MissReport> {
+  var misses = List<MissReport>()
+  for line, row in board.lines {
+    pending = pending_since(board, line)
+    for raised in starts_in(pending) {
+      (entered, latency) = end_of(board, pending, raised)
+      if latency <= row.budget { continue }
+      misses.push(MissReport {
+        line: row.name,
+        latency,
+        raised: place(board, raised),
+        entered,
+        over_by: latency - row.budget,
+        causes: causes_of(board, line, raised),
+      })
+    }
+  }
+
+  misses.sort_by(miss => (-miss.over_by, miss.raised.row))
+  misses.truncate(100)
+  misses
+}
+
 // The board has to have an event, and no unmatched exit.
 pub fn report_of(board: Board, unit: Unit = :ns) -> Report {
   var costs = List.filled(board.events.size, 0)
@@ -225,6 +250,7 @@ pub fn report_of(board: Board, unit: Unit = :ns) -> Report {
     unit,
     events: board.events.size,
     lines: List.filled_by(board.lines.size, line => line_report(board, line)),
+    worst_misses: worst_misses(board),
     masked_windows: starts_in(masked_since(board)).size,
     delaying_windows: costs.count(cost => cost > 0),
     costliest_window: costliest(board, costs),

@@ -2,7 +2,7 @@
 part harm
 
 import json { Json }
-import ./causes { Causes }
+import ./causes { Causes, ExplainedWait }
 import ./findings {
   LineFindings, costs_to, count_delaying, delayed_line, is_first_largest, no_gap_exceeds,
   total_costs,
@@ -55,11 +55,22 @@ pub data LineReport {
   costliest_window: WindowReport?,
 }
 
-// Every time in it is a number of `unit`.
+pub data MissReport {
+  line: Text,
+  latency: Time,
+  raised: Place,
+  entered: Place?,
+  over_by: Time,
+  causes: CausesReport,
+}
+
+// Every time in it is a number of `unit`. `worst_misses` is none only in a report that was saved
+// before misses were counted.
 pub data Report {
   unit: Unit,
   events: Size,
   lines: List<LineReport>,
+  worst_misses: List<MissReport>? = none,
   masked_windows: Size,
   delaying_windows: Size,
   costliest_window: WindowReport?,
@@ -70,6 +81,7 @@ pub data Report {
 pub Report is Json { writes_null = true }
 pub LineReport is Json { writes_null = true }
 pub WindowReport is Json { writes_null = true }
+pub MissReport is Json { writes_null = true }
 pub CausesReport is Json { writes_null = true }
 pub WorstWait is Json { writes_null = true }
 
@@ -272,6 +284,7 @@ fn of_trace(trace: Trace, unit: Unit, most_urgent: MostUrgent) -> Report {
     unit,
     events: trace.events.size,
     lines,
+    worst_misses: found.worst_misses.map(miss => miss_report(trace, miss, most_urgent)),
     masked_windows: found.window_count,
     delaying_windows: found.delaying_window_count,
     costliest_window: found.costliest.map(costly => window_report(trace, costly, most_urgent)),
@@ -304,6 +317,18 @@ fn line_report(
     masked_windows: found.window_count,
     masked_time: found.masked_time,
     costliest_window: found.costliest.map(costly => window_report(trace, costly, most_urgent)),
+  }
+}
+
+fn miss_report(trace: Trace, miss: ExplainedWait, most_urgent: MostUrgent) -> MissReport {
+  line = trace.lines[miss.line]
+  MissReport {
+    line: line.name,
+    latency: miss.wait.latency(),
+    raised: place_of(trace, miss.wait.raised),
+    entered: end_of(trace, miss.wait.until),
+    over_by: miss.wait.latency() - line.budget,
+    causes: causes_report(trace, miss.causes, most_urgent),
   }
 }
 

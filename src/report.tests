@@ -1,9 +1,10 @@
 import random
-import ./boards { Board, Step, any_board, board_of, random_steps }
+import ./boards { Board, Step, any_board, board_of, crowded_board, random_steps }
 import ./layout { Layout }
 import ./model
 import ./priorities { TableFormat }
 import ./recording { TraceColumns, TraceFormat }
+import ./samples { growing_misses }
 import ./trace { Event, Masking }
 import ./writers { Files, files_of }
 
@@ -172,7 +173,7 @@ test "a wait that's longer than its budget is a miss, even if it's still open" {
 test "a lost raise doesn't put a line over budget" {
   report = audit_text("\{}", "0,raise,HI / 0,raise,HI / 0,enter,HI", four_lines)
   expect report.lines[0] is LineReport { lost_raises: some(1), misses: some(0), .. }
-  expect not report.lines[0].is_over_budget
+  expect not report.lines[0].is_over_budget and misses_in(report).is_empty()
 }
 
 fn worst_causes(line: LineReport) -> CausesReport {
@@ -271,6 +272,46 @@ test "five handlers are named, and the rest are added together" {
     == (0, [("H7", 7_000), ("H6", 6_000), ("H5", 5_000), ("H4", 4_000), ("H3", 3_000)], 3_000, 0)
 }
 
+fn misses_in(report: Report) -> List<MissReport> {
+  report.worst_misses else panic("a new report lists its misses")
+}
+
+test "a miss is listed with its place in the file and its causes" {
+  report = audit_text("\{}", mask_then_handler, four_lines)
+  expect misses_in(report) == [
+    MissReport {
+      line: "MID",
+      latency: 19_000,
+      raised: Place { event_index: 1, row: 2, time: 2_000 },
+      entered: Place { event_index: 6, row: 7, time: 21_000 },
+      over_by: 9_000,
+      causes: worst_causes(report.lines[1]),
+    },
+  ]
+}
+
+test "the miss that went furthest over comes first, and of equals the one raised first" {
+  table = each(four_lines, "LO,1,100 / PEER,3,100 / MID,3,10 / HI,5,10")
+  listed = misses_in(audit_text(ignoring_task, three_misses, table))
+  expect listed.map(it => it.line) == ["HI", "MID", "LO"]
+  expect listed.map(it => (it.latency, it.over_by))
+    == [(15_000, 5_000), (15_000, 5_000), (102_000, 2_000)]
+  expect listed[2].entered is none
+    and times_in(listed[2].causes) == (0, [("MID", 77_000)], 0, 25_000)
+}
+
+test "a budget field decides what's a miss" {
+  (trace_file, table_file) = (three_misses.replace(" / ", "\n"), four_lines.replace(" / ", "\n"))
+  report = of_files(json.decode_strict<Format>(ignoring_task), trace_file, table_file, ["LO=102"])
+  expect report.lines[3].misses == 0 and misses_in(report).map(it => it.line) == ["HI", "MID"]
+}
+
+test "only the hundred worst misses are listed" {
+  report = audit_text("\{}", growing_misses(150))
+  expect report.lines[0].misses == 150
+  expect misses_in(report).map(it => it.over_by) == List.filled_by(100, at => (150 - at) * 1_000)
+}
+
 test "the longest possible wait is reported, but a cost that overflows is refused" {
   rest = "0,mask\n9223372036854775.807,unmask"
   report = of_files(Format {}, "0,raise,A\n{rest}", "A,1,5", [])
@@ -329,6 +370,14 @@ test "the report agrees with the model on a long trace" (seed: u64, most_urgent:
   var rng = random.new(seed)
   board = board_of(random_steps(edit rng, 300), most_urgent, each(Masking.all))
   expect audit(board) == model.report_of(board)
+}
+
+test "the report agrees with the model on a crowded board" (seed: u64) {
+  var rng = random.new(seed)
+  board = crowded_board(edit rng)
+  report = audit(board)
+  expect report == model.report_of(board)
+  expect report.lines.sum(it => it.misses else 0) > 100
 }
 
 fn Files.audit(self) -> Report { of_files(@format, @trace, @table, @budgets) }

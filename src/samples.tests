@@ -22,3 +22,14 @@ pub fn trace_of(events: [(u32, Action)], masking: Masking = :switch) -> Trace {
 
   trace
 }
+
+// A file in which line A waits for 6 us, then for 7 us, and so on.
+pub fn growing_misses(count: Size) -> Text {
+  var rows = ""
+  for k in 1..=count {
+    served = 1_000 * k + 5 + k
+    rows.add("{1_000 * k},raise,A\n{served},enter,A\n{served},exit,A\n")
+  }
+
+  rows
+}

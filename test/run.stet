@@ -161,6 +161,7 @@ fn with_null_fields(sent_then: Str) -> Text {
   sent_then
     .replace(`,"worst":`, `,"misses":null,"lost_raises":null,"worst":`)
     .replace(`},"preemptions":`, `,"causes":null},"preemptions":`)
+    .replace(`],"masked_windows":`, `],"worst_misses":null,"masked_windows":`)
 }
 
 fn check_old_data(dee: Engineer) {
