@@ -1,7 +1,6 @@
-// Says what a wait's time went to. That takes as long as the wait has events, so it's only done for
-// the waits that a report names.
-import ./masks { CostlyWindow, Window }
-import ./timeline { Stretch }
+// Says what a wait's time went to.
+import ./masks { Charge, CostlyWindow, Window }
+import ./timeline { Period }
 import ./trace { Time, Trace }
 import ./waits { Wait }
 
@@ -24,19 +23,20 @@ pub data ExplainedWait { line: Size, wait: Wait, causes: Causes }
 // `handlers` has a time for each line.
 data Tally { masked: Time, handlers: List<Time>, unexplained: Time }
 
-// `windows` and `stretches` are the whole trace's.
+// `periods` were cut for this wait, and `charges` are for some of its line's waits that include it.
 pub fn explain(
   trace: Trace,
   windows: [Window],
-  stretches: [Stretch],
+  periods: [Period],
+  charges: [Charge],
   line: Size,
   wait: Wait,
 ) -> ExplainedWait {
-  tally = tally_of(trace, stretches, line, wait)
+  tally = tally_of(trace, periods, line, wait)
   handlers = longest_shares(tally.handlers)
   causes = Causes {
     masked: tally.masked,
-    window: costliest_window(windows, wait, trace.lines[line].priority),
+    window: costliest_window(windows, charges, wait, trace.lines[line].priority),
     handlers,
     other_handlers: tally.handlers.sum() - handlers.sum(share => share.time),
     unexplained: tally.unexplained,
@@ -45,19 +45,19 @@ pub fn explain(
   ExplainedWait { line, wait, causes }
 }
 
-fn tally_of(trace: Trace, stretches: [Stretch], line: Size, wait: Wait) -> Tally {
+fn tally_of(trace: Trace, periods: [Period], line: Size, wait: Wait) -> Tally {
   priority = trace.lines[line].priority
   var tally = Tally { masked: 0, handlers: List.filled(trace.lines.size, 0), unexplained: 0 }
-  first = stretches.partition_point(stretch => stretch.after < wait.raised)
-  for at in first..stretches.size {
-    stretch = stretches[at]
-    if stretch.after >= wait.until { break }
-    if stretch.mask is some(level) and masks.applies_to(level, priority) {
-      tally.masked += stretch.length
-    } else if stretch.handler is some(running) and trace.lines[running].priority >= priority {
-      tally.handlers[running] += stretch.length
-    } else {
-      tally.unexplained += stretch.length
+  for period in periods {
+    if period.from < wait.raised or period.until > wait.until { continue }
+    for situation, time in period.spent {
+      if situation.mask is some(level) and masks.applies_to(level, priority) {
+        tally.masked += time
+      } else if situation.handler is some(running) and trace.lines[running].priority >= priority {
+        tally.handlers[running] += time
+      } else {
+        tally.unexplained += time
+      }
     }
   }
 
@@ -76,14 +76,18 @@ fn longest_shares(times: [Time]) -> List<Share> {
   shares
 }
 
-// This keeps no list, as `masks.charges` does, since a wait may span millions of windows.
-fn costliest_window(windows: [Window], wait: Wait, priority: Int) -> CostlyWindow? {
+fn costliest_window(
+  windows: [Window],
+  charges: [Charge],
+  wait: Wait,
+  priority: Int,
+) -> CostlyWindow? {
   var costliest = 0, cost = 0
-  first = windows.partition_point(window => window.end <= wait.start)
-  for at in first..windows.size {
-    if windows[at].start >= wait.end { break }
-    delay = masks.delay_of(windows[at], wait, priority)
-    if delay > cost { (costliest, cost) = (at, delay) }
+  for charge in charges {
+    // A window can't have cost one wait more than its charge, so most needn't be looked at.
+    if charge.delay <= cost { continue }
+    delay = masks.delay_of(windows[charge.window], wait, priority)
+    if delay > cost { (costliest, cost) = (charge.window, delay) }
   }
 
   if cost > 0 { CostlyWindow { window: windows[costliest], cost } } else { none }

@@ -3,9 +3,9 @@
 import ./causes { ExplainedWait }
 import ./held_back { time_held_back }
 import ./masks { Charge, CostlyWindow, Window, cost_to, delays, is_charged, is_window_of }
-import ./misses { is_miss }
+import ./misses { Miss, is_miss }
 import ./nesting { UnmatchedExit, is_unmatched_exit, times_preempted }
-import ./timeline
+import ./timeline { Period }
 import ./trace { Line, Time, Trace }
 import ./waits { Wait, is_wait_of, stays_pending, waits_begun }
 
@@ -155,9 +155,12 @@ pub fn of_trace(trace: Trace) -> Findings {
 
   nested = nesting.replay(trace)
   windows = masks.windows_of(trace)
-  stretches = timeline.of_trace(trace)
   waits_by_line = waits.by_line(trace)
   lost_raises = waits.lost_raises(trace)
+  worst_waits = waits_by_line.map(line_waits => longest_of(line_waits))
+  listed = misses.worst_of(trace.lines, waits_by_line)
+  periods =
+    timeline.periods_of(trace, worst_waits.filter_map(wait => wait) + listed.map(miss => miss.wait))
   var lines = List<LineFindings>(), costs = List.filled(windows.size, i128(0))
   for line, line_waits in waits_by_line {
     invariant lines.size == line and every done, found in lines { is_true_of(trace, done, found) }
@@ -200,12 +203,12 @@ pub fn of_trace(trace: Trace) -> Findings {
     }
 
     prove is_costliest(costliest, windows, line_costs)
-    worst = line_waits.max_by(wait => wait.latency())
+    worst = worst_waits[line]
     lines.push(LineFindings {
       wait_count: line_waits.size,
       miss_count: line_waits.count(wait => is_miss(wait, trace.lines[line].budget)),
       lost_raises: lost_raises[line],
-      worst: worst.map(wait => causes.explain(trace, windows, stretches, line, wait)),
+      worst: worst.map(wait => causes.explain(trace, windows, periods, charges, line, wait)),
       is_over_budget: worst is some(wait) and is_miss(wait, trace.lines[line].budget),
       preemptions: nested.preemptions[line],
       window_count: charges.size,
@@ -217,14 +220,20 @@ pub fn of_trace(trace: Trace) -> Findings {
   prove every at, cost in costs { cost == totals[at] }
   Findings {
     lines,
-    worst_misses: misses.worst_of(trace.lines, waits_by_line)
-      .map(miss => causes.explain(trace, windows, stretches, miss.line, miss.wait)),
+    worst_misses: listed.map(miss => explain_miss(trace, windows, periods, miss)),
     window_count: windows.size,
     delaying_window_count: costs.count(cost => cost > 0),
     costliest: costliest_of(windows, costs),
     conflicts: nested.conflicts,
     first_conflict: nested.first_conflict,
   }
+}
+
+fn longest_of(line_waits: [Wait]) -> Wait? { line_waits.max_by(wait => wait.latency()) }
+
+fn explain_miss(trace: Trace, windows: [Window], periods: [Period], miss: Miss) -> ExplainedWait {
+  charges = masks.charges(windows, [miss.wait], trace.lines[miss.line].priority)
+  causes.explain(trace, windows, periods, charges, miss.line, miss.wait)
 }
 
 fn costliest_of(windows: [Window], costs: [i128]) -> CostlyWindow? {
