@@ -3,7 +3,7 @@ import markup
 import server/http { Response }
 import ./audits { Details, Listing, Summary }
 import ./pages
-import ./report { LineReport, Place, Report, WindowReport }
+import ./report { CausesReport, LineReport, Place, Report }
 import ./units { Unit }
 
 pub fn list(listing: Listing, budget_unit: Unit) -> Response {
@@ -78,10 +78,16 @@ pub fn results(details: Details, unit: Unit) -> Response {
 
 fn report_section(report: Report, unit: Unit) -> Html {
   rows: List<Html> = report.lines.map(line => line_row(line, unit))
+  miss_headings: Html = if report.worst_misses is none {
+    ""
+  } else {
+    "<th>Misses</th><th>Causes of the worst wait</th>"
+  }
+
   var section: Html = """
     <table>
       <tr><th>Line</th><th>Priority</th><th>Worst latency</th><th>Budget</th><th>Preempted</th>
-        <th>Masked windows</th><th>Costliest window</th></tr>
+        <th>Masked windows</th><th>Costliest window</th>{miss_headings}</tr>
       {rows}
     </table>
     <p>Of {report.masked_windows.with_noun("masked window", "masked windows")} in
@@ -101,6 +107,12 @@ fn report_section(report: Report, unit: Unit) -> Html {
       <p class="bad">{report.priority_conflicts.with_noun("handler", "handlers")} started on top of
         one with equal or higher priority, first at {place(first)}. That isn't counted as
         preemption. Check the priority table, and which way its numbers go.</p>
+      """)
+  }
+
+  if report.worst_misses is none {
+    section.add("""
+      <p>This audit ran before misses were counted. Upload the files again to see misses and causes.</p>
       """)
   }
 
@@ -125,8 +137,46 @@ fn line_row(line: LineReport, unit: Unit) -> Html {
   """
     <tr class="{if line.is_over_budget { "over" } else { "within" }}"><th scope="row">{line.name}{flag}</th>
       <td>{line.priority}</td><td>{latency}</td><td>{unit.show(line.budget)}</td><td>{line.preemptions}</td>
-      <td>{line.masked_windows}<small>{unit.show(line.masked_time)} in all</small></td><td>{window}</td></tr>
+      <td>{line.masked_windows}<small>{unit.show(line.masked_time)} in all</small></td><td>{window}</td>{miss_cells(line, unit)}</tr>
     """
+}
+
+// A report from before misses were counted has no such cells.
+fn miss_cells(line: LineReport, unit: Unit) -> Html {
+  misses = line.misses else return ""
+  lost: Html = if line.lost_raises is some(count) and count > 0 {
+    "<small>{count.with_noun("lost raise", "lost raises")}</small>"
+  } else {
+    ""
+  }
+
+  causes: Html = if line.worst?.causes is some(found) { causes_list(found, unit) } else { "none" }
+  "<td>{misses} of {line.waits.with_noun("wait", "waits")}{lost}</td><td>{causes}</td>"
+}
+
+// Causes that took no time are left out.
+fn causes_list(causes: CausesReport, unit: Unit) -> Html {
+  var items = List<Html>()
+  if causes.window is some(window) {
+    items.push("""
+      <li>{unit.show(causes.masked)} masked<small>{unit.show(window.cost)} of it in the window
+        {span(window.opened, window.closed)}</small></li>
+      """)
+  }
+
+  for handler in causes.handlers {
+    items.push("<li>{unit.show(handler.time)} behind {handler.name}</li>")
+  }
+
+  if causes.other_handlers > 0 {
+    items.push("<li>{unit.show(causes.other_handlers)} behind other handlers</li>")
+  }
+
+  if causes.unexplained > 0 {
+    items.push("<li>{unit.show(causes.unexplained)} unexplained</li>")
+  }
+
+  if items.is_empty() { "none" } else { "<ul>{items}</ul>" }
 }
 
 fn span(from: Place, to: Place?) -> Text {

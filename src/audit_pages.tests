@@ -1,12 +1,15 @@
 import server/scenarios { TestClient, wait }
 import ./main
+import ./samples { four_lines, seven_handlers }
 import ./scenes { example_table, example_trace, in_browser, send_files, sign_up }
 
 with scenarios
 
 // Uploads as the form does, and returns the page that it leads to, once the audit has ended.
+// Rows may be parted by " / ".
 fn results_of(browser: TestClient, trace: Str, table: Str) -> Text {
-  address = send_files(browser, trace, table).header("location")
+  sent = send_files(browser, trace.replace(" / ", "\n"), table.replace(" / ", "\n"))
+  address = sent.header("location")
   wait(5s)
   browser.get(address).body
 }
@@ -23,11 +26,13 @@ test "the results page flags just the lines that are over budget" {
   })
 }
 
-// The words that some markup shows, with a bar after each cell and small print in parentheses.
+// The words that some markup shows, with a bar after each cell, a semicolon after each item of a
+// list, and small print in parentheses.
 fn words_in(markup: Str) -> Text {
   marked = markup
     .replace("</td>", " | ")
     .replace("</th>", " | ")
+    .replace("</li>", "; ")
     .replace("<small>", " (")
     .replace("</small>", ")")
 
@@ -63,18 +68,43 @@ test "the results page shows each of a line's figures under its heading" {
     ann = in_browser(sign_up("ann"))
     page = results_of(ann, busy_trace, "LOW,4,30\nHIGH,7,7.25\nSTARVED,5,11\nIDLE,-8,9")
     expect table_in(page) == [
-      "Line | Priority | Worst latency | Budget | Preempted | Masked windows | Costliest window |",
+      "Line | Priority | Worst latency | Budget | Preempted | Masked windows | Costliest window | "
+        + "Misses | Causes of the worst wait |",
       "LOW | 4 | 12 us (from event 0 (row 1) to event 7 (row 8)) | 30 us | 3 | 2 (9.5 us in all) | "
-        + "7.5 us (from event 3 (row 4) to event 6 (row 7)) |",
+        + "7.5 us (from event 3 (row 4) to event 6 (row 7)) | 0 of 1 wait | "
+        + "9.5 us masked (7.5 us of it in the window from event 3 (row 4) to event 6 (row 7)); "
+        + "2.5 us unexplained; |",
       "HIGH over budget | 7 | 8 us (from event 4 (row 5) to event 8 (row 9)) | 7.25 us | 0 | "
-        + "0 (0 us in all) | none |",
+        + "0 (0 us in all) | none | 1 of 1 wait | 8 us unexplained; |",
       "STARVED | 5 | at least 11 us (from event 5 (row 6) to the end of the trace) | 11 us | 0 | "
-        + "1 (2.5 us in all) | 2.5 us (from event 3 (row 4) to event 6 (row 7)) |",
-      "IDLE | -8 | never raised | 9 us | 0 | 0 (0 us in all) | none |",
+        + "1 (2.5 us in all) | 2.5 us (from event 3 (row 4) to event 6 (row 7)) | "
+        + "0 of 1 wait | "
+        + "2.5 us masked (2.5 us of it in the window from event 3 (row 4) to event 6 (row 7)); "
+        + "5 us behind HIGH; 3.5 us unexplained; |",
+      "IDLE | -8 | never raised | 9 us | 0 | 0 (0 us in all) | none | 0 of 0 waits | none |",
     ]
 
     expect words_in(page).contains("Of 3 masked windows in 15 events, 2 delayed an interrupt.")
     expect words_in(page).contains("It lasted 7.5 us, and delayed interrupts by 10 us in all.")
+  })
+}
+
+test "a line's row has its lost raises, and no causes if its worst wait took no time" {
+  scenarios.run(main.main, () => {
+    page =
+      results_of(in_browser(sign_up("ann")), "0,raise,HI / 0,raise,HI / 0,enter,HI", four_lines)
+    expect table_in(page)[1].ends_with("| 0 of 1 wait (1 lost raise) | none |")
+    expect not page.contains("Upload the files again")
+  })
+}
+
+test "a line's row names five handlers, and adds up the rest" {
+  scenarios.run(main.main, () => {
+    (trace, table) = seven_handlers()
+    expect table_in(results_of(in_browser(sign_up("ann")), trace, table))[1].ends_with(
+      "| 7 us behind H7; 6 us behind H6; 5 us behind H5; 4 us behind H4; 3 us behind H3; "
+        + "3 us behind other handlers; |"
+    )
   })
 }
 
@@ -120,6 +150,7 @@ test "a team's text can't become markup" {
     ann = in_browser(sign_up("ann"))
     for page in [
       results_of(ann, "1,raise,<b>", "<b>,1,5"),
+      results_of(ann, "1,enter,<b> / 1,raise,<b> / 9,exit,<b>", "<b>,1,5"),
       results_of(ann, "1,raise,<b>", "A,1,5"),
       send_files(ann, table: "A,<b>,5").body,
     ] {

@@ -4,7 +4,7 @@ import ./layout { Layout }
 import ./model
 import ./priorities { TableFormat }
 import ./recording { TraceColumns, TraceFormat }
-import ./samples { growing_misses }
+import ./samples { four_lines, growing_misses, mask_then_handler, seven_handlers, three_misses }
 import ./trace { Event, Masking }
 import ./writers { Files, files_of }
 
@@ -158,11 +158,6 @@ test "level 0 is like any other if there's no unmask_level" {
   expect figures_of(report.costliest_window) == (2, none, 36_000, 0, 30_000)
 }
 
-const four_lines = "HI,5,10 / MID,3,10 / PEER,3,100 / LO,1,100"
-
-const three_misses = "0,raise,HI / 10,enter,HI / 11,exit,HI / 20,raise,HI / 25,raise,HI / "
-  + "26,raise,HI / 35,enter,HI / 36,exit,HI / 40,raise,LO / 50,raise,MID / 65,enter,MID / 142,TASK"
-
 test "a wait that's longer than its budget is a miss, even if it's still open" {
   lines = audit_text(ignoring_task, three_misses, four_lines).lines
   expect lines.map(it => it.waits) == [2, 1, 0, 1]
@@ -185,9 +180,6 @@ fn times_in(found: CausesReport) -> (Int, List<(Text, Int)>, Int, Int) {
   handlers: List<(Text, Int)> = found.handlers.map(it => (it.name, it.time))
   (found.masked, handlers, found.other_handlers, found.unexplained)
 }
-
-const mask_then_handler =
-  "0,mask / 2,raise,MID / 6,raise,HI / 8,unmask / 9,enter,HI / 20,exit,HI / 21,enter,MID"
 
 test "a worst wait is put down to masking, to handlers and to nothing, even if it isn't a miss" {
   lines = audit_text("\{}", mask_then_handler, four_lines).lines
@@ -260,14 +252,8 @@ test "a wait that took no time has no causes" {
 }
 
 test "five handlers are named, and the rest are added together" {
-  var rows = "0,raise,A", table = "A,1,5", now = 0
-  for k in 1..=7 {
-    rows.add(" / {now},enter,H{k} / {now + k},exit,H{k}")
-    table.add(" / H{k},2,5")
-    now += k
-  }
-
-  found = worst_causes(audit_text("\{}", "{rows} / 28,enter,A", table).lines[0])
+  (rows, table) = seven_handlers()
+  found = worst_causes(audit_text("\{}", rows, table).lines[0])
   expect times_in(found)
     == (0, [("H7", 7_000), ("H6", 6_000), ("H5", 5_000), ("H4", 4_000), ("H3", 3_000)], 3_000, 0)
 }

@@ -1,4 +1,4 @@
-// Traces for the tests of the replay.
+// Traces for the tests of the replay and its report.
 import ./trace { Action, Event, Line, Masking, Trace }
 
 // The positions of the sample lines. `low` and `peer` have the same priority.
@@ -21,6 +21,27 @@ pub fn trace_of(events: [(u32, Action)], masking: Masking = :switch) -> Trace {
   }
 
   trace
+}
+
+// The rows of these files are parted by " / ".
+pub const four_lines = "HI,5,10 / MID,3,10 / PEER,3,100 / LO,1,100"
+
+pub const mask_then_handler =
+  "0,mask / 2,raise,MID / 6,raise,HI / 8,unmask / 9,enter,HI / 20,exit,HI / 21,enter,MID"
+
+pub const three_misses = "0,raise,HI / 10,enter,HI / 11,exit,HI / 20,raise,HI / 25,raise,HI / "
+  + "26,raise,HI / 35,enter,HI / 36,exit,HI / 40,raise,LO / 50,raise,MID / 65,enter,MID / 142,TASK"
+
+// Returns a trace and its table. Line A waits while H1 runs for 1 us, H2 for 2 us, and so on.
+pub fn seven_handlers() -> (Text, Text) {
+  var rows = "0,raise,A", table = "A,1,5", now = 0
+  for k in 1..=7 {
+    rows.add(" / {now},enter,H{k} / {now + k},exit,H{k}")
+    table.add(" / H{k},2,5")
+    now += k
+  }
+
+  ("{rows} / 28,enter,A", table)
 }
 
 // A file in which line A waits for 6 us, then for 7 us, and so on.

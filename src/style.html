@@ -7,6 +7,7 @@
   button { font: inherit; padding: .25rem .9rem; }
   table { border-collapse: collapse; width: 100%; font-variant-numeric: tabular-nums; }
   th, td { text-align: left; vertical-align: top; padding: .4rem .6rem; border-bottom: 1px solid #e3e6eb; }
+  td ul { margin: 0; padding: 0; list-style: none; }
   small { display: block; color: #566074; }
   .over { background: #fdecea; }
   .bad { color: #a3150b; font-weight: 600; }
