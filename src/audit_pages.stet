@@ -3,7 +3,8 @@ import markup
 import server/http { Response }
 import ./audits { Details, Listing, Summary }
 import ./pages
-import ./report { CausesReport, LineReport, Place, Report }
+import ./report { CausesReport, LineReport, MissReport, Place, Report }
+import ./trace { Time }
 import ./units { Unit }
 
 pub fn list(listing: Listing, budget_unit: Unit) -> Response {
@@ -110,20 +111,50 @@ fn report_section(report: Report, unit: Unit) -> Html {
       """)
   }
 
-  if report.worst_misses is none {
-    section.add("""
-      <p>This audit ran before misses were counted. Upload the files again to see misses and causes.</p>
-      """)
+  section.add(misses_section(report, unit))
+  section
+}
+
+fn misses_section(report: Report, unit: Unit) -> Html {
+  listed = report.worst_misses else return """
+    <p>This audit ran before misses were counted. Upload the files again to see misses and causes.</p>
+    """
+
+  if listed.is_empty() { return "" }
+  total = report.lines.sum(line => line.misses else panic("a report that lists misses counts them"))
+  unlisted: Html = if total > listed.size {
+    "<p>There are {total} misses in all. These {listed.size} went furthest over budget.</p>"
+  } else {
+    ""
   }
 
-  section
+  rows: List<Html> = listed.map(miss => miss_row(miss, unit))
+  """
+    <h2>Worst misses</h2>
+    {unlisted}
+    <table>
+      <tr><th>Line</th><th>Latency</th><th>Over by</th><th>Where</th><th>Causes</th></tr>
+      {rows}
+    </table>
+    """
+}
+
+fn miss_row(miss: MissReport, unit: Unit) -> Html {
+  """
+    <tr><th scope="row">{miss.line}</th><td>{time_until(miss.entered, miss.latency, unit)}</td>
+      <td>{time_until(miss.entered, miss.over_by, unit)}</td><td>{span(miss.raised, miss.entered)}</td>
+      <td>{causes_list(miss.causes, unit)}</td></tr>
+    """
+}
+
+// A wait that's still open at the end of the trace may have gone on.
+fn time_until(entered: Place?, time: Time, unit: Unit) -> Text {
+  if entered is none { "at least {unit.show(time)}" } else { unit.show(time) }
 }
 
 fn line_row(line: LineReport, unit: Unit) -> Html {
   latency: Html = match line.worst {
-    some(worst) if worst.entered is none =>
-      "at least {unit.show(worst.latency)}<small>{span(worst.raised, none)}</small>"
-    some(worst) => "{unit.show(worst.latency)}<small>{span(worst.raised, worst.entered)}</small>"
+    some(worst) => "{time_until(worst.entered, worst.latency, unit)}<small>{span(worst.raised, worst.entered)}</small>"
     none => "never raised"
   }
 

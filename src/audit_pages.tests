@@ -1,6 +1,6 @@
 import server/scenarios { TestClient, wait }
 import ./main
-import ./samples { four_lines, seven_handlers }
+import ./samples { four_lines, growing_misses, mask_then_handler, seven_handlers, three_misses }
 import ./scenes { example_table, example_trace, in_browser, send_files, sign_up }
 
 with scenarios
@@ -94,6 +94,7 @@ test "a line's row has its lost raises, and no causes if its worst wait took no 
     page =
       results_of(in_browser(sign_up("ann")), "0,raise,HI / 0,raise,HI / 0,enter,HI", four_lines)
     expect table_in(page)[1].ends_with("| 0 of 1 wait (1 lost raise) | none |")
+    expect page.count("<table>") == 1 and not page.contains("Worst misses")
     expect not page.contains("Upload the files again")
   })
 }
@@ -105,6 +106,51 @@ test "a line's row names five handlers, and adds up the rest" {
       "| 7 us behind H7; 6 us behind H6; 5 us behind H5; 4 us behind H4; 3 us behind H3; "
         + "3 us behind other handlers; |"
     )
+  })
+}
+
+fn misses_in(page: Str) -> List<Text> {
+  table_in(page.cut_text("<h2>Worst misses</h2>").1 else panic("the page lists misses"))
+}
+
+test "the results page lists a miss with its rows and its causes" {
+  scenarios.run(main.main, () => {
+    page = results_of(in_browser(sign_up("ann")), mask_then_handler, four_lines)
+    expect misses_in(page) == [
+      "Line | Latency | Over by | Where | Causes |",
+      "MID | 19 us | 9 us | from event 1 (row 2) to event 6 (row 7) | "
+        + "6 us masked (6 us of it in the window from event 0 (row 1) to event 3 (row 4)); "
+        + "11 us behind HI; 2 us unexplained; |",
+    ]
+  })
+}
+
+test "the results page lists the worst miss first, and marks one that's still open" {
+  scenarios.run(main.main, () => {
+    ann = in_browser(sign_up("ann"))
+    expect ann.put("/team/format", `{"trace":{"words":{"ignored":["TASK"]}}}`).status() == 200
+    page = results_of(ann, three_misses, four_lines)
+    expect table_in(page)[1].contains("| 1 of 2 waits (2 lost raises) |")
+    expect misses_in(page)[1..] == [
+      "HI | 15 us | 5 us | from event 3 (row 4) to event 6 (row 7) | 15 us unexplained; |",
+      "MID | 15 us | 5 us | from event 9 (row 10) to event 10 (row 11) | 15 us unexplained; |",
+      "LO | at least 102 us | at least 2 us | from event 8 (row 9) to the end of the trace | "
+        + "77 us behind MID; 25 us unexplained; |",
+    ]
+  })
+}
+
+test "the results page says how many misses there are, if it can't list them all" {
+  scenarios.run(main.main, () => {
+    count = each(100, 101, 150)
+    page = results_of(in_browser(sign_up("ann")), growing_misses(count), "A,2,5")
+    listed = misses_in(page)[1..]
+    expect listed.size == 100
+    for at, row in listed {
+      expect row.starts_with("A | {count - at + 5} us | {count - at} us |")
+    }
+
+    expect page.contains("There are {count} misses in all.") == (count > 100)
   })
 }
 
