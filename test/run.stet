@@ -1,5 +1,5 @@
 // Checks the built server, for what a simulation can't show: the largest upload, a real kill, turns
-// in the queue while audits take real time, and the data of an earlier release.
+// in the queue while audits take real time, and the data of earlier releases.
 import exec
 import io
 import json
@@ -16,15 +16,29 @@ const line_count = 1_024
 const old_data = embed "old_data/"
 const old_audit: Str = embed "old_audit.json"
 
+// The last release that didn't count misses wrote this DATA, and sent this for Fay's one audit.
+const data_before_misses = embed "data_before_misses/"
+const audit_before_misses: Str = embed "audit_before_misses.json"
+
 data Engineer { api: web.Client, cookie: Text }
 
 // Starts the server, and waits until it says that it's ready.
-fn start() -> exec.Child {
+fn start(folder: Str) -> exec.Child {
   program = settings.program("PROGRAM") else panic("PROGRAM isn't set")
-  options = exec.Start { output: :pipe, error: :inherit, overrides: exec.any_environment() }
+  options = exec.Start {
+    output: :pipe,
+    error: :inherit,
+    env: [exec.Variable { name: "DATA", value: folder }],
+    overrides: exec.any_environment(),
+  }
+
   :started(server) = exec.start(program, options) else panic("the server didn't start")
   if Exec.stream(server, :output)?.next() is none { panic("the server didn't start") }
   server
+}
+
+fn stop(take server: exec.Child) {
+  if exec.stop(server, :term, 20s) is not :exited(0) { panic("the server didn't stop cleanly") }
 }
 
 fn sign_up(name: Str) -> Engineer { sign_in("/join", name) }
@@ -40,10 +54,16 @@ fn sign_in(path: Url, name: Str) -> Engineer {
   }
 }
 
-fn Engineer.send(self, method: Str, path: Url, body: web.Body = :empty) -> web.SendResult {
+fn Engineer.send(
+  self,
+  method: Str,
+  path: Url,
+  body: web.Body = :empty,
+  accept: Str = "application/json",
+) -> web.SendResult {
   @api.send(path, web.Request {
     method,
-    headers: [("cookie", @cookie)],
+    headers: [("cookie", @cookie), ("accept", accept)],
     body,
     credential_headers: web.allow_credential_headers(),
     max_body: max_trace_bytes,
@@ -52,15 +72,18 @@ fn Engineer.send(self, method: Str, path: Url, body: web.Body = :empty) -> web.S
 
 fn reply(take sent: web.SendResult) -> web.Response { sent.require_success(web.Request {}) }
 
-fn Engineer.send_trace(self, trace: Str) -> web.SendResult {
-  table = List.filled_by(line_count, line => "L{line},{line % 16},50\n").join("")
+const full_table = List.filled_by(line_count, line => "L{line},{line % 16},50\n").join("")
+
+fn Engineer.send_trace(self, trace: Str, table: Str = full_table) -> web.SendResult {
   form =
     multipart.encode([:file("trace", "t.csv", "", trace), :file("priorities", "p.csv", "", table)])
   @send("POST", "/audits", :bytes(form.content_type, form.body))
 }
 
 // Returns the audit's id.
-fn Engineer.upload(self, trace: Str) -> Text { reply(@send_trace(trace)).json().at("id").text() }
+fn Engineer.upload(self, trace: Str, table: Str = full_table) -> Text {
+  reply(@send_trace(trace, table)).json().at("id").text()
+}
 
 fn Engineer.audit(self, id: Str) -> json.Doc { reply(@send("GET", "/audits/{id}")).json() }
 
@@ -148,11 +171,14 @@ fn check_free_worker(cy: Engineer, bo: Engineer) {
   _ = cy.ended(ids[0])
 }
 
-fn restore_old_data() {
-  for folder in ["blobs", "spool"] { io.make_folders("data/{folder}") }
-  for (name, contents) in old_data {
+fn restore(folder: Path, files: [(Str, [u8])]) {
+  for inner in ["blobs", "spool"] { io.make_folders("{folder}/{inner}") }
+  for (name, contents) in files {
     (first, rest) = name.cut('/')
-    io.save(if rest is some(file) { "data/{first}/{file}" } else { "data/{first}" }, contents)
+    io.save(
+      if rest is some(file) { "{folder}/{first}/{file}" } else { "{folder}/{first}" },
+      contents,
+    )
   }
 }
 
@@ -180,23 +206,65 @@ fn check_old_data(dee: Engineer) {
 
   // Both traces have a row with four cells, and so does the queued audit's table.
   for id in [queued.at("id").text(), dee.upload("1,raise,L0\n9,enter,L0,late")] {
-    if dee.ended(id).at("report").at("lines").item(0).at("worst").at("latency").int() != 8_000 {
+    audit = dee.ended(id)
+    line = audit.at("report").at("lines").item(0)
+    if line.at("worst").at("latency").int() != 8_000 {
       panic("a trace in an old format has the wrong report")
+    }
+
+    if line.at("lost_raises").int() != 0
+        or line.at("worst").at("causes").at("unexplained").int() != 8_000 {
+      panic("an audit that ran after the upgrade lacks its causes")
     }
   }
 }
 
+fn Engineer.page(self, id: Str) -> Text {
+  reply(@send("GET", "/audits/{id}", accept: "text/html")).text()
+}
+
+fn check_data_before_misses(fay: Engineer) {
+  id = reply(fay.send("GET", "/audits")).json().at("audits").item(0).at("id").text()
+  if reply(fay.send("GET", "/audits/{id}")).text() != with_null_fields(audit_before_misses) {
+    panic("a result from before misses were counted has changed")
+  }
+
+  page = fay.page(id)
+  if not page.contains(`<tr class="over"><th scope="row">MID`)
+      or not page.contains("Upload the files again to see misses and causes.")
+      or page.contains("<th>Misses</th>")
+      or page.count("<td>") != 4 * 6 {
+    panic("a result from before misses were counted has the wrong page")
+  }
+
+  trace = reply(fay.send("GET", "/audits/{id}/trace")).text()
+  table = reply(fay.send("GET", "/audits/{id}/priorities")).text()
+  again = fay.ended(fay.upload(trace, table))
+  miss = again.at("report").at("worst_misses").item(0)
+  if miss.at("line").text() != "MID"
+      or miss.at("over_by").int() != 9_000
+      or miss.at("causes").at("masked").int() != 6_000
+      or miss.at("causes").at("handlers").item(0).at("time").int() != 11_000 {
+    panic("the same files don't show their miss when they're uploaded again")
+  }
+}
+
 fn main() {
-  restore_old_data()
-  var server = start()
+  restore("before_misses", data_before_misses)
+  upgraded = start("before_misses")
+  check_data_before_misses(sign_in("/login", "fay"))
+  stop(upgraded)
+
+  restore("data", old_data)
+  var server = start("data")
   check_old_data(sign_in("/login", "dee"))
   (ann, bo, trace) = (sign_up("ann"), sign_up("bo"), largest_trace())
   id = ann.upload(trace)
   _ = exec.stop(server, :kill, 0s)
-  server = start()
+  server = start("data")
   check_largest(ann, id, trace)
   check_deepest_and_widest(sign_up("eve"))
   check_free_worker(sign_up("cy"), bo)
   check_turns(ann, bo)
-  if exec.stop(server, :term, 20s) is not :exited(0) { panic("the server didn't stop cleanly") }
+  stop(server)
 }
