@@ -131,6 +131,39 @@ fn check_largest(ann: Engineer, id: Str, trace: Str) {
   if ann.send_trace("{trace}\n").status() != 413 { panic("a trace over the limit wasn't refused") }
 }
 
+// With no budgets at all, every wait is a miss, and all but the last go equally far over.
+fn check_most_misses(ann: Engineer, trace: Str) {
+  audit = ann.ended(ann.upload(trace, full_table.replace(",50\n", ",0\n")))
+  (lines, listed) = (audit.at("report").at("lines"), audit.at("report").at("worst_misses"))
+  counts = List.filled_by(line_count, line => lines.item(line).at("misses").int())
+  if counts.sum() != trace.count("raise")
+      or listed.item(0).at("over_by").int() != 51_000
+      or listed.item(99).at("line").text() != "L98"
+      or listed.item(99).at("causes").at("masked").int() != 8_000 {
+    panic("the trace with the most misses has the wrong report")
+  }
+}
+
+// Every line is pending from start to end, and so each wait's causes span the whole trace.
+fn check_longest_waits(ann: Engineer) {
+  var trace = "0,enter,L15\n", runs = 0
+  for line in 0..line_count { trace.add("0,raise,L{line}\n") }
+  while trace.size < max_trace_bytes - 100 {
+    trace.add("{3 * runs + 1},enter,L31\n{3 * runs + 3},exit,L31\n")
+    runs += 1
+  }
+
+  id = ann.upload(trace)
+  audit = ann.ended(id)
+  last = audit.at("report").at("lines").item(line_count - 1)
+  handlers = last.at("worst").at("causes").at("handlers")
+  if handlers.item(0).at("time").int() != 2_000 * runs
+      or handlers.item(1).at("time").int() != 1_000 * runs
+      or not ann.page(id).contains("There are 1023 misses in all.") {
+    panic("the longest waits have the wrong causes")
+  }
+}
+
 // Neither may take longer for each mask or cell than for the one before.
 fn check_deepest_and_widest(eve: Engineer) {
   _ = reply(
@@ -263,6 +296,8 @@ fn main() {
   _ = exec.stop(server, :kill, 0s)
   server = start("data")
   check_largest(ann, id, trace)
+  check_most_misses(ann, trace)
+  check_longest_waits(ann)
   check_deepest_and_widest(sign_up("eve"))
   check_free_worker(sign_up("cy"), bo)
   check_turns(ann, bo)
