@@ -7,7 +7,7 @@ import ./misses { Miss, is_miss }
 import ./nesting { UnmatchedExit, is_unmatched_exit, times_preempted }
 import ./timeline { Period }
 import ./trace { Line, Time, Trace }
-import ./waits { Wait, is_wait_of, stays_pending, waits_begun }
+import ./waits { Wait, is_wait_of, raises_lost, stays_pending, waits_begun }
 
 pub data LineFindings {
   wait_count: Size,
@@ -112,6 +112,17 @@ pub spec fn has_costs(found: LineFindings, windows: [Window], costs: [Int]) -> B
     and if found.costliest is some(costly) { costly.cost <= Int.max_value() }
 }
 
+pub spec fn count_misses(line_waits: [Wait], budget: Int) -> Int {
+  line_waits.count(wait => wait.end - wait.start > budget)
+}
+
+spec fn has_counts(trace: Trace, line: Int, line_waits: [Wait], found: LineFindings) -> Bool {
+  0 <= line < trace.lines.size
+    and found.miss_count == count_misses(line_waits, trace.lines[line].budget)
+    and found.is_over_budget == (found.miss_count > 0)
+    and found.lost_raises == raises_lost(trace, line, trace.events.size)
+}
+
 pub fn of_trace(trace: Trace) -> Findings {
   claim fails == any i in 0..trace.events.size { is_unmatched_exit(trace.events, i) }
   claim if fails UnmatchedExit { index } {
@@ -146,6 +157,17 @@ pub fn of_trace(trace: Trace) -> Findings {
     }
   }
 
+  claim if succeeds {
+    every line, found in result.lines { has_counts(trace, line, all_waits[line], found) }
+  }
+
+  spec worst_misses = misses.worst_of(trace, all_waits)
+  claim if succeeds {
+    result.worst_misses.size == worst_misses.size and every at, found in result.worst_misses {
+      found.line == worst_misses[at].line and found.wait == worst_misses[at].wait
+    }
+  }
+
   spec totals = total_costs(all_windows, trace.lines, all_waits)
   claim if succeeds {
     result.window_count == all_windows.size
@@ -158,12 +180,14 @@ pub fn of_trace(trace: Trace) -> Findings {
   waits_by_line = waits.by_line(trace)
   lost_raises = waits.lost_raises(trace)
   worst_waits = waits_by_line.map(line_waits => longest_of(line_waits))
-  listed = misses.worst_of(trace.lines, waits_by_line)
+  listed = misses.worst_of(trace, waits_by_line)
   periods =
     timeline.periods_of(trace, worst_waits.filter_map(wait => wait) + listed.map(miss => miss.wait))
   var lines = List<LineFindings>(), costs = List.filled(windows.size, i128(0))
   for line, line_waits in waits_by_line {
     invariant lines.size == line and every done, found in lines { is_true_of(trace, done, found) }
+
+    invariant every done, found in lines { has_counts(trace, done, all_waits[done], found) }
 
     invariant every done, found in lines {
       has_costs(found, windows, costs_to(windows, all_waits[done], trace.lines[done].priority))
@@ -232,6 +256,8 @@ pub fn of_trace(trace: Trace) -> Findings {
 fn longest_of(line_waits: [Wait]) -> Wait? { line_waits.max_by(wait => wait.latency()) }
 
 fn explain_miss(trace: Trace, windows: [Window], periods: [Period], miss: Miss) -> ExplainedWait {
+  proved require masks.are_in_order(windows)
+
   charges = masks.charges(windows, [miss.wait], trace.lines[miss.line].priority)
   causes.explain(trace, windows, periods, charges, miss.line, miss.wait)
 }

@@ -4,8 +4,8 @@ part harm
 import json { Json }
 import ./causes { Causes, ExplainedWait }
 import ./findings {
-  LineFindings, costs_to, count_delaying, delayed_line, is_first_largest, no_gap_exceeds,
-  total_costs,
+  LineFindings, costs_to, count_delaying, count_misses, delayed_line, is_first_largest,
+  no_gap_exceeds, total_costs,
 }
 import ./formats { Format }
 import ./held_back { time_held_back }
@@ -16,7 +16,7 @@ import ./priorities { MostUrgent }
 import ./rejection { Rejection }
 import ./trace { Line, Time, Trace }
 import ./units { Unit }
-import ./waits { is_entry, is_raise, stays_pending, waits_begun }
+import ./waits { Wait, is_entry, is_raise, raises_lost, stays_pending, waits_begun }
 
 // Where an event is in the trace.
 pub data Place { event_index: Size, row: Size, time: Time }
@@ -200,6 +200,59 @@ spec fn is_true_of(trace: Trace, line: Int, reported: LineReport) -> Bool {
     }
 }
 
+spec fn has_counts(trace: Trace, line: Int, line_waits: [Wait], reported: LineReport) -> Bool {
+  0 <= line < trace.lines.size
+    and reported.misses is some(count)
+    and count == count_misses(line_waits, trace.lines[line].budget)
+    and reported.is_over_budget == (count > 0)
+    and reported.lost_raises is some(lost)
+    and lost == raises_lost(trace, line, trace.events.size)
+}
+
+spec fn describes_miss(trace: Trace, miss: MissReport, line: Int, wait: Wait) -> Bool {
+  0 <= line < trace.lines.size
+    and miss.line == trace.lines[line].name
+    and is_place_of(trace, miss.raised, wait.raised)
+    and is_end_at(trace, miss.entered, wait.until)
+    and miss.latency == wait.end - wait.start
+    and miss.over_by == miss.latency - trace.lines[line].budget
+    and miss.over_by > 0
+}
+
+// The miss went further over budget than one with these figures, or as far and was raised earlier.
+spec fn is_ahead_of(miss: MissReport, over_by: Int, raised: Int) -> Bool {
+  miss.over_by > over_by or miss.over_by == over_by and miss.raised.event_index < raised
+}
+
+// A wait with these figures isn't a miss, or is listed, or is behind all of a full list.
+spec fn accounts_for(listed: [MissReport], over_by: Int, raised: Int) -> Bool {
+  over_by <= 0
+    or (any miss in listed {
+      miss.over_by == over_by and miss.raised.event_index == raised
+    })
+    or listed.size == 100 and every miss in listed { is_ahead_of(miss, over_by, raised) }
+}
+
+spec fn are_worst_misses(trace: Trace, all_waits: [List<Wait>], listed: [MissReport]) -> Bool {
+  listed.size <= 100
+    and all_waits.size == trace.lines.size
+    and (every miss in listed {
+      any line, line_waits in all_waits {
+        any wait in line_waits { describes_miss(trace, miss, line, wait) }
+      }
+    })
+    and (every j in 0..listed.size {
+      every i in 0..j {
+        is_ahead_of(listed[i], listed[j].over_by, listed[j].raised.event_index)
+      }
+    })
+    and every line, line_waits in all_waits {
+      every wait in line_waits {
+        accounts_for(listed, wait.end - wait.start - trace.lines[line].budget, wait.raised)
+      }
+    }
+}
+
 // These claims carry those in findings.stet through to what's saved and sent.
 fn of_trace(trace: Trace, unit: Unit, most_urgent: MostUrgent) -> Report {
   spec windows = masks.windows_of(trace)
@@ -252,6 +305,14 @@ fn of_trace(trace: Trace, unit: Unit, most_urgent: MostUrgent) -> Report {
 
   claim if succeeds and result.costliest_window is some(named) {
     any line in 0..trace.lines.size { names_window_that_delayed(trace, named, line) }
+  }
+
+  claim if succeeds {
+    every line, reported in result.lines { has_counts(trace, line, all_waits[line], reported) }
+  }
+
+  claim if succeeds {
+    result.worst_misses is some(listed) and are_worst_misses(trace, all_waits, listed)
   }
 
   found = findings.of_trace(trace) catch UnmatchedExit { index } {

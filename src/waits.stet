@@ -45,6 +45,13 @@ pub spec fn waits_begun(trace: Trace, line: Int, count: Int) -> Int {
   waits_begun(trace, line, count - 1) + if begins { 1 } else { 0 }
 }
 
+// How many of them raised it when it was.
+pub spec fn raises_lost(trace: Trace, line: Int, count: Int) -> Int {
+  if count <= 0 { return 0 }
+  is_lost = is_raise(trace, line, count - 1) and is_pending_before(trace, line, count - 1)
+  raises_lost(trace, line, count - 1) + if is_lost { 1 } else { 0 }
+}
+
 pub spec fn covers(waits: [Wait], index: Int) -> Bool {
   any wait in waits { wait.raised <= index < wait.until }
 }
@@ -123,9 +130,15 @@ pub fn by_line(trace: Trace) -> List<List<Wait>> {
 
 // Returns how often each line was raised while it was already pending.
 pub fn lost_raises(trace: Trace) -> List<Size> {
+  claim result.size == trace.lines.size
+  claim every line, count in result { count == raises_lost(trace, line, trace.events.size) }
+
   var lost = List.filled(trace.lines.size, Size(0))
   var is_pending = List.filled(trace.lines.size, false)
-  for event in trace.events {
+  for index, event in trace.events {
+    invariant every line, count in lost { count == raises_lost(trace, line, index) }
+    invariant every line, pending in is_pending { pending == is_pending_before(trace, line, index) }
+
     match event.action {
       :raise(line) if is_pending[line] => lost[line] += 1
       :raise(line) => is_pending[line] = true
