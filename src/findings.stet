@@ -1,13 +1,16 @@
 // Puts the parts of the replay together. The claims here are the spec's rules, in terms of the
 // trace's events alone.
-import ./causes { ExplainedWait }
+import ./causes { Causes, are_charges_over, is_explained }
 import ./held_back { time_held_back }
 import ./masks { Charge, CostlyWindow, Window, cost_to, delays, is_charged, is_window_of }
 import ./misses { Miss, is_miss }
 import ./nesting { UnmatchedExit, is_unmatched_exit, times_preempted }
-import ./timeline { Period }
+import ./timeline { Period, are_cut_for, are_periods_of }
 import ./trace { Line, Time, Trace }
 import ./waits { Wait, is_wait_of, raises_lost, stays_pending, waits_begun }
+
+pub data ExplainedWait { wait: Wait, causes: Causes }
+pub data ExplainedMiss { miss: Miss, causes: Causes }
 
 pub data LineFindings {
   wait_count: Size,
@@ -23,7 +26,7 @@ pub data LineFindings {
 
 pub data Findings {
   lines: List<LineFindings>,
-  worst_misses: List<ExplainedWait>,
+  worst_misses: List<ExplainedMiss>,
   window_count: Size,
   delaying_window_count: Size,
   costliest: CostlyWindow?,
@@ -161,10 +164,21 @@ pub fn of_trace(trace: Trace) -> Findings {
     every line, found in result.lines { has_counts(trace, line, all_waits[line], found) }
   }
 
-  spec worst_misses = misses.worst_of(trace, all_waits)
   claim if succeeds {
-    result.worst_misses.size == worst_misses.size and every at, found in result.worst_misses {
-      found.line == worst_misses[at].line and found.wait == worst_misses[at].wait
+    misses.are_worst(trace, all_waits, result.worst_misses.map(found => found.miss))
+  }
+
+  claim if succeeds {
+    every line, found in result.lines {
+      if found.worst is some(worst) {
+        is_explained(trace, all_windows, line, worst.wait, worst.causes)
+      }
+    }
+  }
+
+  claim if succeeds {
+    every found in result.worst_misses {
+      is_explained(trace, all_windows, found.miss.line, found.miss.wait, found.causes)
     }
   }
 
@@ -181,13 +195,16 @@ pub fn of_trace(trace: Trace) -> Findings {
   lost_raises = waits.lost_raises(trace)
   worst_waits = waits_by_line.map(line_waits => longest_of(line_waits))
   listed = misses.worst_of(trace, waits_by_line)
-  periods =
-    timeline.periods_of(trace, worst_waits.filter_map(wait => wait) + listed.map(miss => miss.wait))
+  periods = periods_for(trace, worst_waits, listed)
   var lines = List<LineFindings>(), costs = List.filled(windows.size, i128(0))
   for line, line_waits in waits_by_line {
     invariant lines.size == line and every done, found in lines { is_true_of(trace, done, found) }
 
     invariant every done, found in lines { has_counts(trace, done, all_waits[done], found) }
+
+    invariant every done, found in lines {
+      if found.worst is some(worst) { is_explained(trace, windows, done, worst.wait, worst.causes) }
+    }
 
     invariant every done, found in lines {
       has_costs(found, windows, costs_to(windows, all_waits[done], trace.lines[done].priority))
@@ -228,11 +245,22 @@ pub fn of_trace(trace: Trace) -> Findings {
 
     prove is_costliest(costliest, windows, line_costs)
     worst = worst_waits[line]
+    prove if worst is some(wait) {
+      are_charges_over(charges, windows, wait, trace.lines[line].priority)
+    } by {
+      if worst is some(wait) {
+        charges_cover_each_wait(charges, windows, line_waits, wait, trace.lines[line].priority)
+      }
+    }
+
     lines.push(LineFindings {
       wait_count: line_waits.size,
       miss_count: line_waits.count(wait => is_miss(wait, trace.lines[line].budget)),
       lost_raises: lost_raises[line],
-      worst: worst.map(wait => causes.explain(trace, windows, periods, charges, line, wait)),
+      worst: worst.map(wait => ExplainedWait {
+        wait,
+        causes: causes.explain(trace, windows, periods, charges, line, wait),
+      }),
       is_over_budget: worst is some(wait) and is_miss(wait, trace.lines[line].budget),
       preemptions: nested.preemptions[line],
       window_count: charges.size,
@@ -242,9 +270,11 @@ pub fn of_trace(trace: Trace) -> Findings {
   }
 
   prove every at, cost in costs { cost == totals[at] }
+  worst_misses = listed.map(miss => explain_miss(trace, windows, periods, miss))
+  prove worst_misses.map(found => found.miss) == listed
   Findings {
     lines,
-    worst_misses: listed.map(miss => explain_miss(trace, windows, periods, miss)),
+    worst_misses,
     window_count: windows.size,
     delaying_window_count: costs.count(cost => cost > 0),
     costliest: costliest_of(windows, costs),
@@ -255,11 +285,29 @@ pub fn of_trace(trace: Trace) -> Findings {
 
 fn longest_of(line_waits: [Wait]) -> Wait? { line_waits.max_by(wait => wait.latency()) }
 
-fn explain_miss(trace: Trace, windows: [Window], periods: [Period], miss: Miss) -> ExplainedWait {
-  proved require masks.are_in_order(windows)
+fn periods_for(trace: Trace, worst_waits: [Wait?], listed: [Miss]) -> List<Period> {
+  claim are_periods_of(trace, result)
+  claim every worst in worst_waits {
+    if worst is some(wait) { are_cut_for(result, wait) }
+  }
+
+  claim every miss in listed { are_cut_for(result, miss.wait) }
+
+  timeline.periods_of(trace, worst_waits.filter_map(wait => wait) + listed.map(miss => miss.wait))
+}
+
+fn explain_miss(trace: Trace, windows: [Window], periods: [Period], miss: Miss) -> ExplainedMiss {
+  proved require miss.line < trace.lines.size, is_wait_of(trace, miss.line, miss.wait)
+  proved require masks.are_in_order(windows),
+    are_periods_of(trace, periods),
+    are_cut_for(periods, miss.wait)
+  claim result.miss == miss and is_explained(trace, windows, miss.line, miss.wait, result.causes)
 
   charges = masks.charges(windows, [miss.wait], trace.lines[miss.line].priority)
-  causes.explain(trace, windows, periods, charges, miss.line, miss.wait)
+  ExplainedMiss {
+    miss,
+    causes: causes.explain(trace, windows, periods, charges, miss.line, miss.wait),
+  }
 }
 
 fn costliest_of(windows: [Window], costs: [i128]) -> CostlyWindow? {
@@ -291,7 +339,7 @@ fn add_charges(edit costs: List<i128>, charges: [Charge]) {
   for charge in charges { costs[charge.window] += charge.delay }
 }
 
-spec fn are_in_order(charges: [Charge]) -> Bool {
+pub spec fn are_in_order(charges: [Charge]) -> Bool {
   every j in 0..charges.size {
     every i in 0..j { charges[i].window < charges[j].window }
   }
@@ -314,6 +362,32 @@ proof fn charges_add_up(charges: [Charge], costs: [Int]) {
   last = costs.size - 1
   rest = if charges.last()?.window == last { charges[..charges.size - 1] } else { charges }
   charges_add_up(rest, costs[..last])
+}
+
+proof fn charges_cover_each_wait(
+  charges: [Charge],
+  windows: [Window],
+  line_waits: [Wait],
+  wait: Wait,
+  priority: Int,
+) {
+  require are_charges_of(charges, costs_to(windows, line_waits, priority)), line_waits.has(wait)
+  claim are_charges_over(charges, windows, wait, priority)
+
+  prove every window in windows {
+    cost_to(window, line_waits, priority) >= masks.delay_to(window, wait, priority)
+  } by {
+    cost_covers_each_wait(window, line_waits, wait, priority)
+  }
+}
+
+proof fn cost_covers_each_wait(window: Window, line_waits: [Wait], wait: Wait, priority: Int) {
+  require line_waits.has(wait)
+  claim cost_to(window, line_waits, priority) >= masks.delay_to(window, wait, priority)
+
+  if line_waits[line_waits.size - 1] != wait {
+    cost_covers_each_wait(window, line_waits[..line_waits.size - 1], wait, priority)
+  }
 }
 
 proof fn one_charge_each(trace: Trace, windows: [Window], line: Int, charges: [Charge]) {

@@ -5,7 +5,9 @@ import ./trace { Trace }
 import ./waits { Wait, is_pending_before, is_raise, is_wait_of }
 
 // One past the last event is the end of the trace.
-spec fn time_of(trace: Trace, index: Int) -> Int { trace.events.get(index)?.time else trace.end }
+pub spec fn time_of(trace: Trace, index: Int) -> Int {
+  trace.events.get(index)?.time else trace.end
+}
 
 // Just before the event at `index`, the line is pending and some open mask holds it back.
 spec fn is_held_back(trace: Trace, line: Int, index: Int) -> Bool {

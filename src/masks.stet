@@ -31,7 +31,7 @@ pub spec fn holds_back(level: Int?, priority: Int) -> Bool {
 pub fn applies_to(level: Int?, priority: Int) -> Bool { priority <= (level else return true) }
 
 // The level of the open mask that holds back most, or none if no mask is open.
-spec fn in_force(open: [Int?]) -> Int?? {
+pub spec fn in_force(open: [Int?]) -> Int?? {
   claim (result is none) == (open.size == 0)
   claim if result is some(level) {
     open.has(level) and every other in open {

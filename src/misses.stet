@@ -45,6 +45,15 @@ spec fn accounts_for_all(worst: [Miss], line_waits: [Wait], budget: Int) -> Bool
   }
 }
 
+pub spec fn are_worst(trace: Trace, all_waits: [List<Wait>], worst: [Miss]) -> Bool {
+  all_waits.size == trace.lines.size
+    and are_in_order(worst)
+    and (every miss in worst { is_miss_in(trace, all_waits, miss) })
+    and every line, line_waits in all_waits {
+      accounts_for_all(worst, line_waits, trace.lines[line].budget)
+    }
+}
+
 // Returns the misses that went furthest over budget, with the worst first. A trace may have
 // millions, so this never holds the rest.
 pub fn worst_of(trace: Trace, all_waits: [List<Wait>]) -> List<Miss> {
@@ -53,11 +62,7 @@ pub fn worst_of(trace: Trace, all_waits: [List<Wait>]) -> List<Miss> {
     waits.are_in_order(line_waits) and every wait in line_waits { is_wait_of(trace, line, wait) }
   }
 
-  claim every miss in result { is_miss_in(trace, all_waits, miss) }
-  claim are_in_order(result)
-  claim every line, line_waits in all_waits {
-    accounts_for_all(result, line_waits, trace.lines[line].budget)
-  }
+  claim are_worst(trace, all_waits, result)
 
   var worst = List<Miss>()
   for line, line_waits in all_waits {

@@ -1,22 +1,24 @@
 // Audits a team's files. The report is saved and sent as it is, with names in place of positions.
-part harm
+part harm, miss_claims
 
 import json { Json }
-import ./causes { Causes, ExplainedWait }
+import ./blame { time_due_to }
+import ./causes { Causes, Share, are_longest, handler_times, is_explained }
 import ./findings {
-  LineFindings, costs_to, count_delaying, count_misses, delayed_line, is_first_largest,
-  no_gap_exceeds, total_costs,
+  ExplainedMiss, LineFindings, costs_to, count_delaying, count_misses, delayed_line,
+  is_first_largest, no_gap_exceeds, total_costs,
 }
 import ./formats { Format }
 import ./held_back { time_held_back }
 import ./layout { rows_of }
 import ./masks { CostlyWindow, Window }
+import ./misses
 import ./nesting { UnmatchedExit, is_unmatched_exit, times_preempted }
 import ./priorities { MostUrgent }
 import ./rejection { Rejection }
 import ./trace { Line, Time, Trace }
 import ./units { Unit }
-import ./waits { Wait, is_entry, is_raise, raises_lost, stays_pending, waits_begun }
+import ./waits { Wait, is_entry, is_raise, is_wait_of, raises_lost, stays_pending, waits_begun }
 
 // Where an event is in the trace.
 pub data Place { event_index: Size, row: Size, time: Time }
@@ -200,59 +202,6 @@ spec fn is_true_of(trace: Trace, line: Int, reported: LineReport) -> Bool {
     }
 }
 
-spec fn has_counts(trace: Trace, line: Int, line_waits: [Wait], reported: LineReport) -> Bool {
-  0 <= line < trace.lines.size
-    and reported.misses is some(count)
-    and count == count_misses(line_waits, trace.lines[line].budget)
-    and reported.is_over_budget == (count > 0)
-    and reported.lost_raises is some(lost)
-    and lost == raises_lost(trace, line, trace.events.size)
-}
-
-spec fn describes_miss(trace: Trace, miss: MissReport, line: Int, wait: Wait) -> Bool {
-  0 <= line < trace.lines.size
-    and miss.line == trace.lines[line].name
-    and is_place_of(trace, miss.raised, wait.raised)
-    and is_end_at(trace, miss.entered, wait.until)
-    and miss.latency == wait.end - wait.start
-    and miss.over_by == miss.latency - trace.lines[line].budget
-    and miss.over_by > 0
-}
-
-// The miss went further over budget than one with these figures, or as far and was raised earlier.
-spec fn is_ahead_of(miss: MissReport, over_by: Int, raised: Int) -> Bool {
-  miss.over_by > over_by or miss.over_by == over_by and miss.raised.event_index < raised
-}
-
-// A wait with these figures isn't a miss, or is listed, or is behind all of a full list.
-spec fn accounts_for(listed: [MissReport], over_by: Int, raised: Int) -> Bool {
-  over_by <= 0
-    or (any miss in listed {
-      miss.over_by == over_by and miss.raised.event_index == raised
-    })
-    or listed.size == 100 and every miss in listed { is_ahead_of(miss, over_by, raised) }
-}
-
-spec fn are_worst_misses(trace: Trace, all_waits: [List<Wait>], listed: [MissReport]) -> Bool {
-  listed.size <= 100
-    and all_waits.size == trace.lines.size
-    and (every miss in listed {
-      any line, line_waits in all_waits {
-        any wait in line_waits { describes_miss(trace, miss, line, wait) }
-      }
-    })
-    and (every j in 0..listed.size {
-      every i in 0..j {
-        is_ahead_of(listed[i], listed[j].over_by, listed[j].raised.event_index)
-      }
-    })
-    and every line, line_waits in all_waits {
-      every wait in line_waits {
-        accounts_for(listed, wait.end - wait.start - trace.lines[line].budget, wait.raised)
-      }
-    }
-}
-
 // These claims carry those in findings.stet through to what's saved and sent.
 fn of_trace(trace: Trace, unit: Unit, most_urgent: MostUrgent) -> Report {
   spec windows = masks.windows_of(trace)
@@ -315,6 +264,16 @@ fn of_trace(trace: Trace, unit: Unit, most_urgent: MostUrgent) -> Report {
     result.worst_misses is some(listed) and are_worst_misses(trace, all_waits, listed)
   }
 
+  claim if succeeds {
+    every line, reported in result.lines {
+      explains_worst(trace, windows, line, reported, most_urgent)
+    }
+  }
+
+  claim if succeeds and result.worst_misses is some(listed) {
+    every miss in listed { is_real_miss(trace, windows, all_waits, miss, most_urgent) }
+  }
+
   found = findings.of_trace(trace) catch UnmatchedExit { index } {
     fail Rejection {
       source: :trace,
@@ -338,14 +297,22 @@ fn of_trace(trace: Trace, unit: Unit, most_urgent: MostUrgent) -> Report {
       )
     }
 
+    invariant every done, reported in lines {
+      explains_worst(trace, windows, done, reported, most_urgent)
+    }
+
     lines.push(line_report(trace, trace.lines[at], line, most_urgent))
   }
 
+  worst_misses = miss_reports(trace, found.worst_misses, most_urgent)
+  proof shown_misses_are_true(
+    trace, windows, all_waits, worst_misses, found.worst_misses, most_urgent,
+  )
   Report {
     unit,
     events: trace.events.size,
     lines,
-    worst_misses: found.worst_misses.map(miss => miss_report(trace, miss, most_urgent)),
+    worst_misses,
     masked_windows: found.window_count,
     delaying_windows: found.delaying_window_count,
     costliest_window: found.costliest.map(costly => window_report(trace, costly, most_urgent)),
@@ -381,19 +348,29 @@ fn line_report(
   }
 }
 
-fn miss_report(trace: Trace, miss: ExplainedWait, most_urgent: MostUrgent) -> MissReport {
-  line = trace.lines[miss.line]
-  MissReport {
-    line: line.name,
-    latency: miss.wait.latency(),
-    raised: place_of(trace, miss.wait.raised),
-    entered: end_of(trace, miss.wait.until),
-    over_by: miss.wait.latency() - line.budget,
-    causes: causes_report(trace, miss.causes, most_urgent),
+fn miss_reports(trace: Trace, found: [ExplainedMiss], most_urgent: MostUrgent) -> List<MissReport> {
+  claim if fails {
+    any it in found {
+      it.causes.window is some(costly) and Int.of(costly.cost) is none
+    }
   }
+
+  claim if succeeds { shows_misses(trace, result, found, most_urgent) }
+
+  found.map(it => MissReport {
+    line: trace.lines[it.miss.line].name,
+    latency: it.miss.wait.latency(),
+    raised: place_of(trace, it.miss.wait.raised),
+    entered: end_of(trace, it.miss.wait.until),
+    over_by: it.miss.over_by,
+    causes: causes_report(trace, it.causes, most_urgent),
+  })
 }
 
 fn causes_report(trace: Trace, found: Causes, most_urgent: MostUrgent) -> CausesReport {
+  claim fails == (found.window is some(costly) and Int.of(costly.cost) is none)
+  claim if succeeds { shows_causes(trace, result, found, most_urgent) }
+
   CausesReport {
     masked: found.masked,
     window: found.window.map(costly => window_report(trace, costly, most_urgent)),
@@ -429,5 +406,7 @@ fn place_of(trace: Trace, index: Size) -> Place {
 }
 
 fn end_of(trace: Trace, until: Size) -> Place? {
+  require until <= trace.events.size
+
   if until < trace.events.size { place_of(trace, until) } else { none }
 }
