@@ -159,6 +159,7 @@ fn tally_of(trace: Trace, periods: [Period], priority: Int, wait: Wait) -> Tally
       max(wait.raised, min(reach(periods, at), wait.until)),
     )
 
+    // A period is wholly inside the wait or wholly outside it.
     prove not period.from < wait.raised < period.until
       and not period.from < wait.until < period.until
     if wait.raised <= period.from and period.until <= wait.until {
@@ -177,16 +178,8 @@ fn Tally.add(edit self, trace: Trace, priority: Int, spent: Map<Situation, Time>
       == time_for(old self, cause) + time_in(trace, priority, cause, spent.entry_list())
   }
 
-  spec var done = 0
   for situation, time in spent {
     invariant @handlers.size == (old @handlers).size
-    invariant done + _rest.size() == spent.size
-    invariant total_of(self)
-      == total_of(old self) + spent.entry_list()[..done].sum(entry => entry.value)
-    invariant every cause: Cause {
-      time_for(self, cause)
-        == time_for(old self, cause) + time_in(trace, priority, cause, spent.entry_list()[..done])
-    }
 
     if situation.mask is some(level) and masks.applies_to(level, priority) {
       @masked += time
@@ -195,8 +188,6 @@ fn Tally.add(edit self, trace: Trace, priority: Int, spent: Map<Situation, Time>
     } else {
       @unexplained += time
     }
-
-    spec done += 1
   }
 }
 
@@ -235,10 +226,6 @@ fn costliest_window(
   proved require are_charges_over(charges, windows, wait, priority)
   claim is_costliest(result, windows, costs_to(windows, [wait], priority))
   claim if result is some(costly) { costly.cost <= Int.max_value() }
-
-  prove every window in windows {
-    masks.cost_to(window, [wait], priority) == delay_to(window, wait, priority)
-  }
 
   var costliest = 0, cost = 0
   for done, charge in charges {

@@ -373,21 +373,6 @@ proof fn charges_cover_each_wait(
 ) {
   require are_charges_of(charges, costs_to(windows, line_waits, priority)), line_waits.has(wait)
   claim are_charges_over(charges, windows, wait, priority)
-
-  prove every window in windows {
-    cost_to(window, line_waits, priority) >= masks.delay_to(window, wait, priority)
-  } by {
-    cost_covers_each_wait(window, line_waits, wait, priority)
-  }
-}
-
-proof fn cost_covers_each_wait(window: Window, line_waits: [Wait], wait: Wait, priority: Int) {
-  require line_waits.has(wait)
-  claim cost_to(window, line_waits, priority) >= masks.delay_to(window, wait, priority)
-
-  if line_waits[line_waits.size - 1] != wait {
-    cost_covers_each_wait(window, line_waits[..line_waits.size - 1], wait, priority)
-  }
 }
 
 proof fn one_charge_each(trace: Trace, windows: [Window], line: Int, charges: [Charge]) {

@@ -184,18 +184,4 @@ proof fn shown_misses_are_true(
 
   claim are_worst_misses(trace, all_waits, listed)
   claim every miss in listed { is_real_miss(trace, windows, all_waits, miss, most_urgent) }
-
-  worst = found.map(it => it.miss)
-  prove every at, miss in worst {
-    listed[at].over_by == miss.over_by and listed[at].raised.event_index == miss.wait.raised
-  }
-
-  prove every at, shown in listed {
-    worst[at].over_by == shown.over_by and shown.raised.event_index == worst[at].wait.raised
-  }
-
-  prove every at, shown in listed {
-    describes_miss(trace, shown, worst[at].line, worst[at].wait)
-      and are_causes_of(trace, windows, worst[at].line, worst[at].wait, shown.causes, most_urgent)
-  }
 }

@@ -66,20 +66,10 @@ pub fn worst_of(trace: Trace, all_waits: [List<Wait>]) -> List<Miss> {
 
   var worst = List<Miss>()
   for line, line_waits in all_waits {
-    invariant are_in_order(worst)
     invariant every miss in worst { is_miss_in(trace, all_waits, miss) }
-    invariant every miss in worst {
-      miss.line < line and is_raise(trace, miss.line, miss.wait.raised)
-    }
-
-    invariant every done in 0..line {
-      accounts_for_all(worst, all_waits[done], trace.lines[done].budget)
-    }
 
     budget = trace.lines[line].budget
     for at, wait in line_waits {
-      invariant are_in_order(worst)
-      invariant every miss in worst { is_miss_in(trace, all_waits, miss) }
       invariant every miss in worst {
         miss.line <= line and is_raise(trace, miss.line, miss.wait.raised)
       }

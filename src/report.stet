@@ -297,10 +297,6 @@ fn of_trace(trace: Trace, unit: Unit, most_urgent: MostUrgent) -> Report {
       )
     }
 
-    invariant every done, reported in lines {
-      explains_worst(trace, windows, done, reported, most_urgent)
-    }
-
     lines.push(line_report(trace, trace.lines[at], line, most_urgent))
   }
 

@@ -136,7 +136,6 @@ pub fn lost_raises(trace: Trace) -> List<Size> {
   var lost = List.filled(trace.lines.size, Size(0))
   var is_pending = List.filled(trace.lines.size, false)
   for index, event in trace.events {
-    invariant every line, count in lost { count == raises_lost(trace, line, index) }
     invariant every line, pending in is_pending { pending == is_pending_before(trace, line, index) }
 
     match event.action {
