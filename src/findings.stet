@@ -230,19 +230,17 @@ pub fn of_trace(trace: Trace) -> Findings {
     prove are_charges_of(charges, line_costs)
     proof charges_add_up(charges, line_costs)
     proof held_back.costs_add_up(trace, line, windows, line_waits)
-    add_charges(edit costs, charges)
+    added = add_charges(edit costs, charges)
     prove every at, cost in costs {
       cost == total_cost(windows[at], trace.lines, all_waits, line + 1)
     }
 
-    costliest = charges
-      .max_by(charge => charge.delay)
-      .map(charge => CostlyWindow { window: windows[charge.window], cost: charge.delay })
+    costliest = added.largest.map(at => CostlyWindow {
+      window: windows[charges[at].window],
+      cost: charges[at].delay,
+    })
 
-    prove if charges.max_by(charge => charge.delay) is some(largest) {
-      is_first_largest(line_costs, largest.window)
-    }
-
+    prove if added.largest is some(at) { is_first_largest(line_costs, charges[at].window) }
     prove is_costliest(costliest, windows, line_costs)
     worst = worst_waits[line]
     prove if worst is some(wait) {
@@ -264,7 +262,7 @@ pub fn of_trace(trace: Trace) -> Findings {
       is_over_budget: worst is some(wait) and is_miss(wait, trace.lines[line].budget),
       preemptions: nested.preemptions[line],
       window_count: charges.size,
-      masked_time: charges.sum(charge => charge.delay),
+      masked_time: added.total,
       costliest,
     })
   }
@@ -327,7 +325,17 @@ fn costliest_of(windows: [Window], costs: [i128]) -> CostlyWindow? {
   if costs[at] > 0 { CostlyWindow { window: windows[at], cost: costs[at] } } else { none }
 }
 
-fn add_charges(edit costs: List<i128>, charges: [Charge]) {
+// `largest` is the position of the first charge that no other exceeds.
+data Added { total: Time, largest: Size? }
+
+spec fn is_first_largest_charge(charges: [Charge], at: Int) -> Bool {
+  0 <= at < charges.size
+    and (every charge in charges { charge.delay <= charges[at].delay })
+    and every i in 0..at { charges[i].delay < charges[at].delay }
+}
+
+// A line may have millions of charges, so this does all that's needed of them in one pass.
+fn add_charges(edit costs: List<i128>, charges: [Charge]) -> Added {
   proved require are_in_order(charges)
   claim costs.size == (old costs).size
   claim every charge in charges {
@@ -335,8 +343,24 @@ fn add_charges(edit costs: List<i128>, charges: [Charge]) {
   }
 
   claim every at, cost in costs { is_charged(charges, at) or cost == (old costs)[at] }
+  claim result.total == charges.sum(charge => charge.delay)
+  claim if result.largest is some(at) {
+    is_first_largest_charge(charges, at)
+  } else {
+    charges.size == 0
+  }
 
-  for charge in charges { costs[charge.window] += charge.delay }
+  var total = 0, largest = 0, most = 0
+  for at, charge in charges {
+    invariant at == 0 and largest == 0 and most == 0
+      or is_first_largest_charge(charges[..at], largest) and most == charges[largest].delay
+
+    costs[charge.window] += charge.delay
+    total += charge.delay
+    if charge.delay > most { (largest, most) = (at, charge.delay) }
+  }
+
+  Added { total, largest: if charges.is_empty() { none } else { largest } }
 }
 
 pub spec fn are_in_order(charges: [Charge]) -> Bool {
