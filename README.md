@@ -3,7 +3,8 @@
 An HTTP service that tells a firmware team whether an interrupt missed its latency budget. Upload a
 board's trace and a priority table. It replays the trace in the background, and reports each line's
 worst raise-to-entry latency, how often its handler was preempted, and the masked windows that
-delayed it.
+delayed it. It also counts each line's misses, and says what the worst waits were spent on: masking,
+which handlers, or nothing that the trace shows.
 
 ## Running it
 
@@ -33,7 +34,17 @@ line that's over its budget. Other clients get JSON from the same addresses:
 | `POST /join` | Takes a form with `name`, `password` and an optional `invitation`. Without one, it starts a new team |
 | `POST /login`, `POST /logout`, `DELETE /me` | Signs in or out, or deletes the account |
 
-In JSON, a report's times are whole nanoseconds, or cycles if the files are in cycles.
+In JSON, a report's times are whole nanoseconds, or cycles if the files are in cycles. These
+fields are about misses, and NOTES.md has their rules:
+
+| Field | In | Meaning |
+|-|-|-|
+| `misses` | each line | How many of its `waits` were longer than its budget |
+| `lost_raises` | each line | How many raises came while it was already pending |
+| `worst_misses` | the report | The 100 misses that went furthest over budget, each with its `line`, `latency`, `raised`, `entered`, `over_by` and `causes` |
+| `causes` | those, and each line's `worst` | How much of the wait was `masked`, the `window` that cost it most, the five `handlers` that took most, the time of any `other_handlers`, and what's `unexplained` |
+
+They're null in a report that was saved before misses were counted. Upload its files again to get them.
 
 ## Your team's formats
 
@@ -92,7 +103,15 @@ Of the report, for any files that can be read:
   [src/harm.stet](src/harm.stet) also proves that no wait is missed, from a raise in the file to a
   later event, or to an ignored row after the last event.
 - A line is flagged exactly when one of its raises waited longer than its budget.
-- A line is shown with its own budget, priority and count of waits.
+- A line is shown with its own budget, priority and counts of waits and lost raises.
+- Every miss is counted once, and a line has misses exactly when it's flagged.
+- `worst_misses` has real misses with their own figures, each once and in order. One is left off only
+  if there are 100 that went further over budget, or as far and were raised earlier.
+- Each of those has causes, as does each line's worst wait, and they add up to exactly its latency.
+  Masking, each handler that's named, the other handlers together and `unexplained` have exactly the
+  time that the rules in NOTES.md give them.
+- The handlers that are named are the five that took the most, in order, and the window is the first
+  of those that cost that wait the most.
 - A line is charged for just the windows that masked its priority and overlapped its pending time,
   and its masked time is the sum of those overlaps.
 - A line's masked time is exactly the time when it was pending and some open mask held it back,
@@ -124,6 +143,8 @@ They don't rule out a panic or running out of time, which ends an audit as `fail
   formats, and their whole report is compared with a plain model's.
 - What `max_cells` is if it's left out, and that the first release's results, formats and queued
   audits are kept as they were.
+- That a result from before misses were counted keeps its figures, has nulls for the new ones, and
+  says on its page to upload the files again.
 - That a row which could be an event or a comment is rejected, and that no part of an upload's form
   is ignored.
 - That the report which is sent as JSON is that of the uploaded files and budget fields, in the
@@ -137,5 +158,6 @@ They don't rule out a panic or running out of time, which ends an audit as `fail
   has been run or drawn in a browser.
 
 The largest trace, 32 MiB or about two million events, takes about a second and up to 350 MB, or
-about 700 MB if its rows are very short. One in which 1,024 lines stay pending through millions of
-windows takes about 80 seconds. Reports stay in memory, and a team's may come to 600 MB.
+about 700 MB if its rows are very short, even if every wait is a miss. One in which 1,024 lines stay
+pending through millions of windows takes 80 to 110 seconds. Reports stay in memory, and a team's may
+come to 1.5 GB, if each has 1,024 lines with long names that all waited behind five handlers.
