@@ -74,6 +74,13 @@ pub proof fn no_wait_in_the_file_is_missed(
       prove trace.events[first].action is :raise(_)
       if trace.events[first].action is :raise(line) {
         prove trace.lines[line].name == name
+
+        // Each event in between comes from a row in between, and none of those enters the line.
+        prove every i in first..last {
+          raised < trace.events[i].row <= later
+            and not row_says(format, rows, trace.events[i].row - 1, format.trace.words.enter, name)
+        }
+
         prove every i in first..last { not is_entry(trace, line, i) }
         prove stays_pending(trace, line, first, last)
         prove is_true_of(trace, line, report.lines[line])
