@@ -78,10 +78,6 @@ pub fn worst_of(trace: Trace, all_waits: [List<Wait>]) -> List<Miss> {
         miss.line < line or at > 0 and miss.wait.raised <= line_waits[at - 1].raised
       }
 
-      invariant every done in 0..line {
-        accounts_for_all(worst, all_waits[done], trace.lines[done].budget)
-      }
-
       invariant every done in 0..at {
         accounts_for(
           worst,
