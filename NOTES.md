@@ -1,7 +1,10 @@
 # Notes
 
 ## Open questions about the spec
-None.
+- With `wraps_at`, can an ignored row show a wrap? The ticket says "whenever the time goes down", and
+  has no case with one. Here it can, since a line that starves while only ignored rows go by would
+  otherwise lose whole turns of its wait, against rules 2 and 11. The price is that an ignored row
+  that's logged out of order adds a turn that didn't happen.
 
 ## Rules that must always hold
 1. A handler is never counted as preempted by an interrupt of equal or lower priority.
@@ -24,6 +27,9 @@ None.
 14. Every miss is counted once, and no miss that's left off `worst_misses` went further over budget
     than one that's on it.
 15. A line has misses exactly when it's flagged as over budget.
+16. With `wraps_at`, no trace is rejected just because its time goes down.
+17. Without `wraps_at`, every time is as it's written, and an event whose time goes back rejects the
+    trace.
 
 ## Other rules
 **The replay**
@@ -31,7 +37,8 @@ None.
 - Raises of a line that's already pending join its wait, which counts from the first. An entry serves
   them all, as with a pending bit.
 - A trace ends at the latest time among its last event and the ignored rows after it. An ignored row
-  isn't an event. One whose time is earlier, or can't be read, is passed over and rejects nothing.
+  isn't an event, and its time rejects nothing. It's passed over if that can't be read, or if it's
+  earlier and there's no `wraps_at`.
 - A wait or a window that's still open lasts until the trace ends. Such a wait counts toward its
   line's worst latency and its budget.
 - An entry with no raise is accepted, and has no latency. So a line whose raises weren't logged is
@@ -54,6 +61,17 @@ None.
   masks, even if a handler was holding that line up too.
 - A window that only touches a pending time isn't charged.
 - Of equal waits or equally costly windows, the first is named.
+
+**A counter that wraps**
+- With `wraps_at`, a time that's below the one before it is one wrap, and `wraps_at` is added to it
+  and to all later ones. An equal time isn't a wrap. Every time in the report has the wraps added.
+- The times that are compared are those of events and of ignored rows, even before the first event.
+- An event rejects the trace if its written time is `wraps_at` or more, or if the wraps take it over
+  2^63 - 1 nanoseconds or cycles. Either reason names `wraps_at`.
+- An ignored row that's written at `wraps_at` or more is passed over, and shows no wrap. One that the
+  wraps take over 2^63 - 1 doesn't extend the trace, but any event after it is over that too.
+- A format that was saved before there was a `wraps_at` has none, and nor has an audit that was
+  queued by then.
 
 **Misses and causes**
 - A miss is a wait that's longer than its line's budget, even one that's still open at the trace's end.
@@ -83,9 +101,9 @@ None.
 - A bad table or budget field is refused at once, with 422. A bad trace is accepted, and its audit
   ends as `rejected`.
 - A form with any part but the two files and `budget` text fields is refused, with 400.
-- A trace is also rejected for having no events, an unknown line or word, a time that goes back, or a
-  costliest window whose cost is over 2^63 - 1. A row that can't be read is named ahead of an
-  unmatched exit.
+- A trace is also rejected for having no events, an unknown line or word, a time that goes back
+  without `wraps_at`, or a costliest window whose cost is over 2^63 - 1. A row that can't be read is
+  named ahead of an unmatched exit.
 - Rows end in LF or CR LF. A file with a CR in the middle of any row, even a header or a comment,
   is refused, with the reason. So is one whose rows end in CR alone.
 - A separator between a pair of double quotes is part of its cell, unless the separator is a space.
