@@ -1,5 +1,6 @@
 // Reads a trace file in a team's format.
 import json { Json }
+import ./counter { Counter }
 import ./layout { Column, Layout, rows_of, text_of, too_many_cells }
 import ./priorities { MostUrgent }
 import ./rejection { Rejection, quoted }
@@ -36,7 +37,12 @@ fn are_distinct(words: [Text], ignored: [Text]) -> Bool {
   Set.of(words).size == words.size and not words.any(word => ignored.has(word))
 }
 
+pub type WrapsAt = Int where 1 <= it <= 4_294_967_296
+
 // A mask at `unmask_level` is an unmask. That level is as the team writes it.
+//
+// `wraps_at` is the value, in `unit`, at which the board's counter goes back to 0. A file can't
+// show a whole turn in which nothing was logged, and can't tell a wrap from a board that was reset.
 pub data TraceFormat {
   layout: Layout = Layout {},
   columns: TraceColumns = TraceColumns {},
@@ -44,12 +50,16 @@ pub data TraceFormat {
   unit: Unit = :us,
   masks: Masking = :switch,
   unmask_level: i32? = none,
+  wraps_at: WrapsAt? = none,
 }
 
 pub TraceFormat is Json { writes_null = true }
 
 // How many cells a row may have, or none for any number.
 pub fn TraceFormat.max_cells(self) -> Column? { @layout.max_cells else some(@columns.highest()) }
+
+// How many ticks one turn of the counter takes, or none if it doesn't wrap.
+fn TraceFormat.period(self) -> Time? { (try @wraps_at) * Int(10).pow(@unit.places) }
 
 // What's wrong with a row, before it's known which event that is.
 data BadEvent { reason: Text }
@@ -179,6 +189,7 @@ pub fn TraceFormat.read(self, file: [u8], lines: [Line], most_urgent: MostUrgent
     positions[line.name] = position
   }
 
+  var clock = Counter(@period())
   text = text_of(:trace, file)
   for at, row in text.split('\n') {
     invariant at <= rows.size and _rest.remaining() == rows[at..]
@@ -219,15 +230,19 @@ pub fn TraceFormat.read(self, file: [u8], lines: [Line], most_urgent: MostUrgent
       time_cell = @layout.cell(row, @columns.time)
       written = @read_action(row, positions, most_urgent) else {
         prove not @holds_event(number, row)
-        if @unit.parse(time_cell) is some(time) { recorded.extend_to(time) }
+        reading = @read_time(time_cell) else continue
+        if clock.advance(reading) is some(time) { recorded.extend_to(time) }
         continue
       }
 
       action = @meaning_of(written, most_urgent)
       prove @says(row, action, lines, most_urgent)
       prove @holds_event(number, row)
-      time = @unit.parse(time_cell)
-        else fail BadEvent { reason: "{quoted(time_cell)} isn't a time in {@unit}" }
+      reading = @read_time(time_cell) else fail BadEvent { reason: @why_not_a_time(time_cell) }
+      time = clock.advance(reading) else fail BadEvent {
+        reason: "with wraps_at added for each wrap, its time is over 2^63 - 1",
+      }
+
       prove @is_in(rows, Event { time, action, row: number }, lines, most_urgent)
       if not recorded.add(Event { time, action, row: number }) {
         fail BadEvent { reason: "it's earlier than the event before it" }
@@ -260,6 +275,25 @@ fn TraceFormat.starts_with_event(
     :mask(level) => level is not none and @columns.level == 1
     :unmask => false
   }
+}
+
+// Returns the time as it's written, or none if the counter can't have shown it.
+fn TraceFormat.read_time(self, cell: Str) -> Time? {
+  reading = try @unit.parse(cell)
+  if @period() is some(period) and reading >= period { none } else { reading }
+}
+
+// This goes by the digits, since a time that's past `wraps_at` may be too large to parse.
+fn TraceFormat.why_not_a_time(self, cell: Str) -> Text {
+  whole = cell.cut('.').0
+  is_number = not whole.is_empty() and whole.bytes.all(byte => byte.is_digit())
+  if @wraps_at is some(limit)
+      and is_number
+      and not (whole.parse_digits(10) is some(number) and number < limit) {
+    return "{quoted(cell)} isn't below the format's wraps_at of {limit}"
+  }
+
+  "{quoted(cell)} isn't a time in {@unit}"
 }
 
 // Returns none for a row that's ignored.

@@ -1,0 +1,21 @@
+// Follows the counter that a board takes its timestamps from, which may go back to 0.
+import ./trace { Time }
+
+// `period` is how many ticks one turn takes, or none if the counter doesn't wrap. `added` is what
+// the wraps so far come to.
+pub type Counter {
+  pub readonly period: Time?,
+  pub readonly last_reading: Time = 0,
+  pub readonly added: i128 = 0,
+}
+
+pub fn Counter.new(period: Time?) -> Counter { Counter { period } }
+
+// Returns the next reading's time, or none if that's too large. Its wrap counts either way.
+pub fn Counter.advance(edit self, reading: Time) -> Time? {
+  require if @period is some(period) { reading < period }
+
+  if @period is some(period) and reading < @last_reading { @added += period }
+  @last_reading = reading
+  Time.of(@added + reading)
+}
