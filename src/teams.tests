@@ -1,7 +1,7 @@
 import tasks
 import server/scenarios { Reply, as_user, day, kill, move_clock, start, wait }
 import ./main
-import ./scenes { ended, join, new_invitation, send_files, sign_up }
+import ./scenes { ended, in_browser, join, new_invitation, send_files, sign_up }
 
 with scenarios
 
@@ -50,6 +50,44 @@ test "a format shows the max_cells that's in force, which is its highest column 
       start([])
       expect limits_in(saved) == limits and ann.get("/team/format").body == saved.body
     }
+  })
+}
+
+test "wraps_at is null until it's set, and then survives a restart and any bad value" {
+  scenarios.run(main.main, () => {
+    ann = sign_up("ann")
+    expect ann.get("/team/format").json_at("trace.wraps_at") == "null"
+    for good in ["1", "4294967296", "null", "65536"] {
+      expect ann.put("/team/format", with_wraps_at(good)).status() == 200
+      kill()
+      start([])
+      expect ann.get("/team/format").json_at("trace.wraps_at") == good
+    }
+
+    saved = ann.get("/team/format").body
+    for bad in ["0", "-1", "1.5", "4294967297", "99999999999999999999", `"65536"`, "true", "[1]"] {
+      expect ann.put("/team/format", with_wraps_at(bad)).status() == 400
+      expect ann.get("/team/format").body == saved
+    }
+  })
+}
+
+fn with_wraps_at(value: Str) -> Text { `{"trace":{"wraps_at":VALUE}}`.replace("VALUE", value) }
+
+test "a cycle counter's wrap is in the report, but not in the downloaded trace" {
+  scenarios.run(main.main, () => {
+    ann = sign_up("ann")
+    format = `{"trace":{"unit":"cycles","wraps_at":4294967296},"priorities":{"unit":"cycles"}}`
+    expect ann.put("/team/format", format).status() == 200
+
+    trace = "4294967000,raise,HI\n1500,enter,HI"
+    id = send_files(ann, trace, "HI,5,1680").text_at("id")
+    audit = ended(ann, id)
+    expect audit.int_at("report.lines.0.worst.entered.time") == 4_294_968_796
+    expect audit.int_at("report.lines.0.worst.latency") == 1_796
+    expect audit.int_at("report.worst_misses.0.over_by") == 116
+    expect ann.get("/audits/{id}/trace").body == trace
+    expect in_browser(ann).get("/audits/{id}").contains("1796 cycles")
   })
 }
 
