@@ -490,6 +490,22 @@ test "the report agrees with the model, in any team's format" (seed: u64) {
   }
 }
 
+// The model is given the board's true times, and the file has only what its counter showed.
+test "the report agrees with the model, if the board's counter wraps" (seed: u64) {
+  var rng = random.new(seed)
+  for _ in 0..10 {
+    files = files_of(edit rng, any_board(edit rng), wraps: true)
+    unit: Unit = if files.format.trace.unit is :cycles { :cycles } else { :ns }
+    expect files.audit() == model.report_of(files.board, unit)
+  }
+}
+
+test "with wraps_at, times in any order are accepted" (times: List<u8>) {
+  rows = times.map(time => "{time},{if time % 2 == 0 { "TASK" } else { "raise,A" }} / ").join("")
+  report = audit_text(wrapping, "255,raise,A / {rows}0,enter,A")
+  expect report.events == 2 + times.count(time => time % 2 == 1) and report.lines[0].is_over_budget
+}
+
 test "an exit that's added anywhere is rejected by its index and row, in any format" (seed: u64) {
   var rng = random.new(seed), board = any_board(edit rng)
   (index, line) = (rng.between(0, board.events.size), rng.below(4))

@@ -84,15 +84,35 @@ fn any_format(edit rng: Rng, board: Board) -> Format {
   }
 }
 
-// Moves the point by hand, and writes any number of the zeros that don't matter.
-fn time_text(edit rng: Rng, time: Time, unit: Unit) -> Text {
-  places = match unit {
+fn places_in(unit: Unit) -> Size {
+  match unit {
     :s => 9
     :ms => 6
     :us => 3
     :ns | :cycles => 0
   }
+}
 
+fn period_of(format: TraceFormat) -> Time? {
+  (try format.wraps_at) * Int(10).pow(places_in(format.unit))
+}
+
+// Gives the board a counter that turns up to a dozen times, and starts the capture in its first
+// turn, near enough to the end of it to wrap.
+fn add_counter(edit rng: Rng, edit format: TraceFormat, edit board: Board) {
+  start = board.events[0].time
+  length = (board.events.last()?.time else start) + board.idle - start
+  turn = length / rng.between(1, 12) / Int(10).pow(places_in(format.unit))
+  format.wraps_at = min(turn + 2, 1 << 32)
+
+  period = period_of(format) else panic("the counter wraps")
+  new_start = period - 1 - rng.below(max(min(period, length), 1))
+  for edit event in board.events { event.time = event.time - start + new_start }
+}
+
+// Moves the point by hand, and writes any number of the zeros that don't matter.
+fn time_text(edit rng: Rng, time: Time, unit: Unit) -> Text {
+  places = places_in(unit)
   digits = time.zero_pad(places + rng.between(1, 3))
   var fraction: Text = digits.last_bytes(places) + "0".repeat(rng.below(3))
   if rng.chance(0.7) {
@@ -180,12 +200,31 @@ fn Sheet.add_ignored(edit self, edit rng: Rng, format: TraceFormat, time: Time?)
   @add_record(edit rng, [(format.columns.event, word), (format.columns.time, text)])
 }
 
+// Adds ignored rows between these times, enough that no whole turn of the counter goes unlogged.
+// Some have a time that the counter can't show.
+fn Sheet.add_ticks(edit self, edit rng: Rng, format: TraceFormat, from: Time, until: Time) {
+  period = period_of(format) else panic("the counter wraps")
+  var now = from
+  while until - now >= period or rng.chance(0.1) {
+    now = min(now + one_of(edit rng, [period - 1, rng.below(period)]), until)
+    @add_ignored(edit rng, format, now % period)
+  }
+
+  if rng.chance(0.1) {
+    @add_ignored(edit rng, format, one_of<Time?>(edit rng, [none, period, period + now % period]))
+  }
+}
+
 // Returns the trace, and notes each event's row.
 fn write_trace(edit rng: Rng, format: TraceFormat, edit board: Board) -> List<u8> {
   (at, words) = (format.columns, format.words)
   var sheet = Sheet(edit rng, format.layout, [at.time, at.event, at.line, at.level else 1])
+  period = period_of(format)
+  var now = board.events.first()?.time else 0
   for edit event in board.events {
-    if rng.chance(0.1) {
+    if period is not none {
+      sheet.add_ticks(edit rng, format, now, event.time)
+    } else if rng.chance(0.1) {
       time = one_of<Time?>(edit rng, [none, event.time / 2, event.time, event.time * 2 + 9_000])
       sheet.add_ignored(edit rng, format, time)
     }
@@ -202,13 +241,22 @@ fn write_trace(edit rng: Rng, format: TraceFormat, edit board: Board) -> List<u8
       values.push((column, if level is some(number) { "{number}" } else { "" }))
     }
 
-    values.push((at.time, time_text(edit rng, event.time, format.unit)))
+    now = event.time
+    shown = period.map(it => now % it) else now
+    values.push((at.time, time_text(edit rng, shown, format.unit)))
     sheet.add_record(edit rng, values)
     event.row = sheet.rows
   }
 
   // Only an ignored row can show that the capture went on, and it needn't be the last of them.
-  end = (board.events.last()?.time else 0) + board.idle
+  end = now + board.idle
+  if period is some(turn) {
+    sheet.add_ticks(edit rng, format, now, end)
+    if board.idle > 0 { sheet.add_ignored(edit rng, format, end % turn) }
+    sheet.add_ticks(edit rng, format, end, end)
+    return sheet.finish(edit rng)
+  }
+
   var times = List.filled_by(rng.below(3), _ => one_of<Time?>(edit rng, [none, end / 2, end]))
   if board.idle > 0 { times.push(end) }
   rng.shuffle(edit times)
@@ -236,9 +284,10 @@ fn write_table(edit rng: Rng, format: TableFormat, board: Board) -> (List<u8>, L
   (sheet.finish(edit rng), fields)
 }
 
-pub fn files_of(edit rng: Rng, take board: Board) -> Files {
-  format = any_format(edit rng, board)
+pub fn files_of(edit rng: Rng, take board: Board, wraps: Bool = false) -> Files {
+  var format = any_format(edit rng, board)
   board.idle = one_of<Time>(edit rng, [0, 0, 1, 9_000, 20_000_000_001])
+  if wraps { add_counter(edit rng, edit format.trace, edit board) }
   trace = write_trace(edit rng, format.trace, edit board)
   (table, budgets) = write_table(edit rng, format.priorities, board)
   Files { board, format, trace, table, budgets }
