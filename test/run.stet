@@ -182,6 +182,20 @@ fn check_deepest_and_widest(eve: Engineer) {
   }
 }
 
+// The counter wraps in every second row, while L0 is pending from the first row to the last.
+fn check_most_wraps(gus: Engineer) {
+  format = `{"trace":{"wraps_at":4294967296}}`
+  _ = reply(gus.send("PUT", "/team/format", :bytes("application/json", format)))
+  wraps = (max_trace_bytes - 100) / 16
+  trace = "0,raise,L0\n{"1,mask\n0,unmask\n".repeat(wraps)}0,enter,L0"
+  audit = gus.ended(gus.upload(trace))
+  line = audit.at("report").at("lines").item(0)
+  if line.at("worst").at("latency").int() != wraps * 4_294_967_296_000
+      or line.at("masked_time").int() != wraps * 4_294_967_295_000 {
+    panic("the trace with the most wraps has the wrong report")
+  }
+}
+
 fn check_turns(ann: Engineer, bo: Engineer) {
   slow = slow_trace(100_000)
   backlog = List.filled_by(20, _ => ann.upload(slow))
@@ -236,6 +250,8 @@ fn check_old_data(dee: Engineer) {
   if not format.contains(`"masks":"switch","unmask_level":null`) {
     panic("an old format's masks have changed")
   }
+
+  if not format.contains(`"wraps_at":null`) { panic("an old format has a counter that wraps") }
 
   // Both traces have a row with four cells, and so does the queued audit's table.
   for id in [queued.at("id").text(), dee.upload("1,raise,L0\n9,enter,L0,late")] {
@@ -299,6 +315,7 @@ fn main() {
   check_most_misses(ann, trace)
   check_longest_waits(ann)
   check_deepest_and_widest(sign_up("eve"))
+  check_most_wraps(sign_up("gus"))
   check_free_worker(sign_up("cy"), bo)
   check_turns(ann, bo)
   stop(server)
