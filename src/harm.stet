@@ -55,15 +55,15 @@ pub proof fn no_wait_in_the_file_is_missed(
       units.spells_one_time(
         format.trace.unit,
         layout.cell_of(rows[raised], column),
-        trace.events[first].time,
-        start,
+        trace.events[first].time - format.trace.added_by_wraps(rows, raised + 1),
+        start - format.trace.added_by_wraps(rows, raised + 1),
       )
       if last < trace.events.size {
         units.spells_one_time(
           format.trace.unit,
           layout.cell_of(rows[later], column),
-          trace.events[last].time,
-          end,
+          trace.events[last].time - format.trace.added_by_wraps(rows, later + 1),
+          end - format.trace.added_by_wraps(rows, later + 1),
         )
       } else {
         prove every event in trace.events { event.row <= later }

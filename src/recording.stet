@@ -105,6 +105,59 @@ spec fn TraceFormat.says(
   }
 }
 
+// The time in a cell, if it has one that's below any `wraps_at`.
+spec fn TraceFormat.reading_in(self, cell: [u8]) -> Time? {
+  reading = try @unit.time_in(cell)
+  if @wraps_at is some(limit) and reading >= limit * Int(10).power(@unit.places) { return none }
+  reading
+}
+
+// What the counter showed at the row at `at`, if that's an event or an ignored row.
+spec fn TraceFormat.reading_at(self, rows: [List<u8>], at: Int) -> Time? {
+  row = try rows.get(at)
+  if not @layout.holds_record(at + 1, row) { return none }
+  @reading_in(@layout.cell_of(row, @columns.time))
+}
+
+// The last reading in the first `count` rows, or 0 if they have none.
+spec fn TraceFormat.last_reading(self, rows: [List<u8>], count: Int) -> Int {
+  if count <= 0 {
+    0
+  } else {
+    @reading_at(rows, count - 1) else @last_reading(rows, count - 1)
+  }
+}
+
+// That's `wraps_at` for each of the first `count` rows whose time goes down.
+pub spec fn TraceFormat.added_by_wraps(self, rows: [List<u8>], count: Int) -> Int {
+  claim if @wraps_at is none { result == 0 } else { result >= 0 }
+
+  limit = @wraps_at else return 0
+  if count <= 0 { return 0 }
+  goes_down =
+    @reading_at(rows, count - 1) is some(reading) and reading < @last_reading(rows, count - 1)
+
+  @added_by_wraps(rows, count - 1) + if goes_down { limit * Int(10).power(@unit.places) } else { 0 }
+}
+
+// The row at `at` is an event or an ignored row, and has this time once the wraps are added.
+pub spec fn TraceFormat.is_at(self, rows: [List<u8>], at: Int, time: Int) -> Bool {
+  opaque
+  written = time - @added_by_wraps(rows, at + 1)
+  0 <= at < rows.size
+    and @layout.holds_record(at + 1, rows[at])
+    and @unit.spells(@layout.cell_of(rows[at], @columns.time), written)
+    and if @wraps_at is some(limit) { written < limit * Int(10).power(@unit.places) }
+}
+
+proof fn time_is_reading_plus_wraps(format: TraceFormat, rows: [List<u8>], at: Int) {
+  claim every time: Time {
+    format.is_at(rows, at, time)
+      == (format.reading_at(rows, at) is some(reading)
+        and time == reading + format.added_by_wraps(rows, at + 1))
+  }
+}
+
 // The event is what its row says.
 spec fn TraceFormat.is_in(
   self,
@@ -116,7 +169,7 @@ spec fn TraceFormat.is_in(
   opaque
   1 <= event.row <= rows.size
     and @holds_event(event.row, rows[event.row - 1])
-    and @unit.spells(@layout.cell_of(rows[event.row - 1], @columns.time), event.time)
+    and @is_at(rows, event.row - 1, event.time)
     and @says(rows[event.row - 1], event.action, lines, most_urgent)
 }
 
@@ -136,13 +189,6 @@ pub spec fn TraceFormat.records(
     and every j in 0..trace.events.size {
       every i in 0..j { trace.events[i].row < trace.events[j].row }
     }
-}
-
-// The row at `at` is an event or an ignored row, and has this time.
-pub spec fn TraceFormat.is_at(self, rows: [List<u8>], at: Int, time: Int) -> Bool {
-  0 <= at < rows.size
-    and @layout.holds_record(at + 1, rows[at])
-    and @unit.spells(@layout.cell_of(rows[at], @columns.time), time)
 }
 
 // The trace ends at the latest time among its last event and the rows after it, up to row `count`.
@@ -178,6 +224,9 @@ pub fn TraceFormat.read(self, file: [u8], lines: [Line], most_urgent: MostUrgent
   claim if succeeds { @layout.are_within(rows, @max_cells()) }
   claim if succeeds { @has_end(rows, rows.size, result) }
 
+  // With `wraps_at`, no event is refused for being earlier than the one before.
+  claim if @wraps_at is not none { Trace.add never returned false }
+
   if @columns.overlap() {
     fail Rejection { source: :trace, reason: "the team's format has two values in one column" }
   }
@@ -194,6 +243,10 @@ pub fn TraceFormat.read(self, file: [u8], lines: [Line], most_urgent: MostUrgent
   for at, row in text.split('\n') {
     invariant at <= rows.size and _rest.remaining() == rows[at..]
     invariant recorded.lines == lines and recorded.masking == @masks
+    invariant clock.period == @period() and clock.added == @added_by_wraps(rows, at)
+    invariant clock.last_reading == @last_reading(rows, at)
+    invariant if @wraps_at is not none { recorded.end <= clock.added + clock.last_reading }
+    invariant if @wraps_at is not none { Trace.add never returned false }
     invariant @has_end(rows, at, recorded)
     invariant @layout.are_within(rows[..at], @max_cells())
     invariant every event in recorded.events {
@@ -212,6 +265,7 @@ pub fn TraceFormat.read(self, file: [u8], lines: [Line], most_urgent: MostUrgent
 
     number = at + 1
     prove row.bytes == rows[at]
+    proof time_is_reading_plus_wraps(self, rows, at)
     if not @layout.is_record(number, row) {
       if number > @layout.skip_rows and @starts_with_event(row, positions, most_urgent) {
         fail Rejection {
@@ -279,6 +333,8 @@ fn TraceFormat.starts_with_event(
 
 // Returns the time as it's written, or none if the counter can't have shown it.
 fn TraceFormat.read_time(self, cell: Str) -> Time? {
+  claim result == @reading_in(cell)
+
   reading = try @unit.parse(cell)
   if @period() is some(period) and reading >= period { none } else { reading }
 }

@@ -30,6 +30,21 @@ pub spec fn Unit.spells(self, text: [u8], ticks: Int) -> Bool {
         * Int(10).power(@places)
 }
 
+// The time that the text spells, if it spells one.
+pub spec fn Unit.time_in(self, text: [u8]) -> Time? {
+  opaque
+
+  claim if result is some(time) { @spells(text, time) }
+  claim every time: Time {
+    if @spells(text, time) { result == time }
+  } by {
+    spelled_time_adds_up(self, text, time)
+  }
+
+  ticks = @ticks_in(text)
+  if @spells(text, ticks) { Time.of(ticks) } else { none }
+}
+
 // Reads a number such as 12 or 12.5. Returns none unless it's a whole number of ticks that fits.
 pub fn Unit.parse(self, text: Str) -> Time? {
   claim if result is some(time) { @spells(text, time) }
@@ -75,15 +90,20 @@ proof fn zeros_scale(digits: [u8], kept: Int) {
   if kept < digits.size { zeros_scale(digits[..digits.size - 1], kept) }
 }
 
-// The digits past this unit's places are zeros, and the rest come to `ticks`.
-spec fn Unit.adds_up_to(self, text: [u8], ticks: Int) -> Bool {
+// What the digits come to, as far as this unit's places.
+spec fn Unit.ticks_in(self, text: [u8]) -> Int {
   (whole, after_point) = text.cut('.')
   fraction = after_point else []
   kept = min(@places, fraction.size)
-  (every i in kept..fraction.size { fraction[i] == '0' })
-    and ticks
-      == value_of_digits(whole, 10) * Int(10).power(@places)
-        + value_of_digits(fraction[..kept], 10) * Int(10).power(@places - kept)
+  value_of_digits(whole, 10) * Int(10).power(@places)
+    + value_of_digits(fraction[..kept], 10) * Int(10).power(@places - kept)
+}
+
+// The digits past this unit's places are zeros, and the rest come to `ticks`.
+spec fn Unit.adds_up_to(self, text: [u8], ticks: Int) -> Bool {
+  fraction = text.cut('.').1 else []
+  kept = min(@places, fraction.size)
+  (every i in kept..fraction.size { fraction[i] == '0' }) and ticks == @ticks_in(text)
 }
 
 proof fn spelled_time_adds_up(unit: Unit, text: [u8], ticks: Int) {
