@@ -266,6 +266,7 @@ pub fn TraceFormat.read(self, file: [u8], lines: [Line], most_urgent: MostUrgent
     number = at + 1
     prove row.bytes == rows[at]
     proof time_is_reading_plus_wraps(self, rows, at)
+    prove @last_reading(rows, number) == (@reading_at(rows, at) else clock.last_reading)
     if not @layout.is_record(number, row) {
       if number > @layout.skip_rows and @starts_with_event(row, positions, most_urgent) {
         fail Rejection {
@@ -285,7 +286,9 @@ pub fn TraceFormat.read(self, file: [u8], lines: [Line], most_urgent: MostUrgent
       written = @read_action(row, positions, most_urgent) else {
         prove not @holds_event(number, row)
         reading = @read_time(time_cell) else continue
-        if clock.advance(reading) is some(time) { recorded.extend_to(time) }
+        time = clock.advance(reading) else continue
+        prove @is_at(rows, at, time)
+        recorded.extend_to(time)
         continue
       }
 
