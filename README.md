@@ -70,7 +70,17 @@ own files, send what differs from the default:
 | `words` | `trace` | Your word for each event, and a list of `ignored` ones. An ignored row after the last event shows that the trace went on until its time |
 | `masks` | `trace` | `switch` (the default) if a mask replaces the one before, or `nested` if each mask has an unmask of its own |
 | `unmask_level` | `trace` | A mask at this level is an unmask, as a BASEPRI of 0 is. By default it's null, for none |
+| `wraps_at` | `trace` | The value, in the trace's `unit`, at which the board's counter goes back to 0: a whole number from 1 to 4294967296. By default it's null, and an event whose time goes down rejects the trace |
 | `most_urgent` | `priorities` | `largest` or `smallest` |
+
+With `wraps_at`, whenever the time goes down, even in an ignored row, the counter has wrapped once.
+`wraps_at` is added to that time and to all later ones, in the report but not in the downloaded file.
+An event that's written at `wraps_at` or more rejects the trace, as does one that the wraps take over
+2^63 - 1 nanoseconds or cycles. There are two limits, and the service guesses at neither:
+- **A file can't show a whole turn of the counter in which nothing was logged,** so a wait that spans
+  one is reported too short. Log something more often than once a turn. An ignored row will do.
+- **A file can't tell a wrap from a board that was reset,** so a reset that sends the time down is
+  read as a wrap. So is a row that's logged out of order.
 
 ## Limits
 - Damage that adds no cells past `max_cells`, such as two stray quotes, can still be misread. So can
@@ -87,15 +97,18 @@ own files, send what differs from the default:
 
 Of reading the files, in any format, if they're accepted:
 - The trace's events are just the rows that aren't headers, comments, blank or ignored, in order.
-  Each has its row's kind, line and level, and exactly its time. A mask at the `unmask_level` is an
-  unmask.
-- The trace ends at the latest time among its last event and the ignored rows after it.
+  Each has its row's kind, line and level. A mask at the `unmask_level` is an unmask.
+- Without `wraps_at`, each event has exactly its row's time. With it, that time is below `wraps_at`,
+  and the event has it plus `wraps_at` for each event or ignored row so far whose time went down.
+- The trace ends at the latest time among its last event and the ignored rows after it, with their
+  wraps added.
 - The lines are just the table's rows, with their names and priorities. Each has its row's budget,
   unless a budget field names it, and then it has that one.
 - No cell is read as two of an event's values, or as a budget and something else.
 - No row but a header or a comment has anything past the `max_cells` that's in force.
 
-Those take rows and cells to be as NOTES.md says.
+Those take rows and cells to be as NOTES.md says. It's also proved that with `wraps_at`, no event is
+ever refused for being earlier than the one before.
 
 Of the report, for any files that can be read:
 - A handler is counted as preempted exactly when a higher priority's handler starts on top of it.
@@ -141,6 +154,9 @@ They don't rule out a panic or running out of time, which ends an audit as `fail
 - That well-formed files are accepted, how many nanoseconds each unit is, the count of priority
   conflicts, and which of a line's equally long waits is named. Drawn traces are written in drawn
   formats, and their whole report is compared with a plain model's.
+- Which values of `wraps_at` are refused, that it's null in old data, and the index, row and reason
+  of the rejections that it brings. Drawn traces are also written as a wrapping counter would show
+  them, and their report is compared with the model's of the true times.
 - What `max_cells` is if it's left out, and that the first release's results, formats and queued
   audits are kept as they were.
 - That a result from before misses were counted keeps its figures, has nulls for the new ones, and
