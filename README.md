@@ -98,62 +98,70 @@ An event that's written at `wraps_at` or more rejects the trace, as does one tha
 Of reading the files, in any format, if they're accepted:
 - The trace's events are just the rows that aren't headers, comments, blank or ignored, in order.
   Each has its row's kind, line and level. A mask at the `unmask_level` is an unmask.
-- Without `wraps_at`, each event has exactly its row's time. With it, that time is below `wraps_at`,
-  and the event has it plus `wraps_at` for each event or ignored row so far whose time went down.
+- Without `wraps_at`, each event has exactly the time that's written in its row.
+- With `wraps_at`, each event's written time is below it. The event has that time, plus `wraps_at` for
+  each wrap so far. A wrap is an event or an ignored row whose time is below the one before.
 - The trace ends at the latest time among its last event and the ignored rows after it, with their
   wraps added.
-- The lines are just the table's rows, with their names and priorities. Each has its row's budget,
-  unless a budget field names it, and then it has that one.
+- The lines are just the table's rows that aren't headers, comments or blank, with their names and
+  priorities. Each has its row's budget, unless a budget field gives it another.
 - No cell is read as two of an event's values, or as a budget and something else.
 - No row but a header or a comment has anything past the `max_cells` that's in force.
 
-Those take rows and cells to be as NOTES.md says. It's also proved that with `wraps_at`, no event is
-ever refused for being earlier than the one before.
+It's also proved that with `wraps_at`, no event ever fails the check that times are in order.
 
-Of the report, for any files that can be read:
-- A handler is counted as preempted exactly when a higher priority's handler starts on top of it.
-- A line's worst latency is a gap that's really in the trace, and no raise of that line waited longer.
-  [src/harm.stet](src/harm.stet) also proves that no wait is missed, from a raise in the file to a
-  later event, or to an ignored row after the last event.
+Those rules leave two kinds of row out, with no warning:
+- A row that starts with the comment mark is a comment, even if you meant it as data. So a line
+  called `#5` can be lost from both files. If your rows may start with `#`, change `comment`.
+- An ignored row shows no wrap and doesn't extend the trace if its time can't be read, or is
+  `wraps_at` or more. Nor does it extend the trace past 2^63 - 1.
+
+Of the report, once both files have been read:
+- A handler is counted as preempted exactly when a higher priority's handler starts directly on top
+  of it.
+- A line's worst latency is a wait that's really in the trace, and none of its raises waited longer.
+  A raise waits until the line's next entry, or else until the trace ends.
+  [src/harm.stet](src/harm.stet) also proves from the file's rows that no such wait is missed.
 - A line is flagged exactly when one of its raises waited longer than its budget.
-- A line is shown with its own budget, priority and counts of waits and lost raises.
+- Each line has its own budget, priority and counts of waits and lost raises.
 - Every miss is counted once, and a line has misses exactly when it's flagged.
 - `worst_misses` has real misses with their own figures, each once and in order. One is left off only
   if there are 100 that went further over budget, or as far and were raised earlier.
-- Each of those has causes, as does each line's worst wait, and they add up to exactly its latency.
-  Masking, each handler that's named, the other handlers together and `unexplained` have exactly the
-  time that the rules in NOTES.md give them.
-- The handlers that are named are the five that took the most, in order, and the window is the first
-  of those that cost that wait the most.
+- Each listed miss and each line's worst wait has causes, which add up to exactly its latency. Each
+  cause has exactly the time that the rules in NOTES.md give it.
+- A wait's causes name the five handlers that took the most of it, in order, and the window that
+  cost it the most. Of equal windows, they name the first.
 - A line is charged for just the windows that masked its priority and overlapped its pending time,
   and its masked time is the sum of those overlaps.
 - A line's masked time is exactly the time when it was pending and some open mask held it back,
   whether masks nest or are a switch.
 - The window that cost the most is named, for each line and for the whole trace, unless none delayed
   anything. Its ends, length, level and cost are right, and so are the counts of windows.
-- A trace with a handler exit that has no matching entry is rejected, with the first such exit's
-  index and row. The only other one that's rejected after it's read has a cost over 2^63 - 1.
+- A trace is rejected if a handler exit doesn't match the innermost running handler, with the first
+  such exit's index and row. Otherwise it's rejected only if a window costs over 2^63 - 1.
+
+The proofs about files and reports start from the copies in DATA/spool, and end before the report is
+saved or shown. Nothing checks that a copy is still whole, so one that's damaged while its audit is
+queued can give a wrong result. Nor do they rule out a panic or running out of time, which ends an
+audit as `failed`.
 
 Of the stored data, for every route and job. These trust sign-in and the store:
-- The rows of a team's audits, results and format are only opened for one of its engineers, or by
+- A team's audits, results and format are only read from the store for one of its engineers, or by
   the queue.
 - An audit's page and its JSON, or the refusal to show them, are the same whatever audits, results
   and formats other teams have. That says nothing of timing.
 - Only a team's engineers add or delete its audits, change its format, invite people or remove each
-  other. No audit or result is ever rewritten, and a result goes only with its audit. These are also
-  checked as each change is saved.
-
-The proofs about reports start from the files' bytes, and end before the report is saved or shown.
-They don't rule out a panic or running out of time, which ends an audit as `failed`.
+  other. No audit or result is ever rewritten, and a result is deleted only with its audit. These are
+  also checked as each change is saved.
 
 ### Checked as each change is saved
 - Joining a team uses up one of its invitations.
 - A team has at most 1,000 audits and 100 open invitations.
 
 ### Only tested
-- That well-formed files are accepted, how many nanoseconds each unit is, the count of priority
-  conflicts, and which of a line's equally long waits is named. Drawn traces are written in drawn
-  formats, and their whole report is compared with a plain model's.
+- That well-formed files are accepted, even across a wrap, how many nanoseconds each unit is, the
+  count of priority conflicts, and which of a line's equally long waits is named. Drawn traces are
+  written in drawn formats, and their whole report is compared with a plain model's.
 - Which values of `wraps_at` are refused, that it's null in old data, and the index, row and reason
   of the rejections that it brings. Drawn traces are also written as a wrapping counter would show
   them, and their report is compared with the model's of the true times.
@@ -161,8 +169,9 @@ They don't rule out a panic or running out of time, which ends an audit as `fail
   audits are kept as they were.
 - That a result from before misses were counted keeps its figures, has nulls for the new ones, and
   says on its page to upload the files again.
-- That a row which could be an event or a comment is rejected, and that no part of an upload's form
-  is ignored.
+- That a trace is rejected if the comment mark is how an event's time, word, line or level starts,
+  as long as the event's line was read from the table.
+- That no part of an upload's form is ignored.
 - That the report which is sent as JSON is that of the uploaded files and budget fields, in the
   format that the team had then, and that the page shows its figures.
 - That the list of audits, the downloads and the event stream give away nothing of another team's.
