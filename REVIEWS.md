@@ -78,3 +78,55 @@ Other harm:
 - Anyone may sign up, and one upload can keep one of the two workers busy for nearly two minutes.
 - A queued audit whose spool copy is missing shows as `queued` while it's retried, though its files
   can be downloaded. I didn't wait the hour for it to end as `failed`.
+
+## 2027-01-07, of 364ddf9
+
+Two more bugs, both minor, and no wrong report. The code is the same as in the review above, so its
+three bugs are still open.
+
+### What I tried
+All of it was through the built server, and mostly where that review didn't look.
+- 400 results pages of random traces, in every pair of units and with markup in their names. Each
+  cell of their tables matched the JSON. Also the browser's forms, stale cookies and other sites' posts.
+- Odd budget fields, UTF-16, NULs and a second byte order mark in a file, and odd formats.
+- One DATA taken through three earlier releases and then this one, with a kill and queued audits at
+  each step. Its formats, results and invitations were kept. So were 60 drawn formats across restarts.
+- Memory filled with reports under `STET_MEMORY=512M`, a trace that doesn't fit in that, and writes
+  that fail at a limit on file size. Other teams' small audits went on while memory was short, and
+  what was queued finished once there was room.
+- 40 uploads of 32 MiB at once, the 8 GiB quota, an upload that took five minutes, the pages and the
+  list of the largest reports, one and two cores, 12 kills of one audit, and two servers on one DATA.
+- Deleting audits and accounts, and that their files leave the disk.
+- The hour of retries for a missing spool copy, with a kill in it. It ended as `failed` after 67 minutes.
+
+No page was drawn, since I found no browser here. The disk itself was never full.
+
+### Bugs
+
+**1. For a moment after an account is deleted, its team's invitations still work.** Whoever has a
+code gets the audits that should have been deleted, and keeps them. It's a narrow race.
+- Input: Ann, who's alone in her team, uploads an audit, makes an invitation and sends `DELETE /me`.
+  As soon as she has the 204, send `POST /join` with a new name and that code. Repeat with new teams.
+- Right answer: 403, and the audit is gone. NOTES.md says that "when anyone leaves a team, its open
+  invitations are withdrawn", and that "a team's data is deleted with its last engineer's account".
+- What it did: 11 of 142 joins got 201. The new account could read Ann's audit or download her trace,
+  even after a restart. If Ann had a teammate, 7 of 112 got in. None of 144 did after a pause of
+  50 ms or more.
+
+**2. One allowed trace takes four and a half minutes and 970 MB.** It's contrived, but anyone who
+signs up can send it, and it holds one of the two workers.
+- Input: the format `{"trace":{"wraps_at":2,"masks":"nested","words":{"mask":"m","unmask":"u"}}}`, and
+  a table of `L0,0,10` to `L1023,1023,10`. The trace raises each line at 0, and then has `0,m,5000`,
+  and `1,m / 0,u` over and over up to 32 MiB.
+- Right answer: README.md says that a trace "in which 1,024 lines stay pending through millions of
+  windows takes 80 to 110 seconds", and that very short rows take about 700 MB.
+- What it did: the audit was `done` after 268 s on a quiet machine, and after 253 s in another run.
+
+### For the owner to decide
+- Some refusals reach a browser as a bare code. A wrong password shows `bad_password`, and a name
+  that's in use shows "That didn't work" and `taken`. An upload past 8 GiB has the message
+  `over_quota`, which doesn't say to delete audits. Should they be sentences?
+- A trace that needs more memory than the server has just shows as "Queued" while it's retried. Should
+  its page say that it has failed so far?
+- A form may have 1,000 parts, which NOTES.md doesn't say. So 999 `budget` fields get 413, though a
+  table may have 1,024 lines. One field with 1,024 rows works.
