@@ -5,7 +5,7 @@ import ./layout { Column, Layout, rows_of, text_of, too_many_cells }
 import ./priorities { MostUrgent }
 import ./rejection { Rejection, quoted }
 import ./trace { Action, Event, Line, Masking, Time, Trace }
-import ./units { Unit }
+import ./units { Unit, spells_decimal }
 
 // `level` is read in a mask's row. It's none for a team whose masks have no levels.
 pub data TraceColumns { time: Column = 1, event: Column = 2, line: Column = 3, level: Column? = 3 }
@@ -68,6 +68,22 @@ data BadEvent { reason: Text }
 pub spec fn TraceFormat.holds_event(self, number: Int, row: [u8]) -> Bool {
   @layout.holds_record(number, row)
     and every word in @words.ignored { word != @layout.cell_of(row, @columns.event) }
+}
+
+// The row has a time and one of the team's words, whatever else is in it.
+spec fn TraceFormat.could_be_logged(self, row: [u8]) -> Bool {
+  opaque
+  word = @layout.cell_of(row, @columns.event)
+  spells_decimal(@layout.cell_of(row, @columns.time))
+    and (word == @words.raise or word == @words.enter or word == @words.exit or word == @words.mask
+      or word == @words.unmask or any ignored in @words.ignored { word == ignored })
+}
+
+// Past the headers, no row that reads as an event or an ignored row is a comment.
+spec fn TraceFormat.hides_nothing(self, rows: [List<u8>]) -> Bool {
+  every at, row in rows {
+    if at >= @layout.skip_rows and @could_be_logged(row) { @layout.holds_record(at + 1, row) }
+  }
 }
 
 spec fn TraceFormat.says_line(self, row: [u8], line: Int, lines: [Line]) -> Bool {
@@ -221,6 +237,7 @@ pub fn TraceFormat.read(self, file: [u8], lines: [Line], most_urgent: MostUrgent
     every event in result.events { @columns.are_apart_in(event.action) }
   }
 
+  claim if succeeds { @hides_nothing(rows) }
   claim if succeeds { @layout.are_within(rows, @max_cells()) }
   claim if succeeds { @has_end(rows, rows.size, result) }
 
@@ -248,6 +265,7 @@ pub fn TraceFormat.read(self, file: [u8], lines: [Line], most_urgent: MostUrgent
     invariant if @wraps_at is not none { recorded.end <= clock.added + clock.last_reading }
     invariant if @wraps_at is not none { Trace.add never returned false }
     invariant @has_end(rows, at, recorded)
+    invariant @hides_nothing(rows[..at])
     invariant @layout.are_within(rows[..at], @max_cells())
     invariant every event in recorded.events {
       event.row <= at and @is_in(rows, event, lines, most_urgent)

@@ -17,14 +17,21 @@ pub fn Unit.tick(self) -> Unit {
   if self is :cycles { :cycles } else { :ns }
 }
 
+// The text is a plain decimal, such as 12 or 12.5, however large or fine.
+pub spec fn spells_decimal(text: [u8]) -> Bool {
+  (whole, after_point) = text.cut('.')
+  fraction = after_point else []
+  whole.size > 0
+    and (every byte in whole { byte.is_digit() })
+    and every byte in fraction { byte.is_digit() }
+}
+
 // The text is a plain decimal, and that many of this unit are exactly `ticks`.
 pub spec fn Unit.spells(self, text: [u8], ticks: Int) -> Bool {
   (whole, after_point) = text.cut('.')
   fraction = after_point else []
   scale = Int(10).power(fraction.size)
-  whole.size > 0
-    and (every byte in whole { byte.is_digit() })
-    and (every byte in fraction { byte.is_digit() })
+  spells_decimal(text)
     and ticks * scale
       == (value_of_digits(whole, 10) * scale + value_of_digits(fraction, 10))
         * Int(10).power(@places)
