@@ -5,6 +5,9 @@
   has no case with one. Here it can, since a line that starves while only ignored rows go by would
   otherwise lose whole turns of its wait, against rules 2 and 11. The price is that an ignored row
   that's logged out of order adds a turn that didn't happen.
+- Does a row that starts with the comment mark "have a time" if that's a plain decimal that no event
+  could have, as in `#5,enter,900.0001`? Here it does, and rejects the trace, since the same row
+  without the mark would, and dropping it could pass a late line.
 
 ## Rules that must always hold
 1. A handler is never counted as preempted by an interrupt of equal or lower priority.
@@ -30,6 +33,7 @@
 16. With `wraps_at`, no trace is rejected just because its time goes down.
 17. Without `wraps_at`, every time is as it's written, and an event whose time goes back rejects the
     trace.
+18. No row that reads as an event or an ignored row is dropped as a comment.
 
 ## Other rules
 **The replay**
@@ -114,8 +118,9 @@
 - A format that was saved before there was a `max_cells` has no limit, and nor has an audit that was
   queued by then. A team that never saved one has the default limit.
 - A comment may be indented, but not by a tab if tabs are the separator.
-- A trace is rejected if a row could be an event or a comment, because the comment mark is how its
-  time, word, line or level starts, as with a line called #5.
+- Past the headers, a trace's row that starts with the comment mark rejects the trace if it has a
+  plain decimal in its time column and one of the format's words, even an ignored one, in its event
+  column. What the table lists doesn't matter. A table's row that starts with it is always a comment.
 - A line's name has to be UTF-8. Stray bytes in a comment or an unused cell do no harm.
 - A time is a plain decimal that isn't negative, and is a whole number of nanoseconds or cycles.
 - Budget fields are in the table's unit.

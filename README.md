@@ -73,6 +73,12 @@ own files, send what differs from the default:
 | `wraps_at` | `trace` | The value, in the trace's `unit`, at which the board's counter goes back to 0: a whole number from 1 to 4294967296. By default it's null, and an event whose time goes down rejects the trace |
 | `most_urgent` | `priorities` | `largest` or `smallest` |
 
+**An event can't be commented out unless your format has its `time` or its `event` in column 1.** Nor
+can an ignored row. With the line, the level or an unused cell first, `# HI,raise,0` still has a time
+and a word in their columns, just as an event of a line called `#5` does. It could be an event or a
+comment, so it rejects the trace. Delete such a row, or change `comment` if it's real. If spaces are
+the separator, a mark with a space after it is a cell of its own, and moves the others along by one.
+
 With `wraps_at`, whenever the time goes down, even in an ignored row, the counter has wrapped once.
 `wraps_at` is added to that time and to all later ones, in the report but not in the downloaded file.
 An event that's written at `wraps_at` or more rejects the trace, as does one that the wraps take over
@@ -98,6 +104,8 @@ An event that's written at `wraps_at` or more rejects the trace, as does one tha
 Of reading the files, in any format, if they're accepted:
 - The trace's events are just the rows that aren't headers, comments, blank or ignored, in order.
   Each has its row's kind, line and level. A mask at the `unmask_level` is an unmask.
+- Past the headers, no row of the trace is taken for a comment if it has a plain decimal in its time
+  column and one of the format's words in its event column.
 - Without `wraps_at`, each event has exactly the time that's written in its row.
 - With `wraps_at`, each event's written time is below it. The event has that time, plus `wraps_at` for
   each wrap so far. A wrap is an event or an ignored row whose time is below the one before.
@@ -111,8 +119,8 @@ Of reading the files, in any format, if they're accepted:
 It's also proved that with `wraps_at`, no event ever fails the check that times are in order.
 
 Those rules leave two kinds of row out, with no warning:
-- A row that starts with the comment mark is a comment, even if you meant it as data. So a line
-  called `#5` can be lost from both files. If your rows may start with `#`, change `comment`.
+- A table's row that starts with the comment mark is a comment, even if you meant it as data. So a
+  line called `#5` is left out of the report if it has no events. If it has any, they reject the trace.
 - An ignored row shows no wrap and doesn't extend the trace if its time can't be read, or is
   `wraps_at` or more. Nor does it extend the trace past 2^63 - 1.
 
@@ -169,8 +177,7 @@ Of the stored data, for every route and job. These trust sign-in and the store:
   audits are kept as they were.
 - That a result from before misses were counted keeps its figures, has nulls for the new ones, and
   says on its page to upload the files again.
-- That a trace is rejected if the comment mark is how an event's time, word, line or level starts,
-  as long as the event's line was read from the table.
+- The row and the reason that are given if a row could be an event or a comment.
 - That no part of an upload's form is ignored.
 - That the report which is sent as JSON is that of the uploaded files and budget fields, in the
   format that the team had then, and that the page shows its figures.

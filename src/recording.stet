@@ -5,7 +5,7 @@ import ./layout { Column, Layout, rows_of, text_of, too_many_cells }
 import ./priorities { MostUrgent }
 import ./rejection { Rejection, quoted }
 import ./trace { Action, Event, Line, Masking, Time, Trace }
-import ./units { Unit, spells_decimal }
+import ./units { Unit, is_decimal, spells_decimal }
 
 // `level` is read in a mask's row. It's none for a team whose masks have no levels.
 pub data TraceColumns { time: Column = 1, event: Column = 2, line: Column = 3, level: Column? = 3 }
@@ -35,6 +35,11 @@ pub data Words {
 
 fn are_distinct(words: [Text], ignored: [Text]) -> Bool {
   Set.of(words).size == words.size and not words.any(word => ignored.has(word))
+}
+
+fn Words.has(self, word: Str) -> Bool {
+  word == @raise or word == @enter or word == @exit or word == @mask or word == @unmask
+    or @ignored.any(ignored => ignored == word)
 }
 
 pub type WrapsAt = Int where 1 <= it <= 4_294_967_296
@@ -286,7 +291,7 @@ pub fn TraceFormat.read(self, file: [u8], lines: [Line], most_urgent: MostUrgent
     proof time_is_reading_plus_wraps(self, rows, at)
     prove @last_reading(rows, number) == (@reading_at(rows, at) else clock.last_reading)
     if not @layout.is_record(number, row) {
-      if number > @layout.skip_rows and @starts_with_event(row, positions, most_urgent) {
+      if number > @layout.skip_rows and @has_time_and_word(row) {
         fail Rejection {
           source: :trace,
           row: number,
@@ -335,21 +340,11 @@ pub fn TraceFormat.read(self, file: [u8], lines: [Line], most_urgent: MostUrgent
   recorded
 }
 
-// The row reads as an event, and its first cell is one of that event's values, such as a line
-// called #5. That isn't so of an event that's commented out, since the mark spoils its first cell.
-fn TraceFormat.starts_with_event(
-  self,
-  row: Str,
-  positions: Map<Text, Size>,
-  most_urgent: MostUrgent,
-) -> Bool {
-  if @unit.parse(@layout.cell(row, @columns.time)) is none { return false }
-  action = (@read_action(row, positions, most_urgent) catch _ { none }) else return false
-  @columns.time == 1 or @columns.event == 1 or match action {
-    :raise(_) | :enter(_) | :exit(_) => @columns.line == 1
-    :mask(level) => level is not none and @columns.level == 1
-    :unmask => false
-  }
+// That isn't so of a row that's commented out, if the mark spoils its time or its word.
+fn TraceFormat.has_time_and_word(self, row: Str) -> Bool {
+  claim result == @could_be_logged(row)
+
+  is_decimal(@layout.cell(row, @columns.time)) and @words.has(@layout.cell(row, @columns.event))
 }
 
 // Returns the time as it's written, or none if the counter can't have shown it.
@@ -390,7 +385,6 @@ fn TraceFormat.read_action(
   fail BadEvent { reason: "{quoted(word)} isn't one of the team's words for an event" }
 }
 
-// This isn't part of `read_action`, since `starts_with_event` has to know that a row has a level.
 fn TraceFormat.meaning_of(self, written: Action, most_urgent: MostUrgent) -> Action {
   level = @unmask_level else return written
   if written == :mask(most_urgent.convert(level)) { :unmask } else { written }

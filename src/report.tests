@@ -107,6 +107,18 @@ test "an event isn't dropped because an unused cell starts like a comment" {
     and is_ambiguous_at(e, 1)
 }
 
+test "a row isn't a comment just because its time or its level would be refused" {
+  row = each("#5,enter,900.0001", "#5,enter,99999999999999999999", "#,mask,900,all")
+  format = line_first.replace("null", "4")
+  expect audit_text(format, "HI,raise,1 / {row}", only_high) fails Rejection(e)
+    and is_ambiguous_at(e, 2)
+}
+
+test "a header is skipped, even if it could be an event or a comment" {
+  format = line_first.replace(`"columns"`, `"layout":{"skip_rows":1},"columns"`)
+  expect audit_text(format, "#5,raise,0 / HI,raise,1", only_high).events == 1
+}
+
 test "an event can be commented out in the default format" {
   report = audit_text("\{}", "#0,raise,HI / 1,raise,HI / 2,enter,HI", only_high)
   expect worst_wait(report).latency == 1_000

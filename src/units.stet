@@ -26,6 +26,16 @@ pub spec fn spells_decimal(text: [u8]) -> Bool {
     and every byte in fraction { byte.is_digit() }
 }
 
+pub fn is_decimal(text: Str) -> Bool {
+  claim result == spells_decimal(text)
+
+  (whole, after_point) = text.cut('.')
+  fraction = after_point else ""
+  not whole.is_empty()
+    and whole.bytes.all(byte => byte.is_digit())
+    and fraction.bytes.all(byte => byte.is_digit())
+}
+
 // The text is a plain decimal, and that many of this unit are exactly `ticks`.
 pub spec fn Unit.spells(self, text: [u8], ticks: Int) -> Bool {
   (whole, after_point) = text.cut('.')

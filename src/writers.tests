@@ -175,15 +175,23 @@ fn Sheet.record(self, edit rng: Rng, values: [(Column, Text)]) -> Text {
     .join(@layout.separator)
 }
 
-// Adds the record, at times after a blank row or a copy of it that's commented out.
-fn Sheet.add_record(edit self, edit rng: Rng, values: [(Column, Text)]) {
-  record = @record(edit rng, values)
+// Adds the record, at times after a blank row or a copy of it that's commented out. If there are
+// any `telling` columns, the copy is only a comment once one of them starts with the mark.
+fn Sheet.add_record(edit self, edit rng: Rng, values: [(Column, Text)], telling: [Column] = []) {
   if rng.chance(0.1) { @add_row(one_of<Text>(edit rng, ["", "  "])) }
   if rng.chance(0.1) and @layout.comment != "" {
-    @add_row("{" ".repeat(rng.below(2))}{@layout.comment}{record}")
+    var copied = copy values
+    if not telling.is_empty() and not telling.has(1) {
+      marked = one_of(edit rng, telling)
+      for edit value in copied {
+        if value.0 == marked { value.1.insert(0, @layout.comment) }
+      }
+    }
+
+    @add_row("{" ".repeat(rng.below(2))}{@layout.comment}{@record(edit rng, copied)}")
   }
 
-  @add_row(record)
+  @add_row(@record(edit rng, values))
 }
 
 // The last row needn't be ended.
@@ -197,7 +205,8 @@ fn Sheet.add_ignored(edit self, edit rng: Rng, format: TraceFormat, time: Time?)
     else one_of<Text>(edit rng, ["x", "-1", "9e99", "9.0000000001", "9".repeat(20)])
 
   word = one_of(edit rng, format.words.ignored)
-  @add_record(edit rng, [(format.columns.event, word), (format.columns.time, text)])
+  at = format.columns
+  @add_record(edit rng, [(at.event, word), (at.time, text)], [at.event, at.time])
 }
 
 // Adds ignored rows between these times, enough that no whole turn of the counter goes unlogged.
@@ -244,7 +253,7 @@ fn write_trace(edit rng: Rng, format: TraceFormat, edit board: Board) -> List<u8
     now = event.time
     shown = period.map(it => now % it) else now
     values.push((at.time, time_text(edit rng, shown, format.unit)))
-    sheet.add_record(edit rng, values)
+    sheet.add_record(edit rng, values, [at.event, at.time])
     event.row = sheet.rows
   }
 
