@@ -486,6 +486,46 @@ test "an ignored row that the wraps take over 2^63 - 1 rejects nothing, but its 
   }
 }
 
+const ticking = `{"trace":{"words":{"ignored":["tick"]}}}`
+const wrapping_ticks = `{"trace":{"wraps_at":65536,"words":{"ignored":["tick"]}}}`
+
+test "a starved line doesn't pass because an ignored row is at wraps_at or more" {
+  time = each("70000", "65536")
+  expect audit_text(wrapping_ticks, "100,raise,HI / {time},tick", only_high) fails Rejection(e)
+    and e.row == 2
+    and e.reason == "\"{time}\" isn't below the format's wraps_at of 65536"
+
+  rows = "{time},tick / 1,raise,HI / 2,enter,HI"
+  expect audit_text(wrapping_ticks, rows, only_high) fails Rejection { row: some(1), .. }
+}
+
+test "a starved line doesn't pass because an ignored row's time is too fine or too large" {
+  (format, time) = (each(ticking, wrapping_ticks), each("900.0001", "9223372036854775.808"))
+  expect audit_text(format, "0,raise,HI / {time},tick", only_high) fails Rejection(ignored)
+    and ignored.row == 2
+    and audit_text(format, "0,raise,HI / {time},unmask", only_high) fails Rejection(event)
+    and ignored == event
+}
+
+test "an ignored row that the wraps take over 2^63 - 1 is rejected" {
+  rows = "3,raise,HI / 2,TASK / 1,TASK / 0,TASK{each("", " / 5,enter,HI")}"
+  expect audit_text(wrapping_seconds, rows, only_high) fails Rejection { row: some(4), reason, .. }
+    and reason == "with wraps_at added for each wrap, its time is over 2^63 - 1"
+}
+
+fn wait_of_high(format: Str, rows: Str) -> Int {
+  worst_wait(audit_text(format, rows, only_high)).latency
+}
+
+test "an ignored row rejects nothing if it's out of order, or its time isn't a plain decimal" {
+  expect wait_of_high(wrapping_ticks, "100,raise,HI / 65535,tick") == 65_435_000
+  expect wait_of_high(wrapping_ticks, "100,raise,HI / 103,tick / 102,enter,HI") == 65_538_000
+  expect wait_of_high(ticking, "0,raise,HI / 900,tick / 5,enter,HI") == 5_000
+
+  rows = "0,raise,HI / 900.0000,tick / 20,tick / x,tick / ,tick / -1,tick / 2027-01-07,tick"
+  expect wait_of_high(ticking, rows) == 900_000
+}
+
 expect json.try_decode<Format>(`{"trace":{"unit":"cycles"}}`) is none
 
 // Returns the event's time, word, and line or level.
