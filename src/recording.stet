@@ -171,6 +171,15 @@ pub spec fn TraceFormat.is_at(self, rows: [List<u8>], at: Int, time: Int) -> Boo
     and if @wraps_at is some(limit) { written < limit * Int(10).power(@unit.places) }
 }
 
+// If the row at `at` is an event or an ignored row whose time is a plain decimal, that time counts.
+spec fn TraceFormat.keeps_time(self, rows: [List<u8>], at: Int) -> Bool {
+  opaque
+  row = rows.get(at) else return true
+  if @layout.holds_record(at + 1, row) and spells_decimal(@layout.cell_of(row, @columns.time)) {
+    any time: Time { @is_at(rows, at, time) }
+  }
+}
+
 proof fn time_is_reading_plus_wraps(format: TraceFormat, rows: [List<u8>], at: Int) {
   claim every time: Time {
     format.is_at(rows, at, time)
@@ -244,6 +253,10 @@ pub fn TraceFormat.read(self, file: [u8], lines: [Line], most_urgent: MostUrgent
 
   claim if succeeds { @hides_nothing(rows) }
   claim if succeeds { @layout.are_within(rows, @max_cells()) }
+  claim if succeeds {
+    every at in 0..rows.size { @keeps_time(rows, at) }
+  }
+
   claim if succeeds { @has_end(rows, rows.size, result) }
 
   // With `wraps_at`, no event is refused for being earlier than the one before.
@@ -270,6 +283,7 @@ pub fn TraceFormat.read(self, file: [u8], lines: [Line], most_urgent: MostUrgent
     invariant if @wraps_at is not none { recorded.end <= clock.added + clock.last_reading }
     invariant if @wraps_at is not none { Trace.add never returned false }
     invariant @has_end(rows, at, recorded)
+    invariant every done in 0..at { @keeps_time(rows, done) }
     invariant @hides_nothing(rows[..at])
     invariant @layout.are_within(rows[..at], @max_cells())
     invariant every event in recorded.events {
