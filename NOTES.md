@@ -1,10 +1,6 @@
 # Notes
 
 ## Open questions about the spec
-- With `wraps_at`, can an ignored row show a wrap? The ticket says "whenever the time goes down", and
-  has no case with one. Here it can, since a line that starves while only ignored rows go by would
-  otherwise lose whole turns of its wait, against rules 2 and 11. The price is that an ignored row
-  that's logged out of order adds a turn that didn't happen.
 - Does a row that starts with the comment mark "have a time" if that's a plain decimal that no event
   could have, as in `#5,enter,900.0001`? Here it does, and rejects the trace, since the same row
   without the mark would, and dropping it could pass a late line.
@@ -41,8 +37,11 @@
 - Raises of a line that's already pending join its wait, which counts from the first. An entry serves
   them all, as with a pending bit.
 - A trace ends at the latest time among its last event and the ignored rows after it. An ignored row
-  isn't an event, and its time rejects nothing. It's passed over if that can't be read, or if it's
-  earlier and there's no `wraps_at`.
+  isn't an event, and being out of order doesn't reject it. It's passed over if it's earlier and
+  there's no `wraps_at`, or if its time isn't a plain decimal.
+- An ignored row rejects the trace if its time is a plain decimal that no event could have: finer
+  than a nanosecond or cycle, `wraps_at` or more, or over 2^63 - 1, as written or with the wraps added.
+  The rejection has its row, and the index and reason that an event there would get.
 - A wait or a window that's still open lasts until the trace ends. Such a wait counts toward its
   line's worst latency and its budget.
 - An entry with no raise is accepted, and has no latency. So a line whose raises weren't logged is
@@ -70,10 +69,8 @@
 - With `wraps_at`, a time that's below the one before it is one wrap, and `wraps_at` is added to it
   and to all later ones. An equal time isn't a wrap. Every time in the report has the wraps added.
 - The times that are compared are those of events and of ignored rows, even before the first event.
-- An event rejects the trace if its written time is `wraps_at` or more, or if the wraps take it over
-  2^63 - 1 nanoseconds or cycles. Either reason names `wraps_at`.
-- An ignored row that's written at `wraps_at` or more is passed over, and shows no wrap. One that the
-  wraps take over 2^63 - 1 doesn't extend the trace, but any event after it is over that too.
+- An event or an ignored row rejects the trace if its written time is `wraps_at` or more, or if the
+  wraps take it over 2^63 - 1 nanoseconds or cycles. Either reason names `wraps_at`.
 - A format that was saved before there was a `wraps_at` has none, and nor has an audit that was
   queued by then.
 
@@ -122,7 +119,8 @@
   plain decimal in its time column and one of the format's words, even an ignored one, in its event
   column. What the table lists doesn't matter. A table's row that starts with it is always a comment.
 - A line's name has to be UTF-8. Stray bytes in a comment or an unused cell do no harm.
-- A time is a plain decimal that isn't negative, and is a whole number of nanoseconds or cycles.
+- A time is a plain decimal that isn't negative, and is a whole number of nanoseconds or cycles. A
+  plain decimal is digits, and then perhaps a point and any more of them. So `5.` is one, and `.5` isn't.
 - Budget fields are in the table's unit.
 - A format can't have two values in one column, except a trace's line and level, or a table's line
   and priority. It's refused with 400. If a team has one already, files in that format aren't read.

@@ -67,7 +67,7 @@ own files, send what differs from the default:
 | `layout.max_cells` | both | How many cells a row may have, up to 1,000, or null for no limit. If it's left out, it's the file's highest column. A longer row is refused, since it may be two that ran together. Empty cells at its end don't count |
 | `columns` | both | Where each value is, counting from 1: a trace's `time`, `event`, `line` and `level` (null if masks have none), and a table's `line`, `priority` and `budget`. One that's left out keeps its default, so `level` stays in 3 even if `line` moves |
 | `unit` | both | `s`, `ms`, `us`, `ns` or `cycles` |
-| `words` | `trace` | Your word for each event, and a list of `ignored` ones. An ignored row after the last event shows that the trace went on until its time |
+| `words` | `trace` | Your word for each event, and a list of `ignored` ones. An ignored row after the last event shows that the trace went on until its time. One whose time is too fine or too large for an event rejects the trace |
 | `masks` | `trace` | `switch` (the default) if a mask replaces the one before, or `nested` if each mask has an unmask of its own |
 | `unmask_level` | `trace` | A mask at this level is an unmask, as a BASEPRI of 0 is. By default it's null, for none |
 | `wraps_at` | `trace` | The value, in the trace's `unit`, at which the board's counter goes back to 0: a whole number from 1 to 4294967296. By default it's null, and an event whose time goes down rejects the trace |
@@ -81,8 +81,9 @@ the separator, a mark with a space after it is a cell of its own, and moves the 
 
 With `wraps_at`, whenever the time goes down, even in an ignored row, the counter has wrapped once.
 `wraps_at` is added to that time and to all later ones, in the report but not in the downloaded file.
-An event that's written at `wraps_at` or more rejects the trace, as does one that the wraps take over
-2^63 - 1 nanoseconds or cycles. There are two limits, and the service guesses at neither:
+An event or an ignored row that's written at `wraps_at` or more rejects the trace, as does one that
+the wraps take over 2^63 - 1 nanoseconds or cycles. There are two limits, and the service guesses at
+neither:
 - **A file can't show a whole turn of the counter in which nothing was logged,** so a wait that spans
   one is reported too short. Log something more often than once a turn. An ignored row will do.
 - **A file can't tell a wrap from a board that was reset,** so a reset that sends the time down is
@@ -109,6 +110,8 @@ Of reading the files, in any format, if they're accepted:
 - Without `wraps_at`, each event has exactly the time that's written in its row.
 - With `wraps_at`, each event's written time is below it. The event has that time, plus `wraps_at` for
   each wrap so far. A wrap is an event or an ignored row whose time is below the one before.
+- If an ignored row's time is a plain decimal, it's one that an event could have: whole nanoseconds or
+  cycles, below any `wraps_at`, and at most 2^63 - 1 with its wraps added.
 - The trace ends at the latest time among its last event and the ignored rows after it, with their
   wraps added.
 - The lines are just the table's rows that aren't headers, comments or blank, with their names and
@@ -121,8 +124,8 @@ It's also proved that with `wraps_at`, no event ever fails the check that times 
 Those rules leave two kinds of row out, with no warning:
 - A table's row that starts with the comment mark is a comment, even if you meant it as data. So a
   line called `#5` is left out of the report if it has no events. If it has any, they reject the trace.
-- An ignored row shows no wrap and doesn't extend the trace if its time can't be read, or is
-  `wraps_at` or more. Nor does it extend the trace past 2^63 - 1.
+- An ignored row is passed over if its time is empty, negative or any other text that isn't a plain
+  decimal. It shows no wrap and doesn't extend the trace.
 
 Of the report, once both files have been read:
 - A handler is counted as preempted exactly when a higher priority's handler starts directly on top

@@ -320,23 +320,28 @@ pub fn TraceFormat.read(self, file: [u8], lines: [Line], most_urgent: MostUrgent
     {
       if not @layout.has_at_most(row, @max_cells()) { fail BadEvent { reason: too_many_cells } }
       time_cell = @layout.cell(row, @columns.time)
-      written = @read_action(row, positions, most_urgent) else {
+      written = @read_action(row, positions, most_urgent)
+
+      // An ignored row needn't have a time, but one that it has is read as an event's is.
+      if written is none and not is_decimal(time_cell) {
         prove not @holds_event(number, row)
-        reading = @read_time(time_cell) else continue
-        time = clock.advance(reading) else continue
-        prove @is_at(rows, at, time)
-        recorded.extend_to(time)
         continue
       }
 
-      action = @meaning_of(written, most_urgent)
-      prove @says(row, action, lines, most_urgent)
-      prove @holds_event(number, row)
       reading = @read_time(time_cell) else fail BadEvent { reason: @why_not_a_time(time_cell) }
       time = clock.advance(reading) else fail BadEvent {
         reason: "with wraps_at added for each wrap, its time is over 2^63 - 1",
       }
 
+      prove @is_at(rows, at, time)
+      action = written.map(it => @meaning_of(it, most_urgent)) else {
+        prove not @holds_event(number, row)
+        recorded.extend_to(time)
+        continue
+      }
+
+      prove @says(row, action, lines, most_urgent)
+      prove @holds_event(number, row)
       prove @is_in(rows, Event { time, action, row: number }, lines, most_urgent)
       if not recorded.add(Event { time, action, row: number }) {
         fail BadEvent { reason: "it's earlier than the event before it" }

@@ -470,20 +470,10 @@ test "a starved line waits through the wraps that only ignored rows show" {
   expect worst_wait(audit_text(wrapping, "60000,TASK / 1,raise,A")).raised.time == 65_537_000
 }
 
-test "an ignored row is passed over if the counter can't have shown its time" {
-  ignored = "{each("x", "65536", "70000")},TASK"
+test "an ignored row is passed over, and shows no wrap, if its time isn't a plain decimal" {
+  ignored = "{each("x", "", "-1", "+1", ".5", "1.2.3", "70000.x", "7e4")},TASK"
   expect worst_of_a(audit_text(wrapping, "5,raise,A / {ignored} / 9,enter,A")) == 4_000
   expect worst_of_a(audit_text(wrapping, "5,raise,A / 9,TASK / {ignored}")) == 4_000
-}
-
-test "an ignored row that the wraps take over 2^63 - 1 rejects nothing, but its wrap counts" {
-  rows = "3,raise,A / 2,TASK / 1,TASK / 0,TASK"
-  expect worst_of_a(audit_text(wrapping_seconds, rows)) == 8_589_934_590 * 1_000_000_000
-  expect audit_text(wrapping_seconds, "{rows} / 5,enter,A") fails Rejection {
-    event_index: some(1),
-    row: some(5),
-    ..,
-  }
 }
 
 const ticking = `{"trace":{"words":{"ignored":["tick"]}}}`

@@ -199,10 +199,10 @@ fn Sheet.finish(self, edit rng: Rng) -> List<u8> {
   copy (if rng.chance(0.5) { @text.trim_suffix(@row_end) } else { @text[..] }).bytes
 }
 
-// Adds an ignored row at this time, or else with one that can't be read.
+// Adds an ignored row at this time, or else with one that isn't a plain decimal.
 fn Sheet.add_ignored(edit self, edit rng: Rng, format: TraceFormat, time: Time?) {
   text = time.map(it => time_text(edit rng, it, format.unit))
-    else one_of<Text>(edit rng, ["x", "-1", "9e99", "9.0000000001", "9".repeat(20)])
+    else one_of<Text>(edit rng, ["x", "-1", "9e99", "9.0.1", "2027-01-07"])
 
   word = one_of(edit rng, format.words.ignored)
   at = format.columns
@@ -210,7 +210,7 @@ fn Sheet.add_ignored(edit self, edit rng: Rng, format: TraceFormat, time: Time?)
 }
 
 // Adds ignored rows between these times, enough that no whole turn of the counter goes unlogged.
-// Some have a time that the counter can't show.
+// Some have no time.
 fn Sheet.add_ticks(edit self, edit rng: Rng, format: TraceFormat, from: Time, until: Time) {
   period = period_of(format) else panic("the counter wraps")
   var now = from
@@ -219,9 +219,7 @@ fn Sheet.add_ticks(edit self, edit rng: Rng, format: TraceFormat, from: Time, un
     @add_ignored(edit rng, format, now % period)
   }
 
-  if rng.chance(0.1) {
-    @add_ignored(edit rng, format, one_of<Time?>(edit rng, [none, period, period + now % period]))
-  }
+  if rng.chance(0.1) { @add_ignored(edit rng, format, none) }
 }
 
 // Returns the trace, and notes each event's row.
