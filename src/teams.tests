@@ -1,5 +1,5 @@
 import tasks
-import server/scenarios { Reply, as_user, day, kill, move_clock, start, wait }
+import server/scenarios { Reply, as_user, day, kill, move_clock, start, stored_rows, wait }
 import ./main
 import ./scenes { ended, in_browser, join, new_invitation, send_files, sign_up }
 
@@ -148,6 +148,35 @@ test "deleting an account withdraws its team's invitations" {
     expect al.delete("/me").status() == 204
     wait(5s)
     expect join("al", spare).status() == 403 and ann.get("/team").int_at("engineers.size") == 1
+  })
+}
+
+test "a lone engineer's invitation is refused as soon as their account is deleted" {
+  scenarios.run(main.main, () => {
+    ann = sign_up("ann")
+    expect send_files(ann).status() == 202
+    code = new_invitation(ann)
+    expect ann.delete("/me").status() == 204
+    expect join("eve", code).status() == 403
+
+    wait(5s)
+    expect stored_rows("audits").is_empty()
+  })
+}
+
+test "when a teammate's account is deleted, earlier invitations are refused and later ones work" {
+  scenarios.run(main.main, () => {
+    ann = sign_up("ann")
+    bob = as_user("bob").with_login(join("bob", new_invitation(ann)))
+    id = send_files(ann).text_at("id")
+    earlier = new_invitation(each(ann, bob))
+    expect ann.delete("/me").status() == 204
+    if each(true, false) { expect join("eve", earlier).status() == 403 }
+    later = new_invitation(bob)
+    expect join("eve", earlier).status() == 403
+
+    wait(each(0s, 5s))
+    expect join("cy", later).status() == 201 and bob.get("/audits/{id}/trace").status() == 200
   })
 }
 
