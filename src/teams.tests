@@ -1,3 +1,4 @@
+import random
 import tasks
 import server/scenarios { Reply, as_user, day, kill, move_clock, start, stored_rows, wait }
 import ./main
@@ -177,6 +178,55 @@ test "when a teammate's account is deleted, earlier invitations are refused and 
 
     wait(each(0s, 5s))
     expect join("cy", later).status() == 201 and bob.get("/audits/{id}/trace").status() == 200
+  })
+}
+
+type Step = invite | join | delete_account | remove_teammate | restart | pause
+
+// No step waits for what the one before may have left for the server to do.
+test "an invitation works just if it's unused, and nobody has left since it was made" (seed: u64) {
+  scenarios.run(main.main, () => {
+    var rng = random.new(seed), made = List<Text>(), open = List<Text>()
+    var team: List<Reply> = [join("ann", "")]
+    for number in 0..16 {
+      if team.is_empty() { break }
+      rng.shuffle(edit team)
+      engineer = as_user("engineer").with_login(team[0])
+
+      // Most steps invite or join, so that the team grows.
+      step = Step.all[rng.below(if rng.chance(0.6) { 2 } else { Step.all.size })]
+      match step {
+        :invite => {
+          code = new_invitation(engineer)
+          made.push(code)
+          open.push(code)
+        }
+        :join => if rng.choice(made.last_items(3)) is some(code) {
+          joined = join("new{number}", code)
+          expect joined.status() == if open.has(code) { 201 } else { 403 }
+          if open.has(code) { team.push(joined) }
+          open.retain(other => other != code)
+        }
+        :delete_account => {
+          expect engineer.delete("/me").status() == 204
+          _ = team.remove(0)
+          open.clear()
+        }
+        :remove_teammate => if team.size > 1 {
+          expect engineer.delete("/team/engineers/{team.remove(1).text_at("id")}").status() == 204
+          open.clear()
+        }
+        :restart => {
+          kill()
+          start([])
+        }
+        :pause => wait(5s)
+      }
+    }
+
+    for number, code in made {
+      expect join("last{number}", code).status() == if open.has(code) { 201 } else { 403 }
+    }
   })
 }
 
