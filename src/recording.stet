@@ -38,7 +38,11 @@ fn are_distinct(words: [Text], ignored: [Text]) -> Bool {
 }
 
 fn Words.has(self, word: Str) -> Bool {
-  word == @raise or word == @enter or word == @exit or word == @mask or word == @unmask
+  word == @raise
+    or word == @enter
+    or word == @exit
+    or word == @mask
+    or word == @unmask
     or @ignored.any(ignored => ignored == word)
 }
 
@@ -80,8 +84,12 @@ spec fn TraceFormat.could_be_logged(self, row: [u8]) -> Bool {
   opaque
   word = @layout.cell_of(row, @columns.event)
   spells_decimal(@layout.cell_of(row, @columns.time))
-    and (word == @words.raise or word == @words.enter or word == @words.exit or word == @words.mask
-      or word == @words.unmask or any ignored in @words.ignored { word == ignored })
+    and (word == @words.raise
+      or word == @words.enter
+      or word == @words.exit
+      or word == @words.mask
+      or word == @words.unmask
+      or any ignored in @words.ignored { word == ignored })
 }
 
 // Past the headers, no row that reads as an event or an ignored row is a comment.
