@@ -30,6 +30,7 @@
 17. Without `wraps_at`, every time is as it's written, and an event whose time goes back rejects the
     trace.
 18. No row that reads as an event or an ignored row is dropped as a comment.
+19. Once someone has left a team, no invitation from before lets anyone in.
 
 ## Other rules
 **The replay**
@@ -139,7 +140,8 @@
 - Anyone may sign up, and each new team has full quotas. There's none on reports' memory or on a
   team's CPU time, and deleting an audit doesn't stop it once it's running.
 - An engineer is in one team, and all of its engineers have the same rights.
-- An invitation works once, for a week. When anyone leaves a team, its open invitations are withdrawn.
+- An invitation works once, for a week. From the moment that anyone leaves a team, every invitation
+  that it had open gets 403, whoever made it. Later ones work.
 - A removed engineer keeps their account, in a new and empty team. Nobody can remove themselves.
 - A team's data is deleted with its last engineer's account.
 

@@ -185,6 +185,8 @@ Of the stored data, for every route and job. These trust sign-in and the store:
 - That the report which is sent as JSON is that of the uploaded files and budget fields, in the
   format that the team had then, and that the page shows its figures.
 - That the list of audits, the downloads and the event stream give away nothing of another team's.
+- That a team's earlier invitations are refused from the moment that an account is deleted, and that
+  later ones work.
 - That an accepted audit gets its result despite crashes and disk faults.
 - That a deleted audit's files don't stay in the spool.
 - That teams take turns, even behind two backlogs, and that no team has both workers.

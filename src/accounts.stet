@@ -29,7 +29,7 @@ fn join(_: Anyone<NoLimit>, request: Request, form: Join) -> Response {
   login = members.Login(form.name, form.password)
   members.sign_up_and_log_in(request, login, database, (Draft { state, tx }, member) => {
     match form.invitation {
-      some(code) => state.accept_invitation(member.id, code, tx.now)
+      some(code) => state.accept_invitation(tx, member.id, code)
       none => state.start_team(edit tx, member.id)
     }
 

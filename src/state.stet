@@ -73,10 +73,13 @@ pub fn State.invite(edit self, team: Str, code: Str, expires: Moment, now: Momen
   @invitations.insert(sha256.sha256(code), Invitation { team, expires })
 }
 
-pub fn State.accept_invitation(edit self, engineer: Str, code: Str, now: Moment) {
+pub fn State.accept_invitation(edit self, tx: Tx, engineer: Str, code: Str) {
   hash = sha256.sha256(code)
   invitation = @invitations.get(hash) else fail bad_invitation()
-  if invitation.expires <= now { fail bad_invitation() }
+  if invitation.expires <= tx.now or not @leavers_of(tx, invitation.team).is_empty() {
+    fail bad_invitation()
+  }
+
   @seats.insert(engineer, Seat { team: invitation.team })
   @invitations.remove(hash)
 }
@@ -90,8 +93,22 @@ pub fn State.withdraw_invitations(edit self, team: Str) {
   for hash in @invitations.all_with_key(it => it.team, team).keys() { @invitations.remove(hash) }
 }
 
-// Runs after an account has been deleted, and the library calls it as that member. A team's data
-// goes with its last engineer.
+// The team's engineers whose accounts have been deleted, but for whom `remove_member` has yet to
+// run. While there are any, all of its invitations are from before they left.
+fn State.leavers_of(self, tx: Tx, team: Str) -> List<Text> {
+  @engineers_of(team).filter(engineer => tx.members.get(engineer) is none)
+}
+
+// Call this before inviting anyone, or the new invitation would pass for one of the earlier ones.
+pub fn State.unseat_leavers(edit self, tx: Tx, team: Str) {
+  for engineer in @leavers_of(tx, team) {
+    @seats.remove(engineer)
+    @withdraw_invitations(team)
+  }
+}
+
+// Runs a moment after an account has been deleted, and the library calls it as that member. A
+// team's data goes with its last engineer.
 pub fn State.remove_member(edit self, edit tx: Tx, _member_id: Str) {
   // A new table won't compile until it's listed here.
   State { seats: _, invitations: _, formats: _, audits: _, outcomes: _ } = self

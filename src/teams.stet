@@ -43,6 +43,7 @@ fn invite(caller: SignedIn<Text>, request: Request) -> Response {
   database.write(request, caller, (state, tx) => {
     (code, expires) = (codec.hex(Random.bytes(32)), tx.now + invitation_lifetime)
     viewer = access.writer_for(state, tx)
+    state.unseat_leavers(tx, viewer.team())
     state.invite(viewer.team(), code, expires, tx.now)
     tx.mark_response_secret()
     http.json_of(201, InvitationReply { invitation: code, expires })

@@ -181,6 +181,36 @@ test "when a teammate's account is deleted, earlier invitations are refused and 
   })
 }
 
+test "whatever fails as an account is deleted and a teammate invites, no earlier code works" {
+  set_time_limit(5m)
+  scenarios.run(main.main, () => {
+    ann = sign_up("ann")
+    bob = as_user("bob").with_login(join("bob", new_invitation(ann)))
+    earlier = new_invitation(ann)
+    calls = [ann.new_request("DELETE", "/me", ""), bob.new_request("POST", "/team/invitations", "")]
+    replies = simulate(() => tasks.map(calls, call => call.send()))
+    if replies[0].end is :status(204) { expect join("eve", earlier).status() == 403 }
+    expect join("cy", new_invitation(bob)).status() == 201
+  })
+}
+
+test "an invitation that's on its way as its maker's account is deleted lets nobody in" {
+  scenarios.run(main.main, () => {
+    ann = sign_up("ann")
+    inviter = each(ann, ann.with_slow_body(5ms))
+    calls = [
+      ann.new_request("DELETE", "/me", ""),
+      inviter.new_request("POST", "/team/invitations", "\{}"),
+    ]
+
+    replies = simulate(only: [], () => tasks.map(calls, call => call.send()))
+    expect replies[0].status() == 204
+    if replies[1].status() == 201 {
+      expect join("eve", replies[1].text_at("invitation")).status() == 403
+    }
+  })
+}
+
 type Step = invite | join | delete_account | remove_teammate | restart | pause
 
 // No step waits for what the one before may have left for the server to do.
