@@ -1,9 +1,9 @@
 import system { FakeDisk }
 import server/scenarios {
-  TestClient, becomes_true, power_loss, set_disk_fault, start, stored_rows, wait, write_file,
+  Reply, TestClient, becomes_true, power_loss, set_disk_fault, start, stored_rows, wait, write_file,
 }
 import ./main
-import ./scenes { ended, example_table, in_browser, send_files, sign_up }
+import ./scenes { ended, example_table, example_trace, in_browser, send_files, sign_up }
 
 with scenarios
 
@@ -69,9 +69,14 @@ test "an audit that's deleted as it runs leaves nothing behind" {
 
 // Uploads an audit, and restarts the server while it's still queued. `while_down` may edit the
 // disk.
-fn queue_and_restart(client: TestClient, while_down: nonblocking fn(edit FakeDisk)) -> Text {
+fn queue_and_restart(
+  client: TestClient,
+  trace: Str = example_trace,
+  table: Str = example_table,
+  while_down: nonblocking fn(edit FakeDisk),
+) -> Text {
   set_disk_fault(:slow(1s))  // so that the outcome isn't saved before the power fails
-  id = send_files(client).text_at("id")
+  id = send_files(client, trace, table).text_at("id")
   power_loss()
   set_disk_fault(:ok)
   scenarios.main_host().edit_disk(while_down)
@@ -176,6 +181,43 @@ test "an audit whose files are lost ends as failed" {
     expect ann.get("/audits/{id}").text_at("status") == "queued"
     wait(2h)
     expect ann.get("/audits/{id}").text_at("status") == "failed"
+  })
+}
+
+const late_trace = "0,raise,HI\n2,enter,HI\n3,exit,HI\n100,raise,HI\n900,enter,HI\n901,exit,HI\n"
+const high_table = "HI,5,10\n"
+
+// Queues an audit of those files, and replaces one of its copies while the server is down.
+fn audit_with_copy(kind: spool.Kind, contents: [u8]) -> Reply {
+  ann = sign_up("ann")
+  id = queue_and_restart(ann, late_trace, high_table, disk => {
+    path = disk.files.keys().first_where(path => path.ends_with(".{kind.name}"))
+      else panic("it's spooled")
+    disk.write_file(path, contents)
+  })
+
+  expect ann.get("/audits/{id}/trace").body == late_trace
+  ended(ann, id)
+}
+
+test "an audit whose copy is damaged ends as failed" {
+  scenarios.run(main.main, () => {
+    (kind, contents): (spool.Kind, Text) = each(
+      (:trace, late_trace.first_bytes(32)),
+      (:trace, ""),
+      (:trace, late_trace.replace("900", "101")),
+      (:priorities, high_table.first_bytes(6)),
+    )
+
+    expect audit_with_copy(kind, contents).text_at("status") == "failed"
+  })
+}
+
+test "an audit whose copies are restored whole gets its result" {
+  scenarios.run(main.main, () => {
+    audit = audit_with_copy(:trace, late_trace)
+    expect audit.int_at("report.events") == 6 and audit.int_at("report.lines.0.budget") == 10_000
+    expect audit.int_at("report.lines.0.worst.latency") == 800_000
   })
 }
 
