@@ -16,6 +16,7 @@ import ./live
 import ./pages
 import ./privacy
 import ./queue
+import ./report
 import ./spool
 import ./state { database }
 import ./teams
@@ -28,6 +29,9 @@ claim never uses private_rows.read_as except [
   access.writer_for,
   access.audit_for_job,
 ]
+
+// So the claim on `queue.outcome_of` covers every result.
+claim never uses report.of_files except [queue.outcome_of]
 
 fn add_routes(edit router: http.Router<Text>) {
   accounts.add_routes(edit router)

@@ -72,6 +72,14 @@ fn work(job: jobs.Job<QueuedAudit>) -> Outcome? {
 }
 
 fn outcome_of(queued: QueuedAudit, audit: Audit) -> Outcome {
+  // An audit is only ever worked out from what was uploaded.
+  claim before report.of_files(format, trace_file, table_file, budgets) {
+    audit.trace.matches(trace_file)
+      and audit.priorities.matches(table_file)
+      and format == audit.format
+      and budgets == audit.budgets
+  }
+
   trace = spool.read(queued.team, queued.id, :trace)
   priorities = spool.read(queued.team, queued.id, :priorities)
   outcome = cores.compute(() => {

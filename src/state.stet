@@ -1,4 +1,5 @@
 // The stored data, and the rules that every change to it follows.
+import codec
 import error
 import sha256
 import server/attachments
@@ -26,6 +27,11 @@ pub InvitationIndexes is store.Indexes<[u8; 32], Invitation> {
 }
 
 pub data Upload { name: Text, file: attachments.File }
+
+// These are the bytes that were uploaded, going by the hash that was saved with them.
+pub fn Upload.matches(self, contents: [u8]) -> Bool {
+  codec.hex(sha256.sha256(contents)) == @file.sha256
+}
 
 // All that an audit is worked out from.
 pub data Audit {
