@@ -31,6 +31,7 @@
     trace.
 18. No row that reads as an event or an ignored row is dropped as a comment.
 19. Once someone has left a team, no invitation from before lets anyone in.
+20. An audit's report or rejection is always that of the files that were uploaded.
 
 ## Other rules
 **The replay**
@@ -132,6 +133,8 @@
 - A queued audit's files have a second copy in DATA/spool, which goes when it's deleted, or within
   a few minutes of its end or its team's. An audit that's restored from a backup without that copy
   ends as `failed`, though its files can still be downloaded.
+- If either copy differs from its upload, the audit ends as `failed` when its turn comes, and isn't
+  retried.
 - A queued audit's page reloads as soon as the audit ends. If it has lost its event stream, the audit
   is deleted, or six such pages are in view at once, it notices within about 15 seconds of being
   able to reach the server. A hidden tab notices as soon as it's shown, if it hasn't already.

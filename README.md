@@ -96,7 +96,8 @@ neither:
   0 and 1 with entries at 2 and 900 have a worst latency of 2, and not 899.
 - Sign-up is open, so the service belongs on a trusted network. One team can fill the server's
   memory with reports, and two can hold up everyone's audits.
-- A backup needs all of `DATA`. A queued audit that's restored without DATA/spool ends as `failed`.
+- A backup needs all of `DATA`. A queued audit that's restored without DATA/spool, or with a damaged
+  copy there, ends as `failed`. Download its files and upload them again.
 
 ## What's proved and what's tested
 
@@ -151,10 +152,12 @@ Of the report, once both files have been read:
 - A trace is rejected if a handler exit doesn't match the innermost running handler, with the first
   such exit's index and row. Otherwise it's rejected only if a window costs over 2^63 - 1.
 
-The proofs about files and reports start from the copies in DATA/spool, and end before the report is
-saved or shown. Nothing checks that a copy is still whole, so one that's damaged while its audit is
-queued can give a wrong result. Nor do they rule out a panic or running out of time, which ends an
-audit as `failed`.
+Of the queue:
+- An audit is only worked out from its own format and budget fields, and from copies that have the
+  SHA-256 that was saved with its uploads. The queue checks both copies every time.
+
+The proofs about files and reports end before the report is saved or shown. Nor do they rule out a
+panic or running out of time, which ends an audit as `failed`.
 
 Of the stored data, for every route and job. These trust sign-in and the store:
 - A team's audits, results and format are only read from the store for one of its engineers, or by
@@ -188,6 +191,7 @@ Of the stored data, for every route and job. These trust sign-in and the store:
 - That a team's earlier invitations are refused from the moment that an account is deleted, and that
   later ones work.
 - That an accepted audit gets its result despite crashes and disk faults.
+- That an audit with a damaged copy ends as `failed`, and one with whole copies doesn't.
 - That a deleted audit's files don't stay in the spool.
 - That teams take turns, even behind two backlogs, and that no team has both workers.
 - That a queued audit's page reloads when the audit ends, even with many tabs open. test/reload.sh

@@ -66,7 +66,7 @@ fn work(job: jobs.Job<QueuedAudit>) -> Outcome? {
     }
 
     if not job.is_last_try { fail failure }
-    logging.error("audit failed", [("id", "{job.value.id}"), ("cause", failure.detail())])
+    log_failure(job.value, failure.detail())
     Outcome.failed
   }
 }
@@ -83,12 +83,25 @@ fn outcome_of(queued: QueuedAudit, audit: Audit) -> Outcome {
   trace = spool.read(queued.team, queued.id, :trace)
   priorities = spool.read(queued.team, queued.id, :priorities)
   outcome = cores.compute(() => {
+    // Another try would only read the same damage.
+    if not audit.trace.matches(trace) or not audit.priorities.matches(priorities) {
+      return Outcome.failed
+    }
+
     Outcome.done(report.of_files(audit.format, trace, priorities, audit.budgets)) catch rejection {
       Outcome.rejected(rejection)
     }
   })
 
+  if outcome is some(:failed) {
+    log_failure(queued, "a copy in the spool differs from its upload")
+  }
+
   outcome else fail error.unavailable("the audit was interrupted")
+}
+
+fn log_failure(queued: QueuedAudit, cause: LogLine) {
+  logging.error("audit failed", [("id", "{queued.id}"), ("cause", cause)])
 }
 
 fn save(edit state: State, edit _tx: Tx, queued: QueuedAudit, outcome: Outcome?) {

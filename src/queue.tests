@@ -206,7 +206,9 @@ test "an audit whose copy is damaged ends as failed" {
       (:trace, late_trace.first_bytes(32)),
       (:trace, ""),
       (:trace, late_trace.replace("900", "101")),
+      (:trace, late_trace + "902,exit,HI"),
       (:priorities, high_table.first_bytes(6)),
+      (:priorities, high_table.replace("10\n", "999")),
     )
 
     expect audit_with_copy(kind, contents).text_at("status") == "failed"
