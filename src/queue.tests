@@ -1,9 +1,8 @@
-import system { FakeDisk }
 import server/scenarios {
   Reply, TestClient, becomes_true, power_loss, set_disk_fault, start, stored_rows, wait, write_file,
 }
 import ./main
-import ./scenes { ended, example_table, example_trace, in_browser, send_files, sign_up }
+import ./scenes { ended, example_table, in_browser, queue_and_restart, send_files, sign_up }
 
 with scenarios
 
@@ -65,23 +64,6 @@ test "an audit that's deleted as it runs leaves nothing behind" {
 
     expect stored_rows("audits").is_empty() and stored_rows("outcomes").is_empty()
   })
-}
-
-// Uploads an audit, and restarts the server while it's still queued. `while_down` may edit the
-// disk.
-fn queue_and_restart(
-  client: TestClient,
-  trace: Str = example_trace,
-  table: Str = example_table,
-  while_down: nonblocking fn(edit FakeDisk),
-) -> Text {
-  set_disk_fault(:slow(1s))  // so that the outcome isn't saved before the power fails
-  id = send_files(client, trace, table).text_at("id")
-  power_loss()
-  set_disk_fault(:ok)
-  scenarios.main_host().edit_disk(while_down)
-  start([])
-  id
 }
 
 // Returns an audit's id and a path. It stays queued until its table is put back there.

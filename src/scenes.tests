@@ -1,7 +1,8 @@
 // Steps that the scenario tests share. Those run the real server on a simulated network, disk and
 // clock.
 import multipart
-import server/scenarios { Reply, TestClient, anonymous, as_user, becomes_true }
+import system { FakeDisk }
+import server/scenarios { Reply, TestClient, anonymous, as_user, becomes_true, power_loss, set_disk_fault, start }
 
 pub const example_trace: Str = embed "../examples/trace.csv"
 pub const example_table: Str = embed "../examples/priorities.csv"
@@ -38,6 +39,23 @@ pub fn send_files(
 pub fn ended(client: TestClient, id: Str) -> Reply {
   expect becomes_true(15m, () => client.get("/audits/{id}").text_at("status") != "queued")
   client.get("/audits/{id}")
+}
+
+// Uploads an audit, and restarts the server while it's still queued. `while_down` may edit the
+// disk.
+pub fn queue_and_restart(
+  client: TestClient,
+  trace: Str = example_trace,
+  table: Str = example_table,
+  while_down: nonblocking fn(edit FakeDisk),
+) -> Text {
+  set_disk_fault(:slow(1s))  // so that the outcome isn't saved before the power fails
+  id = send_files(client, trace, table).text_at("id")
+  power_loss()
+  set_disk_fault(:ok)
+  scenarios.main_host().edit_disk(while_down)
+  start([])
+  id
 }
 
 pub fn new_invitation(client: TestClient) -> Text {

@@ -1,6 +1,6 @@
-import server/scenarios { count_files_containing, kill, start, wait, write_file }
+import server/scenarios { count_files_containing, kill, read_file, start, wait, write_file }
 import ./main
-import ./scenes { ended, example_trace, send_files, sign_up }
+import ./scenes { ended, example_trace, queue_and_restart, send_files, sign_up }
 
 with scenarios
 
@@ -12,6 +12,32 @@ test "a file that a crash left is swept away, but not at once" {
     expect count_files_containing("orphan") == 1
     wait(2m)
     expect count_files_containing("orphan") == 0
+  })
+}
+
+fn spooled() -> List<Text> {
+  paths = scenarios.main_host().edit_disk(disk => disk.files.keys())
+  paths.filter(path => path.contains("/spool/"))
+}
+
+test "a file server's folder doesn't keep finished audits' copies on the disk" {
+  scenarios.run(main.main, () => {
+    (ann, snapshot) = (sign_up("ann"), "data/spool/.snapshot/hourly.0/file")
+    for _ in 0..13 { _ = ended(ann, send_files(ann).text_at("id")) }
+    finished = spooled()
+    expect finished.size == 26
+
+    // This one stays queued, since its copies can't be read.
+    queued = queue_and_restart(ann, disk => {
+      disk.denied = disk.files.keys().filter(it => it.contains("/spool/") and not finished.has(it))
+    })
+
+    write_file(snapshot, "kept")
+    wait(5m)
+    expect spooled().count(path => finished.has(path)) == 0
+    expect spooled().count(path => path.contains(queued)) == 2
+    expect ann.get("/audits/{queued}").text_at("status") == "queued"
+    expect read_file(snapshot) == "kept"
   })
 }
 
@@ -51,8 +77,7 @@ test "the spool has files only for audits that a team keeps" (steps: [Step; 8]) 
         :pause => wait(90s)
       }
 
-      paths = scenarios.main_host().edit_disk(disk => disk.files.keys())
-      expect paths.all(path => not path.contains("/spool/") or kept.any(id => path.contains(id)))
+      expect spooled().all(path => kept.any(id => path.contains(id)))
     }
 
     for id in kept { expect ended(ann, id).text_at("status") == "done" }
