@@ -1,3 +1,4 @@
+import system
 import server/scenarios { count_files_containing, kill, read_file, start, wait, write_file }
 import ./main
 import ./scenes { ended, example_trace, queue_and_restart, send_files, sign_up }
@@ -38,6 +39,50 @@ test "a file server's folder doesn't keep finished audits' copies on the disk" {
     expect spooled().count(path => path.contains(queued)) == 2
     expect ann.get("/audits/{queued}").text_at("status") == "queued"
     expect read_file(snapshot) == "kept"
+  })
+}
+
+type Clutter = empty_folder | full_folder | stray_file | file_that_is_denied
+
+// The names come before and after the copies' own, and one has the same shape.
+test "finished copies go as soon whatever else is in the spool, and folders are left alone" (
+  clutter: [Clutter?; 5],
+) {
+  names: List<Text> = [
+    ".nfs01",
+    "- \\\n",
+    "0.0.trace",
+    system.decode_file_name([33, 255]),
+    "lost+found",
+  ]
+  scenarios.run(main.main, () => {
+    ann = sign_up("ann")
+    id = ended(ann, send_files(ann).text_at("id")).text_at("id")
+    for at, name in names {
+      path: Text = "data/spool/{name}"
+      scenarios.main_host().edit_disk(disk => match clutter[at] {
+        some(:empty_folder) => disk.folders[path] = true
+        some(:full_folder) => disk.write_file("{path}/file", "kept")
+        some(:stray_file) => disk.write_file(path, "orphan")
+        some(:file_that_is_denied) => {
+          disk.write_file(path, "")
+          disk.denied.push(path)
+        }
+        none => {}
+      })
+    }
+
+    wait(4m + 1s)
+    expect not spooled().any(path => path.contains(id))
+    for at, name in names {
+      path: Text = "data/spool/{name}"
+      match clutter[at] {
+        some(:empty_folder) => expect scenarios.main_host().edit_disk(disk => disk.is_folder(path))
+        some(:full_folder) => expect read_file("{path}/file") == "kept"
+        some(:stray_file) => expect read_file(path) is none
+        some(:file_that_is_denied) | none => {}
+      }
+    }
   })
 }
 
