@@ -133,6 +133,8 @@
 - A queued audit's files have a second copy in DATA/spool, which goes when it's deleted, or within
   a few minutes of its end or its team's. An audit that's restored from a backup without that copy
   ends as `failed`, though its files can still be downloaded.
+- Those copies go as soon whatever else is in DATA/spool. Any other file there is removed too, or is
+  logged if it can't be. A folder there is left alone, with its contents.
 - If either copy differs from its upload, the audit ends as `failed` when its turn comes, and isn't
   retried.
 - A queued audit's page reloads as soon as the audit ends. If it has lost its event stream, the audit

@@ -192,7 +192,7 @@ Of the stored data, for every route and job. These trust sign-in and the store:
   later ones work.
 - That an accepted audit gets its result despite crashes and disk faults.
 - That an audit with a damaged copy ends as `failed`, and one with whole copies doesn't.
-- That a deleted audit's files don't stay in the spool.
+- That a deleted audit's copies don't stay in the spool, nor a finished one's, whatever else is there.
 - That teams take turns, even behind two backlogs, and that no team has both workers.
 - That a queued audit's page reloads when the audit ends, even with many tabs open. test/reload.sh
   runs the page's script in Node against the built server, and is skipped without `nodejs`. No page

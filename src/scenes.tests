@@ -2,7 +2,9 @@
 // clock.
 import multipart
 import system { FakeDisk }
-import server/scenarios { Reply, TestClient, anonymous, as_user, becomes_true, power_loss, set_disk_fault, start }
+import server/scenarios {
+  Reply, TestClient, anonymous, as_user, becomes_true, power_loss, set_disk_fault, start,
+}
 
 pub const example_trace: Str = embed "../examples/trace.csv"
 pub const example_table: Str = embed "../examples/priorities.csv"

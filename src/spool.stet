@@ -2,6 +2,7 @@
 // client. They're saved before their audit is, and swept away once it's no longer queued.
 // Deleting an audit removes them at once.
 import io
+import logging
 import tasks
 import server/http
 import ./state { State, database }
@@ -46,10 +47,22 @@ fn sweep(unneeded_before: Set<Text>) -> Set<Text> {
   var unneeded = Set<Text>()
   for name in names {
     if is_needed(database.state(), name) { continue }
-    if unneeded_before.has(name) { io.remove("{folder()}/{name}") } else { unneeded.add(name) }
+    unneeded.add(name)
+    if not unneeded_before.has(name) { continue }
+
+    // One that can't be removed mustn't keep the rest on the disk.
+    remove_unless_folder("{folder()}/{name}") catch e {
+      if e.reason is :canceled { fail e }
+      logging.warn("a file in the spool wasn't removed", [("cause", e.error().detail())])
+    }
   }
 
   unneeded
+}
+
+// We make no folders in the spool, so any is someone else's, such as a file server's .snapshot.
+fn remove_unless_folder(entry: Path) {
+  if io.stat_no_follow(entry)?.kind != :folder { io.remove(entry) }
 }
 
 // A crash may also leave a half-written file, under some other name.
