@@ -212,12 +212,14 @@ pub fn charges(windows: [Window], line_waits: [Wait], priority: Int) -> List<Cha
         and any i in 0..done { delays(windows[charge.window], line_waits[i], priority) }
     }
 
+    // Every window that delayed one of the waits so far has a charge.
     invariant every at, window in windows {
       every i in 0..done {
         if delays(window, line_waits[i], priority) { is_charged(found, at) }
       }
     }
 
+    // This wait adds its own delay to each window's cost.
     prove every window in windows {
       cost_to(window, line_waits[..done + 1], priority)
         == cost_to(window, line_waits[..done], priority) + delay_to(window, wait, priority)

@@ -70,6 +70,7 @@ pub fn worst_of(trace: Trace, all_waits: [List<Wait>]) -> List<Miss> {
 
     budget = trace.lines[line].budget
     for at, wait in line_waits {
+      // Each listed miss comes before this wait, so none is listed twice.
       invariant every miss in worst {
         miss.line <= line and is_raise(trace, miss.line, miss.wait.raised)
       }

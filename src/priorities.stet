@@ -176,6 +176,7 @@ fn TableFormat.replace_budgets(self, edit lines: List<Line>, budgets: [Text]) {
 
   var replaced = Set<Size>()
   for done, field in budgets {
+    // The fields so far have been applied.
     invariant every at, line in lines { @is_amended(line, (old lines)[at], budgets[..done]) }
     invariant every at, line in lines {
       every i in 0..done {
