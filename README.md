@@ -200,5 +200,6 @@ Of the stored data, for every route and job. These trust sign-in and the store:
 
 The largest trace, 32 MiB or about two million events, takes about a second and up to 350 MB, or
 about 700 MB if its rows are very short, even if every wait is a miss. One in which 1,024 lines stay
-pending through millions of windows takes 80 to 110 seconds. Reports stay in memory, and a team's may
-come to 1.5 GB, if each has 1,024 lines with long names that all waited behind five handlers.
+pending through millions of windows takes 80 to 110 seconds, or about 270 seconds and 970 MB with the
+shortest rows that `wraps_at` allows. Reports stay in memory, and a team's may come to 1.5 GB, if each
+has 1,024 lines with long names that all waited behind five handlers.

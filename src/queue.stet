@@ -25,7 +25,7 @@ Audits is jobs.Queue {
 }
 
 // A large trace takes about a second. The worst that the limits allow, with every line pending
-// through millions of windows, takes up to two minutes.
+// through millions of windows, takes up to five minutes.
 const max_cpu = 10m
 
 // Teams take turns, and no team can have both workers.
