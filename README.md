@@ -123,8 +123,8 @@ Of reading the files, in any format, if they're accepted:
 It's also proved that with `wraps_at`, no event ever fails the check that times are in order.
 
 Those rules leave two kinds of row out, with no warning:
-- A table's row that starts with the comment mark is a comment, even if you meant it as data. So a
-  line called `#5` is left out of the report if it has no events. If it has any, they reject the trace.
+- A row that starts with the comment mark is a comment if it's in the table, or if it lacks a time or
+  one of the format's words. So a line called `#5` that has no events is left out of the report.
 - An ignored row is passed over if its time is empty, negative or any other text that isn't a plain
   decimal. It shows no wrap and doesn't extend the trace.
 
@@ -154,7 +154,8 @@ Of the report, once both files have been read:
 
 Of the queue:
 - An audit is only worked out from its own format and budget fields, and from copies that have the
-  SHA-256 that was saved with its uploads. The queue checks both copies every time.
+  SHA-256 that was saved with its uploads. Both copies are checked on every run, by a comparison
+  that's itself only tested.
 
 The proofs about files and reports end before the report is saved or shown. Nor do they rule out a
 panic or running out of time, which ends an audit as `failed`.
