@@ -1,37 +1,27 @@
 # Notes
 
-## Open questions about the spec
-- Does a row that starts with the comment mark "have a time" if that's a plain decimal that no event
-  could have, as in `#5,enter,900.0001`? Here it does, and rejects the trace, since the same row
-  without the mark would, and dropping it could pass a late line.
-
 ## Rules that must always hold
 1. A handler is never counted as preempted by an interrupt of equal or lower priority.
-2. A line's worst latency is never below any raise-to-entry gap for that line in the trace.
-3. A masked window is charged to an interrupt only if it overlapped that interrupt's pending time.
-4. A trace with a handler exit that has no matching entry is rejected, and the rejection names the
+2. A line's worst latency is never below any raise-to-entry gap for that line in the trace. A line
+   that's still waiting is measured to the trace's end, ignored rows included.
+3. A line is flagged exactly when it's over its budget, which is exactly when it has misses.
+4. Every miss is counted once, and no miss that's left off `worst_misses` went further over budget
+   than one that's on it.
+5. A masked window is charged to an interrupt only if it overlapped that interrupt's pending time. A
+   line's masked time is exactly the time when it was pending and some open mask held it back.
+6. The window that cost the most is named, if any window delayed a line.
+7. A wait's causes add up to exactly its latency, and masking or a handler is charged exactly the
+   time that the rules under "Misses and causes" give it.
+8. A trace with a handler exit that has no matching entry is rejected, and the rejection names the
    event's index.
-5. A line is flagged exactly when it's over its budget.
-6. An audit that was accepted gets a result, even if the server crashes, and that result never
-   changes.
-7. Nobody sees or changes another team's audits.
-8. No event in an accepted trace is dropped or misread.
-9. The window that cost the most is named, if any window delayed a line.
+9. No event in an accepted trace is dropped or misread, and no row that reads as an event or an
+   ignored row is taken for a comment.
 10. No row with more cells than its format allows ever gets into a report.
-11. A line that's still waiting is measured to the trace's end, ignored rows included.
-12. With nested masks, a line's masked time is exactly the time when it was pending and some open
-    mask held it back.
-13. A wait's causes add up to exactly its latency, and masking or a handler is charged exactly the
-    time that the rules under "Misses and causes" give it.
-14. Every miss is counted once, and no miss that's left off `worst_misses` went further over budget
-    than one that's on it.
-15. A line has misses exactly when it's flagged as over budget.
-16. With `wraps_at`, no trace is rejected just because its time goes down.
-17. Without `wraps_at`, every time is as it's written, and an event whose time goes back rejects the
-    trace.
-18. No row that reads as an event or an ignored row is dropped as a comment.
-19. Once someone has left a team, no invitation from before lets anyone in.
-20. An audit's report or rejection is always that of the files that were uploaded.
+11. With `wraps_at`, no trace is rejected just because its time goes down.
+12. An audit that was accepted gets a result, even if the server crashes, and that result never
+    changes. A report or a rejection is always that of the files that were uploaded.
+13. Nobody sees or changes another team's audits.
+14. Once someone has left a team, no invitation from before lets anyone in.
 
 ## Other rules
 **The replay**
@@ -73,8 +63,6 @@
 - The times that are compared are those of events and of ignored rows, even before the first event.
 - An event or an ignored row rejects the trace if its written time is `wraps_at` or more, or if the
   wraps take it over 2^63 - 1 nanoseconds or cycles. Either reason names `wraps_at`.
-- A format that was saved before there was a `wraps_at` has none, and nor has an audit that was
-  queued by then.
 
 **Misses and causes**
 - A miss is a wait that's longer than its line's budget, even one that's still open at the trace's end.
@@ -92,9 +80,6 @@
   The longest comes first, equals go in the table's order, and one that took no time is left out.
 - The results page leaves out a cause that took no time, and has no table of misses if there are
   none. If some aren't listed, it says how many there are in all.
-- A report that was saved before misses were counted has null for `worst_misses`, `misses`,
-  `lost_raises` and `causes`, and its page says to upload the files again. An audit that was still
-  queued then gets them all.
 
 **Uploads**
 - A trace and a table are text with one record in each row, and each team describes its own columns,
@@ -114,12 +99,10 @@
 - A row with more than `max_cells` cells can't be read, even if its word is ignored. Headers and
   comments have no limit. Cells at its end don't count if they hold only spaces or `""`.
 - A `max_cells` below the highest column that the format names for its file is refused, with 400.
-- A format that was saved before there was a `max_cells` has no limit, and nor has an audit that was
-  queued by then. A team that never saved one has the default limit.
 - A comment may be indented, but not by a tab if tabs are the separator.
 - Past the headers, a trace's row that starts with the comment mark rejects the trace if it has a
   plain decimal in its time column and one of the format's words, even an ignored one, in its event
-  column. What the table lists doesn't matter. A table's row that starts with it is always a comment.
+  column. That's so even if no event could have that time, as in `#5,enter,900.0001`.
 - A line's name has to be UTF-8. Stray bytes in a comment or an unused cell do no harm.
 - A time is a plain decimal that isn't negative, and is a whole number of nanoseconds or cycles. A
   plain decimal is digits, and then perhaps a point and any more of them. So `5.` is one, and `.5` isn't.
@@ -149,6 +132,12 @@
   that it had open gets 403, whoever made it. Later ones work.
 - A removed engineer keeps their account, in a new and empty team. Nobody can remove themselves.
 - A team's data is deleted with its last engineer's account.
+
+**Data from earlier releases**
+- What was saved before a setting or a figure existed has null for it. So an old format, or that of
+  an audit that was queued then, has no `wraps_at` and no limit on cells, though a team that never
+  saved a format has the default limit. An old report has no misses or causes, and its page says to
+  upload the files again. An audit that was still queued gets them all.
 
 **Limits**
 - A trace may have 32 MiB. A table may have 1 MiB and 1,024 lines, with names of up to 100 bytes.
