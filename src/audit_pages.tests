@@ -1,14 +1,16 @@
 import server/scenarios { TestClient, wait }
 import ./main
-import ./samples { four_lines, growing_misses, mask_then_handler, seven_handlers, three_misses }
+import ./sample_files {
+  file_of, four_lines, growing_misses, ignoring_task, mask_then_handler, seven_handlers,
+  three_misses,
+}
 import ./scenes { example_table, example_trace, in_browser, send_files, sign_up }
 
 with scenarios
 
 // Uploads as the form does, and returns the page that it leads to, once the audit has ended.
-// Rows may be parted by " / ".
 fn results_of(browser: TestClient, trace: Str, table: Str) -> Text {
-  sent = send_files(browser, trace.replace(" / ", "\n"), table.replace(" / ", "\n"))
+  sent = send_files(browser, file_of(trace), file_of(table))
   address = sent.header("location")
   wait(5s)
   browser.get(address).body
@@ -128,7 +130,7 @@ test "the results page lists a miss with its rows and its causes" {
 test "the results page lists the worst miss first, and marks one that's still open" {
   scenarios.run(main.main, () => {
     ann = in_browser(sign_up("ann"))
-    expect ann.put("/team/format", `{"trace":{"words":{"ignored":["TASK"]}}}`).status() == 200
+    expect ann.put("/team/format", ignoring_task).status() == 200
     page = results_of(ann, three_misses, four_lines)
     expect table_in(page)[1].contains("| 1 of 2 waits (2 lost raises) |")
     expect misses_in(page)[1..] == [
@@ -183,7 +185,7 @@ test "the results page explains a rejection, a starved line and a conflict" {
 test "the results page flags a line that's starved while only ignored rows go by" {
   scenarios.run(main.main, () => {
     ann = in_browser(sign_up("ann"))
-    expect ann.put("/team/format", `{"trace":{"words":{"ignored":["TASK"]}}}`).status() == 200
+    expect ann.put("/team/format", ignoring_task).status() == 200
     page = results_of(ann, "1,raise,A\n9000,TASK", "A,2,5")
     expect page.contains(">1 line is over budget<")
     expect words_in(page)

@@ -11,8 +11,7 @@ with scenarios
 test "the JSON that's sent for an upload is the model's report, in any team's format" (seed: u64) {
   var rng = random.new(seed)
   files = files_of(edit rng, any_board(edit rng))
-  expected =
-    model.report_of(files.board, if files.format.trace.unit is :cycles { :cycles } else { :ns })
+  expected = model.report_of(files.board, files.format.trace.unit)
   scenarios.run(main.main, () => {
     ann = sign_up("ann")
     expect ann.put("/team/format", json.encode(files.format)).status() == 200

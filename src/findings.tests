@@ -1,4 +1,4 @@
-import ./samples { high, low, middle, trace_of }
+import ./sample_traces { high, low, middle, trace_of }
 
 test "a line is over its budget only if a wait was longer than it" {
   end = each(u32(10), 11)

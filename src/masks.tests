@@ -1,4 +1,4 @@
-import ./samples { high, low, middle, trace_of }
+import ./sample_traces { high, low, middle, trace_of }
 import ./trace { Action }
 
 fn charges_to(line: Size, events: [(u32, Action)]) -> List<Charge> {

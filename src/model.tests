@@ -238,8 +238,8 @@ fn worst_misses(board: Board) -> List<MissReport> {
   misses
 }
 
-// The board has to have an event, and no unmatched exit.
-pub fn report_of(board: Board, unit: Unit = :ns) -> Report {
+// The board has to have an event, and no unmatched exit. `written_in` is its trace file's unit.
+pub fn report_of(board: Board, written_in: Unit = :ns) -> Report {
   var costs = List.filled(board.events.size, 0)
   for line in 0..board.lines.size {
     for opened, time in held_back(board, line) { costs[opened] += time }
@@ -247,7 +247,7 @@ pub fn report_of(board: Board, unit: Unit = :ns) -> Report {
 
   conflicts = nested_entries(board).filter(it => not it.is_preemption)
   Report {
-    unit,
+    unit: if written_in is :cycles { :cycles } else { :ns },
     events: board.events.size,
     lines: List.filled_by(board.lines.size, line => line_report(board, line)),
     worst_misses: worst_misses(board),

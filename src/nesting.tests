@@ -1,4 +1,4 @@
-import ./samples { high, low, middle, peer, trace_of }
+import ./sample_traces { high, low, middle, peer, trace_of }
 
 test "only the innermost handler is preempted, and only by a higher priority" {
   nesting = replay(trace_of([

@@ -4,7 +4,11 @@ import ./layout { Layout }
 import ./model
 import ./priorities { TableFormat }
 import ./recording { TraceColumns, TraceFormat }
-import ./samples { four_lines, growing_misses, mask_then_handler, seven_handlers, three_misses }
+import ./report_helpers { audit_text, figures_of, misses_in, times_in, worst_causes, worst_wait }
+import ./sample_files {
+  default_format, four_lines, growing_misses, ignoring_task, mask_then_handler, nested_masks,
+  only_high, seven_handlers, three_misses, wrapping,
+}
 import ./trace { Event, Masking }
 import ./writers { Files, files_of }
 
@@ -55,15 +59,8 @@ test "a line's events aren't dropped because its name starts like a comment" {
   }
 }
 
-// Audits a trace whose rows are parted by " / ", in a format that's given as a team would send it.
-fn audit_text(format: Str, rows: Str, table: Str = "A,2,5") -> Report {
-  (trace_file, table_file) = (rows.replace(" / ", "\n"), table.replace(" / ", "\n"))
-  of_files(json.decode_strict<Format>(format), trace_file, table_file, [])
-}
-
 const line_first = `{"trace":{"columns":{"line":1,"event":2,"time":3,"level":null}}}`
 const late_number_five = "#5,raise,0 / HI,raise,1 / HI,enter,2 / HI,exit,3 / #5,enter,900"
-const only_high = "HI,5,10"
 
 fn is_ambiguous_at(rejection: Rejection, row: Size) -> Bool {
   rejection.row == row and rejection.reason.contains("could be an event or a comment")
@@ -120,11 +117,9 @@ test "a header is skipped, even if it could be an event or a comment" {
 }
 
 test "an event can be commented out in the default format" {
-  report = audit_text("\{}", "#0,raise,HI / 1,raise,HI / 2,enter,HI", only_high)
+  report = audit_text(default_format, "#0,raise,HI / 1,raise,HI / 2,enter,HI", only_high)
   expect worst_wait(report).latency == 1_000
 }
-
-const ignoring_task = `{"trace":{"words":{"ignored":["TASK"]}}}`
 
 test "rows that ran together are rejected, even if the first is ignored" {
   joined = each("4,unmask,5,raise,A", "4,TASK,idle5,raise,A")
@@ -133,28 +128,26 @@ test "rows that ran together are rejected, even if the first is ignored" {
     and reason.contains("max_cells")
 }
 
-fn worst_of_a(report: Report) -> Int? { report.lines[0].worst?.latency }
-
 test "a team may allow more cells, or any number" {
   late = "1,raise,A / 9,enter,A,late"
-  expect audit_text("\{}", late) fails Rejection { row: some(2), .. }
-  expect worst_of_a(audit_text(`{"trace":{"layout":{"max_cells":4}}}`, late)) == 8_000
+  expect audit_text(default_format, late) fails Rejection { row: some(2), .. }
+  expect worst_wait(audit_text(`{"trace":{"layout":{"max_cells":4}}}`, late)).latency == 8_000
 
   joined = "1,raise,A / 2,enter,A / 3,exit,A / 4,unmask,5,raise,A / 90,enter,A"
-  expect worst_of_a(audit_text(`{"trace":{"layout":{"max_cells":null}}}`, joined)) == 1_000
+  expect worst_wait(audit_text(`{"trace":{"layout":{"max_cells":null}}}`, joined)).latency == 1_000
 }
 
 test "empty cells at the end of a row don't count, and a comment has no limit" {
-  report = audit_text("\{}", "1,raise,A,, / # a,b,c,d / 9,enter,A", "A,2,5,,")
-  expect worst_of_a(report) == 8_000 and report.lines[0].is_over_budget
+  report = audit_text(default_format, "1,raise,A,, / # a,b,c,d / 9,enter,A", "A,2,5,,")
+  expect worst_wait(report).latency == 8_000 and report.lines[0].is_over_budget
 }
 
 test "a starved line waits until the last ignored row" {
   report = audit_text(ignoring_task, "1,raise,A / 9000,TASK")
-  expect worst_of_a(report) == 8_999_000 and report.lines[0].is_over_budget
+  expect worst_wait(report).latency == 8_999_000 and report.lines[0].is_over_budget
 }
 
-test "an ignored row is passed over if its time is earlier or can't be read" {
+test "without wraps_at, an ignored row is passed over if its time is earlier or isn't a decimal" {
   report = audit_text(ignoring_task, "0,mask / 1,raise,A / 9000,TASK / 20,TASK / x,TASK")
   expect report.events == 2 and report.masked_windows == 1 and report.lines[0].is_over_budget
   expect report.lines[0].worst is some(WorstWait { latency: 8_999_000, entered: none, .. })
@@ -164,24 +157,16 @@ test "an ignored row is passed over if its time is earlier or can't be read" {
 
 test "an ignored row's time doesn't count once an event follows it" {
   last = each("3,enter,A", "3,unmask")
-  expect worst_of_a(audit_text(ignoring_task, "1,raise,A / 9000,TASK / {last}")) == 2_000
-}
-
-const nested_masks = `{"trace":{"masks":"nested"}}`
-
-// The window's first and last events, its length, its level and its cost.
-fn figures_of(found: WindowReport?) -> (Size, Size?, Int, Int?, Int) {
-  window = found else panic("a window is named")
-  (window.opened.event_index, window.closed?.event_index, window.length, window.level, window.cost)
+  expect worst_wait(audit_text(ignoring_task, "1,raise,A / 9000,TASK / {last}")).latency == 2_000
 }
 
 test "an inner unmask ends a window only if masks are a switch" {
   rows = "0,mask / 1,raise,A / 2,mask / 3,unmask / 50,unmask / 51,enter,A"
   nested = audit_text(nested_masks, rows)
-  switch = audit_text(each("\{}", `{"trace":{"masks":"switch"}}`), rows)
+  switch = audit_text(each(default_format, `{"trace":{"masks":"switch"}}`), rows)
   expect figures_of(nested.costliest_window) == (0, 4, 50_000, none, 49_000)
   expect figures_of(switch.costliest_window) == (0, 3, 3_000, none, 2_000)
-  expect [nested, switch].all(it => it.masked_windows == 1 and worst_of_a(it) == 50_000)
+  expect [nested, switch].all(it => it.masked_windows == 1 and worst_wait(it).latency == 50_000)
 }
 
 test "a stricter inner mask splits the outer one's window" {
@@ -216,7 +201,7 @@ test "a BASEPRI of 0 isn't blamed if it's the unmask_level" {
 }
 
 test "level 0 is like any other if there's no unmask_level" {
-  report = audit_basepri(each("\{}", `{"unmask_level":null}`))
+  report = audit_basepri(each(default_format, `{"unmask_level":null}`))
   expect report.masked_windows == 2
   expect figures_of(report.costliest_window) == (2, none, 36_000, 0, 30_000)
 }
@@ -229,23 +214,13 @@ test "a wait that's longer than its budget is a miss, even if it's still open" {
 }
 
 test "a lost raise doesn't put a line over budget" {
-  report = audit_text("\{}", "0,raise,HI / 0,raise,HI / 0,enter,HI", four_lines)
+  report = audit_text(default_format, "0,raise,HI / 0,raise,HI / 0,enter,HI", four_lines)
   expect report.lines[0] is LineReport { lost_raises: some(1), misses: some(0), .. }
   expect not report.lines[0].is_over_budget and misses_in(report).is_empty()
 }
 
-fn worst_causes(line: LineReport) -> CausesReport {
-  line.worst?.causes else panic("the line was raised")
-}
-
-// The time that was masked, that each handler took, that other handlers took, and that's left.
-fn times_in(found: CausesReport) -> (Int, List<(Text, Int)>, Int, Int) {
-  handlers: List<(Text, Int)> = found.handlers.map(it => (it.name, it.time))
-  (found.masked, handlers, found.other_handlers, found.unexplained)
-}
-
 test "a worst wait is put down to masking, to handlers and to nothing, even if it isn't a miss" {
-  lines = audit_text("\{}", mask_then_handler, four_lines).lines
+  lines = audit_text(default_format, mask_then_handler, four_lines).lines
   (high, middle) = (worst_causes(lines[0]), worst_causes(lines[1]))
   expect lines.map(it => it.worst?.latency) == [3_000, 19_000, none, none]
   expect times_in(middle) == (6_000, [("HI", 11_000)], 0, 2_000)
@@ -255,7 +230,7 @@ test "a worst wait is put down to masking, to handlers and to nothing, even if i
   expect lines.map(it => it.misses) == [0, 1, 0, 0]
 }
 
-fn middle_line(rows: Str, format: Str = "\{}") -> LineReport {
+fn middle_line(rows: Str, format: Str = default_format) -> LineReport {
   audit_text(format, rows, four_lines).lines[1]
 }
 
@@ -309,24 +284,20 @@ test "a wait's window is the first of those that cost that wait the most" {
 }
 
 test "a wait that took no time has no causes" {
-  report = audit_text("\{}", "0,raise,HI / 0,raise,HI / 0,enter,HI", four_lines)
+  report = audit_text(default_format, "0,raise,HI / 0,raise,HI / 0,enter,HI", four_lines)
   found = worst_causes(report.lines[0])
   expect times_in(found) == (0, [], 0, 0) and found.window is none
 }
 
 test "five handlers are named, and the rest are added together" {
   (rows, table) = seven_handlers()
-  found = worst_causes(audit_text("\{}", rows, table).lines[0])
+  found = worst_causes(audit_text(default_format, rows, table).lines[0])
   expect times_in(found)
     == (0, [("H7", 7_000), ("H6", 6_000), ("H5", 5_000), ("H4", 4_000), ("H3", 3_000)], 3_000, 0)
 }
 
-fn misses_in(report: Report) -> List<MissReport> {
-  report.worst_misses else panic("a new report lists its misses")
-}
-
 test "a miss is listed with its place in the file and its causes" {
-  report = audit_text("\{}", mask_then_handler, four_lines)
+  report = audit_text(default_format, mask_then_handler, four_lines)
   expect misses_in(report) == [
     MissReport {
       line: "MID",
@@ -350,13 +321,12 @@ test "the miss that went furthest over comes first, and of equals the one raised
 }
 
 test "a budget field decides what's a miss" {
-  (trace_file, table_file) = (three_misses.replace(" / ", "\n"), four_lines.replace(" / ", "\n"))
-  report = of_files(json.decode_strict<Format>(ignoring_task), trace_file, table_file, ["LO=102"])
+  report = audit_text(ignoring_task, three_misses, four_lines, ["LO=102"])
   expect report.lines[3].misses == 0 and misses_in(report).map(it => it.line) == ["HI", "MID"]
 }
 
 test "only the hundred worst misses are listed" {
-  report = audit_text("\{}", growing_misses(150))
+  report = audit_text(default_format, growing_misses(150))
   expect report.lines[0].misses == 150
   expect misses_in(report).map(it => it.over_by) == List.filled_by(100, at => (150 - at) * 1_000)
 }
@@ -373,12 +343,7 @@ test "the longest possible wait is reported, but a cost that overflows is refuse
   }
 }
 
-const wrapping = `{"trace":{"wraps_at":65536,"words":{"ignored":["TASK"]}}}`
 const high_and_low = "HI,5,10 / LO,1,100"
-
-fn worst_wait(report: Report, line: Size = 0) -> WorstWait {
-  report.lines[line].worst else panic("the line was raised")
-}
 
 test "a wait is measured across a wrap" {
   within = audit_text(wrapping, "65530,raise,HI / 4,enter,HI / 6,exit,HI", high_and_low)
@@ -393,7 +358,7 @@ test "a wait is measured across a wrap" {
 }
 
 test "a time that goes down is rejected if there's no wraps_at" {
-  format = each("\{}", `{"trace":{"wraps_at":null}}`)
+  format = each(default_format, `{"trace":{"wraps_at":null}}`)
   expect audit_text(
     format,
     "65530,raise,HI / 4,enter,HI / 6,exit,HI",
@@ -464,34 +429,32 @@ test "an event that the wraps take over 2^63 - 1 is rejected" {
 
 test "a starved line waits through the wraps that only ignored rows show" {
   rows = "60000,raise,A / 100,TASK / 40000,TASK / 50,TASK"
-  expect worst_of_a(audit_text(wrapping, rows)) == 71_122_000
-  expect worst_of_a(audit_text(wrapping, "{rows} / 60001,enter,A")) == 131_073_000
-  expect worst_of_a(audit_text(wrapping, "1,raise,A / 60000,TASK / 2,enter,A")) == 65_537_000
+  expect worst_wait(audit_text(wrapping, rows)).latency == 71_122_000
+  expect worst_wait(audit_text(wrapping, "{rows} / 60001,enter,A")).latency == 131_073_000
+  expect worst_wait(audit_text(wrapping, "1,raise,A / 60000,TASK / 2,enter,A")).latency
+    == 65_537_000
   expect worst_wait(audit_text(wrapping, "60000,TASK / 1,raise,A")).raised.time == 65_537_000
 }
 
 test "an ignored row is passed over, and shows no wrap, if its time isn't a plain decimal" {
   ignored = "{each("x", "", "-1", "+1", ".5", "1.2.3", "70000.x", "7e4")},TASK"
-  expect worst_of_a(audit_text(wrapping, "5,raise,A / {ignored} / 9,enter,A")) == 4_000
-  expect worst_of_a(audit_text(wrapping, "5,raise,A / 9,TASK / {ignored}")) == 4_000
+  expect worst_wait(audit_text(wrapping, "5,raise,A / {ignored} / 9,enter,A")).latency == 4_000
+  expect worst_wait(audit_text(wrapping, "5,raise,A / 9,TASK / {ignored}")).latency == 4_000
 }
-
-const ticking = `{"trace":{"words":{"ignored":["tick"]}}}`
-const wrapping_ticks = `{"trace":{"wraps_at":65536,"words":{"ignored":["tick"]}}}`
 
 test "a starved line doesn't pass because an ignored row is at wraps_at or more" {
   time = each("70000", "65536")
-  expect audit_text(wrapping_ticks, "100,raise,HI / {time},tick", only_high) fails Rejection(e)
+  expect audit_text(wrapping, "100,raise,HI / {time},TASK", only_high) fails Rejection(e)
     and e.row == 2
     and e.reason == "\"{time}\" isn't below the format's wraps_at of 65536"
 
-  rows = "{time},tick / 1,raise,HI / 2,enter,HI"
-  expect audit_text(wrapping_ticks, rows, only_high) fails Rejection { row: some(1), .. }
+  rows = "{time},TASK / 1,raise,HI / 2,enter,HI"
+  expect audit_text(wrapping, rows, only_high) fails Rejection { row: some(1), .. }
 }
 
 test "a starved line doesn't pass because an ignored row's time is too fine or too large" {
-  (format, time) = (each(ticking, wrapping_ticks), each("900.0001", "9223372036854775.808"))
-  expect audit_text(format, "0,raise,HI / {time},tick", only_high) fails Rejection(ignored)
+  (format, time) = (each(ignoring_task, wrapping), each("900.0001", "9223372036854775.808"))
+  expect audit_text(format, "0,raise,HI / {time},TASK", only_high) fails Rejection(ignored)
     and ignored.row == 2
     and audit_text(format, "0,raise,HI / {time},unmask", only_high) fails Rejection(event)
     and ignored == event
@@ -503,17 +466,19 @@ test "an ignored row that the wraps take over 2^63 - 1 is rejected" {
     and reason == "with wraps_at added for each wrap, its time is over 2^63 - 1"
 }
 
-fn wait_of_high(format: Str, rows: Str) -> Int {
-  worst_wait(audit_text(format, rows, only_high)).latency
-}
-
 test "an ignored row rejects nothing if it's out of order, or its time isn't a plain decimal" {
-  expect wait_of_high(wrapping_ticks, "100,raise,HI / 65535,tick") == 65_435_000
-  expect wait_of_high(wrapping_ticks, "100,raise,HI / 103,tick / 102,enter,HI") == 65_538_000
-  expect wait_of_high(ticking, "0,raise,HI / 900,tick / 5,enter,HI") == 5_000
+  (format, rows, latency) = each(
+    (wrapping, "100,raise,HI / 65535,TASK", 65_435_000),
+    (wrapping, "100,raise,HI / 103,TASK / 102,enter,HI", 65_538_000),
+    (ignoring_task, "0,raise,HI / 900,TASK / 5,enter,HI", 5_000),
+    (
+      ignoring_task,
+      "0,raise,HI / 900.0000,TASK / 20,TASK / x,TASK / ,TASK / -1,TASK / 2027-01-07,TASK",
+      900_000,
+    ),
+  )
 
-  rows = "0,raise,HI / 900.0000,tick / 20,tick / x,tick / ,tick / -1,tick / 2027-01-07,tick"
-  expect wait_of_high(ticking, rows) == 900_000
+  expect worst_wait(audit_text(format, rows, only_high)).latency == latency
 }
 
 expect json.try_decode<Format>(`{"trace":{"unit":"cycles"}}`) is none
@@ -578,8 +543,7 @@ test "the report agrees with the model, in any team's format" (seed: u64) {
   var rng = random.new(seed)
   for _ in 0..10 {
     files = files_of(edit rng, any_board(edit rng))
-    unit: Unit = if files.format.trace.unit is :cycles { :cycles } else { :ns }
-    expect files.audit() == model.report_of(files.board, unit)
+    expect files.audit() == model.report_of(files.board, files.format.trace.unit)
   }
 }
 
@@ -588,8 +552,7 @@ test "the report agrees with the model, if the board's counter wraps" (seed: u64
   var rng = random.new(seed)
   for _ in 0..10 {
     files = files_of(edit rng, any_board(edit rng), wraps: true)
-    unit: Unit = if files.format.trace.unit is :cycles { :cycles } else { :ns }
-    expect files.audit() == model.report_of(files.board, unit)
+    expect files.audit() == model.report_of(files.board, files.format.trace.unit)
   }
 }
 

@@ -1,4 +1,4 @@
-import ./samples { high, low, trace_of }
+import ./sample_traces { high, low, trace_of }
 
 test "a wait runs from the first raise to the next entry" {
   waits = by_line(trace_of([

@@ -1,29 +1,14 @@
-// Traces for the tests of the replay and its report.
-import ./trace { Action, Event, Line, Masking, Trace }
+// Formats, tables and traces that several tests share, as a team would send them.
 
-// The positions of the sample lines. `low` and `peer` have the same priority.
-pub const low = 0
-pub const peer = 1
-pub const middle = 2
-pub const high = 3
+// Tests write a file on one line, with its rows parted by " / ".
+pub fn file_of(rows: Str) -> Text { rows.replace(" / ", "\n") }
 
-pub fn trace_of(events: [(u32, Action)], masking: Masking = :switch) -> Trace {
-  lines: List<Line> = [
-    Line { name: "low", priority: 1, budget: 10 },
-    Line { name: "peer", priority: 1, budget: 10 },
-    Line { name: "middle", priority: 2, budget: 5 },
-    Line { name: "high", priority: 3, budget: 2 },
-  ]
+pub const default_format = `{}`
+pub const ignoring_task = `{"trace":{"words":{"ignored":["TASK"]}}}`
+pub const wrapping = `{"trace":{"wraps_at":65536,"words":{"ignored":["TASK"]}}}`
+pub const nested_masks = `{"trace":{"masks":"nested"}}`
 
-  var trace = Trace(lines, masking)
-  for index, (time, action) in events {
-    if not trace.add(Event { time, action, row: index + 1 }) { panic("a sample is in order") }
-  }
-
-  trace
-}
-
-// The rows of these files are parted by " / ".
+pub const only_high = "HI,5,10"
 pub const four_lines = "HI,5,10 / MID,3,10 / PEER,3,100 / LO,1,100"
 
 pub const mask_then_handler =
