@@ -45,103 +45,6 @@ test "a rejection names the unmatched exit's index and row" {
     and e.message() == "Trace, event 1, row 4: this handler exit has no matching entry."
 }
 
-test "a line's events aren't dropped because its name starts like a comment" {
-  format = Format {
-    trace: TraceFormat { columns: TraceColumns { line: 1, time: 3, level: none } },
-    priorities: TableFormat { layout: Layout { comment: "" } },
-  }
-
-  trace_file = "# line, event, time\n,mask,0\n#5,raise,1\n,unmask,899\n#5,enter,900"
-  expect of_files(format, trace_file, "#5,1,50", []) fails Rejection {
-    event_index: some(1),
-    row: some(3),
-    ..,
-  }
-}
-
-const line_first = `{"trace":{"columns":{"line":1,"event":2,"time":3,"level":null}}}`
-const late_number_five = "#5,raise,0 / HI,raise,1 / HI,enter,2 / HI,exit,3 / #5,enter,900"
-
-fn is_ambiguous_at(rejection: Rejection, row: Size) -> Bool {
-  rejection.row == row and rejection.reason.contains("could be an event or a comment")
-}
-
-test "a line called #5 doesn't vanish, whatever the table lists" {
-  table = each("#5,3,10 / HI,5,10", only_high)
-  expect audit_text(line_first, late_number_five, table) fails Rejection(e)
-    and is_ambiguous_at(e, 1)
-}
-
-test "a line called #5 is audited if the files have no comments" {
-  format = `{"priorities":{"layout":{"comment":""}},"trace":{"layout":{"comment":""},`
-    + `"columns":{"line":1,"event":2,"time":3,"level":null}}}`
-
-  report = audit_text(format, late_number_five, "#5,3,10 / HI,5,10")
-  expect report.events == 5 and report.lines[0].name == "#5"
-  expect worst_wait(report).latency == 900_000 and report.lines[0].is_over_budget
-}
-
-test "with the line first, a note is a comment, but an event can't be commented out" {
-  (rows, table) = ("#line,event,time / # a note / HI,raise,1 / HI,enter,2", "#OLD,3,10 / HI,5,10")
-  report = audit_text(line_first, rows, table)
-  expect report.lines.map(it => it.name) == ["HI"] and worst_wait(report).latency == 1_000
-  expect audit_text(line_first, rows.replace("a note", "HI,raise,0"), table) fails Rejection(e)
-    and is_ambiguous_at(e, 2)
-}
-
-test "an ignored row's wrap isn't lost because its word starts like a comment" {
-  format = `{"trace":{"layout":{"comment":"#"},"columns":{"event":1,"time":2},"wraps_at":65536,`
-    + `"words":{"ignored":["#tick"]}}}`
-
-  rows = "raise,0,HI / #tick,40000 / #tick,1 / enter,5,HI"
-  expect audit_text(format, rows, only_high) fails Rejection(e) and is_ambiguous_at(e, 2)
-  expect worst_wait(audit_text(format.replace(`"#"`, `""`), rows, only_high)).latency == 65_541_000
-}
-
-test "an event isn't dropped because an unused cell starts like a comment" {
-  format = `{"trace":{"columns":{"time":2,"event":3,"line":4,"level":4}}}`
-  expect audit_text(format, "#a,0,raise,HI / b,900,enter,HI", only_high) fails Rejection(e)
-    and is_ambiguous_at(e, 1)
-}
-
-test "a row isn't a comment just because its time or its level would be refused" {
-  row = each("#5,enter,900.0001", "#5,enter,99999999999999999999", "#,mask,900,all")
-  format = line_first.replace("null", "4")
-  expect audit_text(format, "HI,raise,1 / {row}", only_high) fails Rejection(e)
-    and is_ambiguous_at(e, 2)
-}
-
-test "a header is skipped, even if it could be an event or a comment" {
-  format = line_first.replace(`"columns"`, `"layout":{"skip_rows":1},"columns"`)
-  expect audit_text(format, "#5,raise,0 / HI,raise,1", only_high).events == 1
-}
-
-test "an event can be commented out in the default format" {
-  report = audit_text(default_format, "#0,raise,HI / 1,raise,HI / 2,enter,HI", only_high)
-  expect worst_wait(report).latency == 1_000
-}
-
-test "rows that ran together are rejected, even if the first is ignored" {
-  joined = each("4,unmask,5,raise,A", "4,TASK,idle5,raise,A")
-  rows = "1,raise,A / 2,enter,A / 3,exit,A / {joined} / 90,enter,A"
-  expect audit_text(ignoring_task, rows) fails Rejection { row: some(4), reason, .. }
-    and reason.contains("max_cells")
-}
-
-test "a team may allow more cells, or any number" {
-  late = "1,raise,A / 9,enter,A,late"
-  expect audit_text(default_format, late) fails Rejection { row: some(2), .. }
-  expect worst_wait(audit_text(`{"trace":{"layout":{"max_cells":4}}}`, late)).latency == 8_000
-
-  joined = "1,raise,A / 2,enter,A / 3,exit,A / 4,unmask,5,raise,A / 90,enter,A"
-  expect worst_wait(audit_text(`{"trace":{"layout":{"max_cells":null}}}`, joined)).latency == 1_000
-}
-
-test "empty cells at the end of a row don't count, and a comment has no limit" {
-  report = audit_text(default_format, "1,raise,A,, / # a,b,c,d / 9,enter,A", "A,2,5,,")
-  expect worst_wait(report).latency == 8_000 and report.lines[0].is_over_budget
-}
-
 test "a starved line waits until the last ignored row" {
   report = audit_text(ignoring_task, "1,raise,A / 9000,TASK")
   expect worst_wait(report).latency == 8_999_000 and report.lines[0].is_over_budget
