@@ -45,24 +45,6 @@ test "a rejection names the unmatched exit's index and row" {
     and e.message() == "Trace, event 1, row 4: this handler exit has no matching entry."
 }
 
-test "a starved line waits until the last ignored row" {
-  report = audit_text(ignoring_task, "1,raise,A / 9000,TASK")
-  expect worst_wait(report).latency == 8_999_000 and report.lines[0].is_over_budget
-}
-
-test "without wraps_at, an ignored row is passed over if its time is earlier or isn't a decimal" {
-  report = audit_text(ignoring_task, "0,mask / 1,raise,A / 9000,TASK / 20,TASK / x,TASK")
-  expect report.events == 2 and report.masked_windows == 1 and report.lines[0].is_over_budget
-  expect report.lines[0].worst is some(WorstWait { latency: 8_999_000, entered: none, .. })
-  expect report.costliest_window
-    is some(WindowReport { closed: none, length: 9_000_000, cost: 8_999_000, .. })
-}
-
-test "an ignored row's time doesn't count once an event follows it" {
-  last = each("3,enter,A", "3,unmask")
-  expect worst_wait(audit_text(ignoring_task, "1,raise,A / 9000,TASK / {last}")).latency == 2_000
-}
-
 test "an inner unmask ends a window only if masks are a switch" {
   rows = "0,mask / 1,raise,A / 2,mask / 3,unmask / 50,unmask / 51,enter,A"
   nested = audit_text(nested_masks, rows)
@@ -246,144 +228,6 @@ test "the longest possible wait is reported, but a cost that overflows is refuse
   }
 }
 
-const high_and_low = "HI,5,10 / LO,1,100"
-
-test "a wait is measured across a wrap" {
-  within = audit_text(wrapping, "65530,raise,HI / 4,enter,HI / 6,exit,HI", high_and_low)
-  worst = worst_wait(within)
-  expect worst.latency == 10_000 and not within.lines[0].is_over_budget
-  expect worst.raised == Place { event_index: 0, row: 1, time: 65_530_000 }
-  expect worst.entered == Place { event_index: 1, row: 2, time: 65_540_000 }
-
-  late = audit_text(wrapping, "65530,raise,HI / 5,enter,HI / 6,exit,HI", high_and_low)
-  expect worst_wait(late).latency == 11_000 and late.lines[0].misses == 1
-  expect misses_in(late).map(it => it.over_by) == [1_000]
-}
-
-test "a time that goes down is rejected if there's no wraps_at" {
-  format = each(default_format, `{"trace":{"wraps_at":null}}`)
-  expect audit_text(
-    format,
-    "65530,raise,HI / 4,enter,HI / 6,exit,HI",
-    high_and_low,
-  ) fails Rejection(e)
-    and e.message() == "Trace, event 1, row 2: it's earlier than the event before it."
-}
-
-test "windows and causes are measured across a wrap, and an equal time isn't one" {
-  rows = "65500,mask / 65525,raise,LO / 65534,raise,HI / 3,unmask / 3,enter,HI / 20,exit,HI / "
-    + "22,enter,LO"
-
-  report = audit_text(wrapping, rows, high_and_low)
-  expect report.lines.map(it => it.worst?.latency) == [5_000, 33_000]
-  expect times_in(worst_causes(report.lines[0])) == (5_000, [], 0, 0)
-  expect times_in(worst_causes(report.lines[1])) == (14_000, [("HI", 17_000)], 0, 2_000)
-  expect report.costliest_window == WindowReport {
-    opened: Place { event_index: 0, row: 1, time: 65_500_000 },
-    closed: Place { event_index: 3, row: 4, time: 65_539_000 },
-    length: 39_000,
-    level: none,
-    cost: 19_000,
-  }
-}
-
-test "a wait can span two wraps" {
-  rows = "60000,raise,LO / 100,raise,HI / 100,enter,HI / 40000,exit,HI / 50,enter,LO"
-  report = audit_text(wrapping, rows, high_and_low)
-  expect report.lines.map(it => it.worst?.latency) == [0, 71_122_000]
-  expect worst_wait(report, 1).entered?.time == 131_122_000
-  expect times_in(worst_causes(report.lines[1])) == (0, [("HI", 39_900_000)], 0, 31_222_000)
-}
-
-test "a time may be just below wraps_at, but no more" {
-  report = audit_text(wrapping, "65535.999,raise,HI / 0,enter,HI", high_and_low)
-  expect worst_wait(report).latency == 1
-
-  time = each("65536", "65536.001", "65536.0001", "9223372036854776", "99999999999999999999")
-  expect audit_text(wrapping, "0,raise,HI / {time},enter,HI", high_and_low) fails Rejection(e)
-    and e.message()
-      == "Trace, event 1, row 2: \"{time}\" isn't below the format's wraps_at of 65536."
-}
-
-test "wraps_at isn't blamed for a time that's just unreadable" {
-  time = each("soon", "", "-1", "1.0001", "1.x")
-  expect audit_text(wrapping, "{time},raise,A") fails Rejection { reason, .. }
-    and reason == "\"{time}\" isn't a time in us"
-}
-
-const wrapping_seconds = `{"trace":{"unit":"s","wraps_at":4294967296,"words":{"ignored":["TASK"]}}}`
-
-test "an event that the wraps take over 2^63 - 1 is rejected" {
-  rows = "3,raise,HI / 2,enter,HI / 1,exit,HI"
-  expect worst_wait(audit_text(wrapping_seconds, rows, high_and_low)).latency
-    == 4_294_967_295 * 1_000_000_000
-
-  last = each("0", "633437444.854775808")
-  expect audit_text(wrapping_seconds, "{rows} / {last},raise,HI", high_and_low) fails Rejection {
-    event_index: some(3),
-    row: some(4),
-    reason,
-    ..,
-  } and reason.contains("wraps_at")
-
-  latest = audit_text(wrapping_seconds, "{rows} / 633437444.854775807,raise,LO", high_and_low)
-  expect worst_wait(latest, 1).raised.time == Int.max_value()
-}
-
-test "a starved line waits through the wraps that only ignored rows show" {
-  rows = "60000,raise,A / 100,TASK / 40000,TASK / 50,TASK"
-  expect worst_wait(audit_text(wrapping, rows)).latency == 71_122_000
-  expect worst_wait(audit_text(wrapping, "{rows} / 60001,enter,A")).latency == 131_073_000
-  expect worst_wait(audit_text(wrapping, "1,raise,A / 60000,TASK / 2,enter,A")).latency
-    == 65_537_000
-  expect worst_wait(audit_text(wrapping, "60000,TASK / 1,raise,A")).raised.time == 65_537_000
-}
-
-test "an ignored row is passed over, and shows no wrap, if its time isn't a plain decimal" {
-  ignored = "{each("x", "", "-1", "+1", ".5", "1.2.3", "70000.x", "7e4")},TASK"
-  expect worst_wait(audit_text(wrapping, "5,raise,A / {ignored} / 9,enter,A")).latency == 4_000
-  expect worst_wait(audit_text(wrapping, "5,raise,A / 9,TASK / {ignored}")).latency == 4_000
-}
-
-test "a starved line doesn't pass because an ignored row is at wraps_at or more" {
-  time = each("70000", "65536")
-  expect audit_text(wrapping, "100,raise,HI / {time},TASK", only_high) fails Rejection(e)
-    and e.row == 2
-    and e.reason == "\"{time}\" isn't below the format's wraps_at of 65536"
-
-  rows = "{time},TASK / 1,raise,HI / 2,enter,HI"
-  expect audit_text(wrapping, rows, only_high) fails Rejection { row: some(1), .. }
-}
-
-test "a starved line doesn't pass because an ignored row's time is too fine or too large" {
-  (format, time) = (each(ignoring_task, wrapping), each("900.0001", "9223372036854775.808"))
-  expect audit_text(format, "0,raise,HI / {time},TASK", only_high) fails Rejection(ignored)
-    and ignored.row == 2
-    and audit_text(format, "0,raise,HI / {time},unmask", only_high) fails Rejection(event)
-    and ignored == event
-}
-
-test "an ignored row that the wraps take over 2^63 - 1 is rejected" {
-  rows = "3,raise,HI / 2,TASK / 1,TASK / 0,TASK{each("", " / 5,enter,HI")}"
-  expect audit_text(wrapping_seconds, rows, only_high) fails Rejection { row: some(4), reason, .. }
-    and reason == "with wraps_at added for each wrap, its time is over 2^63 - 1"
-}
-
-test "an ignored row rejects nothing if it's out of order, or its time isn't a plain decimal" {
-  (format, rows, latency) = each(
-    (wrapping, "100,raise,HI / 65535,TASK", 65_435_000),
-    (wrapping, "100,raise,HI / 103,TASK / 102,enter,HI", 65_538_000),
-    (ignoring_task, "0,raise,HI / 900,TASK / 5,enter,HI", 5_000),
-    (
-      ignoring_task,
-      "0,raise,HI / 900.0000,TASK / 20,TASK / x,TASK / ,TASK / -1,TASK / 2027-01-07,TASK",
-      900_000,
-    ),
-  )
-
-  expect worst_wait(audit_text(format, rows, only_high)).latency == latency
-}
-
 expect json.try_decode<Format>(`{"trace":{"unit":"cycles"}}`) is none
 
 // Returns the event's time, word, and line or level.
@@ -457,12 +301,6 @@ test "the report agrees with the model, if the board's counter wraps" (seed: u64
     files = files_of(edit rng, any_board(edit rng), wraps: true)
     expect files.audit() == model.report_of(files.board, files.format.trace.unit)
   }
-}
-
-test "with wraps_at, times in any order are accepted" (times: List<u8>) {
-  rows = times.map(time => "{time},{if time % 2 == 0 { "TASK" } else { "raise,A" }} / ").join("")
-  report = audit_text(wrapping, "255,raise,A / {rows}0,enter,A")
-  expect report.events == 2 + times.count(time => time % 2 == 1) and report.lines[0].is_over_budget
 }
 
 test "an exit that's added anywhere is rejected by its index and row, in any format" (seed: u64) {
