@@ -1,0 +1,1 @@
+expect json.try_decode<Format>(`{"trace":{"unit":"cycles"}}`) is none
