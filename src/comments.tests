@@ -83,3 +83,12 @@ test "a header is skipped, even if it could be an event or a comment" {
   format = line_first.replace(`"columns"`, `"layout":{"skip_rows":1},"columns"`)
   expect audit_text(format, "#5,raise,0 / HI,raise,1", only_high).events == 1
 }
+
+test "if spaces are the separator, a mark with a space after it comments an event out" {
+  format = line_first.replace(`"columns"`, `"layout":{"separator":" "},"columns"`)
+  rest = "HI raise 1 / HI enter 2"
+  report = audit_text(format, "# HI raise 0 / {rest}", only_high)
+  expect report.events == 2 and worst_wait(report).latency == 1_000
+  expect audit_text(format, "#HI raise 0 / {rest}", only_high) fails Rejection(e)
+    and is_ambiguous_at(e, 1)
+}

@@ -170,14 +170,17 @@ const late_trace = "0,raise,HI\n2,enter,HI\n3,exit,HI\n100,raise,HI\n900,enter,H
 const high_table = "HI,5,10\n"
 
 // Queues an audit of those files, and replaces one of its copies while the server is down.
-fn audit_with_copy(kind: spool.Kind, contents: [u8]) -> Reply {
-  ann = sign_up("ann")
-  id = queue_and_restart(ann, late_trace, high_table, disk => {
+fn queue_with_copy(client: TestClient, kind: spool.Kind, contents: [u8]) -> Text {
+  queue_and_restart(client, late_trace, high_table, disk => {
     path = disk.files.keys().first_where(path => path.ends_with(".{kind.name}"))
       else panic("it's spooled")
     disk.write_file(path, contents)
   })
+}
 
+fn audit_with_copy(kind: spool.Kind, contents: [u8]) -> Reply {
+  ann = sign_up("ann")
+  id = queue_with_copy(ann, kind, contents)
   expect ann.get("/audits/{id}/trace").body == late_trace
   ended(ann, id)
 }
@@ -194,6 +197,29 @@ test "an audit whose copy is damaged ends as failed" {
     )
 
     expect audit_with_copy(kind, contents).text_at("status") == "failed"
+  })
+}
+
+test "a damaged copy is logged, and isn't tried again" {
+  scenarios.run(main.main, () => {
+    (ann, since) = (sign_up("ann"), scenarios.checkpoint())
+    id = queue_with_copy(ann, :trace, "")
+    wait(1m)
+    expect ann.get("/audits/{id}").text_at("status") == "failed"
+    expect since.was_logged("a copy in the spool differs from its upload")
+  })
+}
+
+test "a failed audit has no results, and its pages say to upload it again" {
+  scenarios.run(main.main, () => {
+    ann = sign_up("ann")
+    id = queue_with_copy(ann, :trace, "")
+    audit = ended(ann, id)
+    expect audit.text_at("status") == "failed"
+    expect ["report", "rejection", "over_budget"].all(field => audit.json_at(field) == "null")
+    for page in [in_browser(ann).get("/audits/{id}"), in_browser(ann).get("/audits")] {
+      expect page.contains("The server couldn't run this audit. Upload it again.")
+    }
   })
 }
 

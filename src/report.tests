@@ -1,4 +1,6 @@
 import ./priorities { TableFormat }
+import ./report_helpers { audit_text, worst_wait }
+import ./sample_files { default_format, only_high }
 
 const example_trace: [u8] = embed "../examples/trace.csv"
 const example_table: [u8] = embed "../examples/priorities.csv"
@@ -31,6 +33,24 @@ test "priorities and levels are reported in the team's own numbers" {
 test "a rejection names the unmatched exit's index and row" {
   expect of_files(Format {}, "# log\n\n1,raise,A\n2,exit,A", "A,1,5", []) fails e
     and e.message() == "Trace, event 1, row 4: this handler exit has no matching entry."
+}
+
+test "a row that can't be read is named ahead of an earlier unmatched exit" {
+  expect audit_text(default_format, "0,exit,HI / 1,bogus,HI", only_high) fails Rejection(e)
+    and e.message() == `Trace, event 1, row 2: "bogus" isn't one of the team's words for an event.`
+}
+
+test "a time may end with its point, but may not begin with it" {
+  report = audit_text(default_format, "5.,raise,HI / 9,enter,HI", only_high)
+  expect worst_wait(report).latency == 4_000
+  expect audit_text(default_format, ".5,raise,HI", only_high) fails Rejection(e)
+    and e.reason == `".5" isn't a time in us`
+}
+
+test "a budget field can be for a line with an equals sign in its name" {
+  report = audit_text(default_format, "0,raise,A=B / 6,enter,A=B", "A=B,1,5", ["A=B=7"])
+  expect report.lines[0].name == "A=B" and worst_wait(report).latency == 6_000
+  expect report.lines[0].budget == 7_000 and not report.lines[0].is_over_budget
 }
 
 test "the longest possible wait is reported, but a cost that overflows is refused" {

@@ -271,6 +271,17 @@ test "an invitation lasts a week" {
   })
 }
 
+test "a team may have 100 open invitations, and one that's used makes room for another" {
+  scenarios.run(main.main, () => {
+    ann = sign_up("ann")
+    codes = List.filled_by(100, _ => new_invitation(ann))
+    expect ann.post("/team/invitations", "").status() == 409
+    expect join("al", codes[0]).status() == 201
+    expect ann.post("/team/invitations", "").status() == 201
+    expect ann.post("/team/invitations", "").status() == 409
+  })
+}
+
 test "when two people use one invitation at once, only one gets in" {
   scenarios.run(main.main, () => {
     code = new_invitation(sign_up("ann"))

@@ -1,7 +1,7 @@
 import tasks
-import server/scenarios { becomes_true, count_files_containing, kill, start, wait }
+import server/scenarios { TestClient, becomes_true, count_files_containing, kill, start, wait }
 import ./main
-import ./scenes { ended, example_table, example_trace, post_form, send_files, sign_up }
+import ./scenes { ended, example_table, example_trace, in_browser, post_form, send_files, sign_up }
 
 with scenarios
 
@@ -35,6 +35,34 @@ test "a missing file, a bad table or a bad budget is refused at once" {
     expect bad_table.status() == 422 and bad_table.contains("row 2")
     expect send_files(ann, budget: "SYSTICK=1\r\nSPI=1").status() == 422
     expect ann.get("/audits").int_at("audits.size") == 0
+  })
+}
+
+test "a line's name may have 100 bytes, and a table 1 MiB" {
+  scenarios.run(main.main, () => {
+    ann = sign_up("ann")
+    expect send_files(ann, "0,mask", "{"n".repeat(100)},5,10").status() == 202
+    expect send_files(ann, "0,mask", "{"n".repeat(101)},5,10").status() == 422
+    expect send_files(ann, "0,mask", "HI,5,10".pad_end(1_048_576, '\n')).status() == 202
+    expect send_files(ann, "0,mask", "HI,5,10".pad_end(1_048_577, '\n')).status() == 413
+  })
+}
+
+// Returns the audit's address.
+fn upload_trace_called(client: TestClient, name: Str) -> Text {
+  sent = post_form(client, [
+    :file("trace", name, "", "0,mask"),
+    :file("priorities", "table.csv", "", "HI,5,10"),
+  ])
+
+  "/audits/{sent.text_at("id")}"
+}
+
+test "a trace's name is cut to 200 bytes, and a blank one still gives its page a heading" {
+  scenarios.run(main.main, () => {
+    ann = sign_up("ann")
+    expect ann.get(upload_trace_called(ann, "x".repeat(201))).text_at("trace") == "x".repeat(200)
+    expect in_browser(ann).get(upload_trace_called(ann, " ")).contains("<h1>Unnamed trace</h1>")
   })
 }
 

@@ -72,14 +72,15 @@ test "a time may be just below wraps_at, but no more" {
   report = audit_text(wrapping, "65535.999,raise,HI / 0,enter,HI", high_and_low)
   expect worst_wait(report).latency == 1
 
-  time = each("65536", "65536.001", "65536.0001", "9223372036854776", "99999999999999999999")
+  time =
+    each("65536", "65536.001", "65536.0001", "65536.x", "9223372036854776", "99999999999999999999")
   expect audit_text(wrapping, "0,raise,HI / {time},enter,HI", high_and_low) fails Rejection(e)
     and e.message()
       == "Trace, event 1, row 2: \"{time}\" isn't below the format's wraps_at of 65536."
 }
 
 test "wraps_at isn't blamed for a time that's just unreadable" {
-  time = each("soon", "", "-1", "1.0001", "1.x")
+  time = each("soon", "", "-1", "1.0001", "1.x", "70000x")
   expect audit_text(wrapping, "{time},raise,A") fails Rejection { reason, .. }
     and reason == "\"{time}\" isn't a time in us"
 }
