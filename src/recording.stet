@@ -163,7 +163,7 @@ pub fn TraceFormat.read(self, file: [u8], lines: [Line], most_urgent: MostUrgent
         continue
       }
 
-      reading = @read_time(time_cell) else fail BadEvent { reason: @why_not_a_time(time_cell) }
+      reading = @read_time(time_cell)
       time = clock.advance(reading) else fail BadEvent {
         reason: "with wraps_at added for each wrap, its time is over 2^63 - 1",
       }
@@ -201,25 +201,17 @@ fn TraceFormat.has_time_and_word(self, row: Str) -> Bool {
   is_decimal(@layout.cell(row, @columns.time)) and @words.has(@layout.cell(row, @columns.event))
 }
 
-// Returns the time as it's written, or none if the counter can't have shown it.
-fn TraceFormat.read_time(self, cell: Str) -> Time? {
-  claim result == @reading_in(cell)
+// Returns the time as it's written, with no wraps added.
+fn TraceFormat.read_time(self, cell: Str) -> Time {
+  claim if succeeds { @reading_in(cell) == result } else { @reading_in(cell) is none }
 
-  reading = try @unit.parse(cell)
-  if @period() is some(period) and reading >= period { none } else { reading }
-}
-
-// This goes by the digits, since a time that's past `wraps_at` may be too large to parse.
-fn TraceFormat.why_not_a_time(self, cell: Str) -> Text {
-  whole = cell.cut('.').0
-  is_number = not whole.is_empty() and whole.bytes.all(byte => byte.is_digit())
-  if @wraps_at is some(limit)
-      and is_number
-      and not (whole.parse_digits(10) is some(number) and number < limit) {
-    return "{quoted(cell)} isn't below the format's wraps_at of {limit}"
+  match @unit.parse_below(cell, @wraps_at) {
+    :time(reading) => reading
+    :not_below(limit) => fail BadEvent {
+      reason: "{quoted(cell)} isn't below the format's wraps_at of {limit}",
+    }
+    :unreadable => fail BadEvent { reason: "{quoted(cell)} isn't a time in {@unit}" }
   }
-
-  "{quoted(cell)} isn't a time in {@unit}"
 }
 
 // Returns none for a row that's ignored.

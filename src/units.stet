@@ -69,22 +69,61 @@ pub fn Unit.parse(self, text: Str) -> Time? {
     if @spells(text, time) { result == time }
   }
 
+  if @parse_below(text, none) is :time(time) { time } else { none }
+}
+
+// `not_below` has the limit. It goes by the digits before the point, whatever comes after them.
+pub type Parsed = time(Time) | not_below(Int) | unreadable
+
+// The same, for a number that has to be below any `limit`, which is in this unit.
+pub fn Unit.parse_below(self, text: Str, limit: Int?) -> Parsed {
+  claim every time: Time {
+    (result == :time(time)) == (@spells(text, time) and @is_below(time, limit))
+  }
+
   prove every time: Time {
     if @spells(text, time) { @adds_up_to(text, time) }
   } by {
     spelled_time_adds_up(self, text, time)
   }
 
-  (whole, after_point) = text.cut('.')
-  ticks = try (try whole.parse_digits(10)).checked_mul(Int(10).pow(@places))
-  fraction = after_point else return ticks
-  places = min(@places, fraction.size)
-  if fraction.bytes[places..].any(digit => digit != '0') { return none }
-  proof zeros_scale(fraction, places)
-  proof power_of_sum(10, places, fraction.size - places)
+  (digits, after_point) = text.cut('.')
+  whole = digits.parse_digits(10) else {
+    // A number that's too large to parse is past any limit.
+    return if limit is some(bound) and is_decimal(digits) { :not_below(bound) } else { :unreadable }
+  }
+
+  if limit is some(bound) and whole >= bound { return :not_below(bound) }
+  ticks = whole.checked_mul(Int(10).pow(@places)) else return :unreadable
+  fraction = @parse_fraction(after_point else return :time(ticks)) else return :unreadable
+  :time(ticks.checked_add(fraction) else return :unreadable)
+}
+
+spec fn Unit.is_below(self, ticks: Int, limit: Int?) -> Bool {
+  if limit is some(bound) { ticks < bound * Int(10).power(@places) }
+}
+
+// What the digits after a point come to. Returns none unless that's a whole number of ticks.
+fn Unit.parse_fraction(self, digits: [u8]) -> Time? {
+  spec kept = min(@places, digits.size)
+  claim (result is not none)
+    == ((every digit in digits { digit.is_digit() })
+      and every i in kept..digits.size { digits[i] == '0' })
+
+  claim if result is some(ticks) {
+    ticks == value_of_digits(digits[..kept], 10) * Int(10).power(@places - kept)
+      and ticks * Int(10).power(digits.size) == value_of_digits(digits, 10) * Int(10).power(@places)
+      and ticks < Int(10).power(@places)
+  }
+
+  places = min(@places, digits.size)
+  if digits[places..].any(digit => digit != '0') { return none }
+  proof zeros_scale(digits, places)
+  proof power_of_sum(10, places, digits.size - places)
   proof power_of_sum(10, places, @places - places)
-  if places == 0 { return ticks }
-  ticks.checked_add((try fraction.bytes[..places].parse_digits(10)) * Int(10).pow(@places - places))
+  proof digits_are_below_power(digits[..places])
+  if places == 0 { return 0 }
+  (try digits[..places].parse_digits(10)) * Int(10).pow(@places - places)
 }
 
 // Writes ticks in this unit, exactly, as in "12.5 us".
@@ -97,6 +136,14 @@ pub fn Unit.show(self, ticks: Time) -> Text {
   }
 
   "{number} {@name}"
+}
+
+proof fn digits_are_below_power(digits: [u8]) {
+  claim if every digit in digits { digit.is_digit() } {
+    value_of_digits(digits, 10) < Int(10).power(digits.size)
+  }
+
+  if digits.size > 0 { digits_are_below_power(digits[..digits.size - 1]) }
 }
 
 proof fn zeros_scale(digits: [u8], kept: Int) {
