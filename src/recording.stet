@@ -72,8 +72,29 @@ pub fn TraceFormat.max_cells(self) -> Column? { @layout.max_cells else some(@col
 // How many ticks one turn of the counter takes, or none if it doesn't wrap.
 fn TraceFormat.period(self) -> Time? { (try @wraps_at) * Int(10).pow(@unit.places) }
 
-// What's wrong with a row, before it's known which event that is.
-data BadEvent { reason: Text }
+// What a row says. Its time is as it's written, with no wraps added. A header, a comment, a blank
+// row and an ignored row that has no time are all `skipped`.
+type Row = event(reading: Time, action: Action) | ignored(reading: Time) | skipped
+
+// What's wrong with a row, before it's known where that is.
+data BadRow { reason: Text }
+
+// The priority table, with each line's position by its name.
+type Table { lines: [Line], positions: Map<Text, Size>, most_urgent: MostUrgent }
+  claim every name, at in @positions { at < @lines.size and @lines[at].name == name }
+
+fn Table.new(lines: [Line], most_urgent: MostUrgent) -> Table {
+  claim result.lines == lines and result.most_urgent == most_urgent
+
+  var positions = Map<Text, Size>()
+  for position, line in lines {
+    invariant every name, at in positions { at < lines.size and lines[at].name == name }
+
+    positions[line.name] = position
+  }
+
+  Table { lines, positions, most_urgent }
+}
 
 // `lines` and `most_urgent` come from the priority table.
 pub fn TraceFormat.read(self, file: [u8], lines: [Line], most_urgent: MostUrgent) -> Trace {
@@ -101,14 +122,8 @@ pub fn TraceFormat.read(self, file: [u8], lines: [Line], most_urgent: MostUrgent
     fail Rejection { source: :trace, reason: "the team's format has two values in one column" }
   }
 
-  var recorded = Trace(copy lines, @masks), positions = Map<Text, Size>()
-  for position, line in lines {
-    invariant every name, at in positions { at < lines.size and lines[at].name == name }
-
-    positions[line.name] = position
-  }
-
-  var clock = Counter(@period())
+  table = Table(lines, most_urgent)
+  var recorded = Trace(copy lines, @masks), clock = Counter(@period())
   text = text_of(:trace, file)
   for at, row in text.split('\n') {
     invariant at <= rows.size and _rest.remaining() == rows[at..]
@@ -139,49 +154,26 @@ pub fn TraceFormat.read(self, file: [u8], lines: [Line], most_urgent: MostUrgent
     prove row.bytes == rows[at]
     proof time_is_reading_plus_wraps(self, rows, at)
     prove @last_reading(rows, number) == (@reading_at(rows, at) else clock.last_reading)
-    if not @layout.is_record(number, row) {
-      if number > @layout.skip_rows and @has_time_and_word(row) {
-        fail Rejection {
-          source: :trace,
-          row: number,
-          event_index: recorded.events.size,
-          reason: "it could be an event or a comment, so the format needs another comment mark",
-        }
-      }
-
-      continue
-    }
 
     {
-      if not @layout.has_at_most(row, @max_cells()) { fail BadEvent { reason: too_many_cells } }
-      time_cell = @layout.cell(row, @columns.time)
-      written = @read_action(row, positions, most_urgent)
-
-      // An ignored row needn't have a time, but one that it has is read as an event's is.
-      if written is none and not is_decimal(time_cell) {
-        prove not @holds_event(number, row)
-        continue
+      match @read_row(number, row, table) {
+        :event(reading, action) => {
+          event = Event { time: add_wraps(edit clock, reading), action, row: number }
+          prove @is_at(rows, at, event.time)
+          prove @is_in(rows, event, lines, most_urgent)
+          prove if @wraps_at is not none { recorded.end <= event.time }
+          if not recorded.add(event) {
+            fail BadRow { reason: "it's earlier than the event before it" }
+          }
+        }
+        :ignored(reading) => {
+          time = add_wraps(edit clock, reading)
+          prove @is_at(rows, at, time)
+          recorded.extend_to(time)
+        }
+        :skipped => {}
       }
-
-      reading = @read_time(time_cell)
-      time = clock.advance(reading) else fail BadEvent {
-        reason: "with wraps_at added for each wrap, its time is over 2^63 - 1",
-      }
-
-      prove @is_at(rows, at, time)
-      action = written.map(it => @meaning_of(it, most_urgent)) else {
-        prove not @holds_event(number, row)
-        recorded.extend_to(time)
-        continue
-      }
-
-      prove @says(row, action, lines, most_urgent)
-      prove @holds_event(number, row)
-      prove @is_in(rows, Event { time, action, row: number }, lines, most_urgent)
-      if not recorded.add(Event { time, action, row: number }) {
-        fail BadEvent { reason: "it's earlier than the event before it" }
-      }
-    } catch BadEvent { reason } {
+    } catch BadRow { reason } {
       fail Rejection { source: :trace, row: number, event_index: recorded.events.size, reason }
     }
   }
@@ -194,6 +186,43 @@ pub fn TraceFormat.read(self, file: [u8], lines: [Line], most_urgent: MostUrgent
   recorded
 }
 
+fn add_wraps(edit clock: Counter, reading: Time) -> Time {
+  clock.advance(reading)
+    else fail BadRow { reason: "with wraps_at added for each wrap, its time is over 2^63 - 1" }
+}
+
+// `number` counts the file's rows from 1.
+fn TraceFormat.read_row(self, number: Size, row: Str, table: Table) -> Row {
+  claim if succeeds {
+    @reads_as(number, row, result, table.lines, table.most_urgent)
+  }
+
+  claim if succeeds {
+    if @layout.holds_record(number, row) {
+      @layout.is_within(row, @max_cells())
+    } else {
+      number <= @layout.skip_rows or not @could_be_logged(row)
+    }
+  }
+
+  if not @layout.is_record(number, row) {
+    if number <= @layout.skip_rows or not @has_time_and_word(row) { return :skipped }
+    fail BadRow {
+      reason: "it could be an event or a comment, so the format needs another comment mark",
+    }
+  }
+
+  if not @layout.has_at_most(row, @max_cells()) { fail BadRow { reason: too_many_cells } }
+  time_cell = @layout.cell(row, @columns.time)
+  match @read_action(row, table) {
+    some(action) => :event(@read_time(time_cell), action)
+
+    // An ignored row needn't have a time, but one that it has is read as an event's is.
+    none if is_decimal(time_cell) => :ignored(@read_time(time_cell))
+    none => :skipped
+  }
+}
+
 // That isn't so of a row that's commented out, if the mark spoils its time or its word.
 fn TraceFormat.has_time_and_word(self, row: Str) -> Bool {
   claim result == @could_be_logged(row)
@@ -203,48 +232,39 @@ fn TraceFormat.has_time_and_word(self, row: Str) -> Bool {
 
 // Returns the time as it's written, with no wraps added.
 fn TraceFormat.read_time(self, cell: Str) -> Time {
-  claim if succeeds { @reading_in(cell) == result } else { @reading_in(cell) is none }
+  claim if succeeds { @reading_in(cell) == result }
 
   match @unit.parse_below(cell, @wraps_at) {
     :time(reading) => reading
-    :not_below(limit) => fail BadEvent {
+    :not_below(limit) => fail BadRow {
       reason: "{quoted(cell)} isn't below the format's wraps_at of {limit}",
     }
-    :unreadable => fail BadEvent { reason: "{quoted(cell)} isn't a time in {@unit}" }
+    :unreadable => fail BadRow { reason: "{quoted(cell)} isn't a time in {@unit}" }
   }
 }
 
 // Returns none for a row that's ignored.
-fn TraceFormat.read_action(
-  self,
-  row: Str,
-  positions: Map<Text, Size>,
-  most_urgent: MostUrgent,
-) -> Action? {
+fn TraceFormat.read_action(self, row: Str, table: Table) -> Action? {
   word = @layout.cell(row, @columns.event)
-  if word == @words.raise { return :raise(@read_line(row, positions)) }
-  if word == @words.enter { return :enter(@read_line(row, positions)) }
-  if word == @words.exit { return :exit(@read_line(row, positions)) }
-  if word == @words.mask { return :mask(@read_level(row, most_urgent)) }
+  if word == @words.raise { return :raise(@read_line(row, table)) }
+  if word == @words.enter { return :enter(@read_line(row, table)) }
+  if word == @words.exit { return :exit(@read_line(row, table)) }
+  if word == @words.mask { return @read_mask(row, table.most_urgent) }
   if word == @words.unmask { return :unmask }
   if @words.ignored.any(ignored => ignored == word) { return none }
-  fail BadEvent { reason: "{quoted(word)} isn't one of the team's words for an event" }
+  fail BadRow { reason: "{quoted(word)} isn't one of the team's words for an event" }
 }
 
-fn TraceFormat.meaning_of(self, written: Action, most_urgent: MostUrgent) -> Action {
-  level = @unmask_level else return written
-  if written == :mask(most_urgent.convert(level)) { :unmask } else { written }
-}
-
-fn TraceFormat.read_line(self, row: Str, positions: Map<Text, Size>) -> Size {
+fn TraceFormat.read_line(self, row: Str, table: Table) -> Size {
   name = @layout.cell(row, @columns.line)
-  positions.get(name) else fail BadEvent { reason: "{quoted(name)} isn't in the priority table" }
+  table.positions.get(name)
+    else fail BadRow { reason: "{quoted(name)} isn't in the priority table" }
 }
 
-fn TraceFormat.read_level(self, row: Str, most_urgent: MostUrgent) -> Int? {
-  cell = @layout.cell(row, try @columns.level)
-  if cell.is_empty() { return none }
-  level = most_urgent.parse(cell)
-    else fail BadEvent { reason: "{quoted(cell)} isn't a mask's level" }
-  level
+fn TraceFormat.read_mask(self, row: Str, most_urgent: MostUrgent) -> Action {
+  cell = @layout.cell(row, @columns.level else return :mask(none))
+  if cell.is_empty() { return :mask(none) }
+  level = most_urgent.parse(cell) else fail BadRow { reason: "{quoted(cell)} isn't a mask's level" }
+  is_unmask = @unmask_level is some(written) and level == most_urgent.convert(written)
+  if is_unmask { :unmask } else { :mask(level) }
 }

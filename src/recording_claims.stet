@@ -72,6 +72,25 @@ spec fn TraceFormat.reading_in(self, cell: [u8]) -> Time? {
   reading
 }
 
+// Row `number` says this. An event, or an ignored row that has a time, is never skipped.
+spec fn TraceFormat.reads_as(
+  self,
+  number: Int,
+  row: [u8],
+  found: Row,
+  lines: [Line],
+  most_urgent: MostUrgent,
+) -> Bool {
+  time_cell = @layout.cell_of(row, @columns.time)
+  (is_record, is_event) = (@layout.holds_record(number, row), @holds_event(number, row))
+  match found {
+    :event(reading, action) =>
+      is_event and @reading_in(time_cell) == reading and @says(row, action, lines, most_urgent)
+    :ignored(reading) => is_record and not is_event and @reading_in(time_cell) == reading
+    :skipped => not is_event and not (is_record and spells_decimal(time_cell))
+  }
+}
+
 // What the counter showed at the row at `at`, if that's an event or an ignored row.
 spec fn TraceFormat.reading_at(self, rows: [List<u8>], at: Int) -> Time? {
   row = try rows.get(at)
