@@ -1,8 +1,7 @@
 // What a wait's causes have to come to, in terms of the trace's events alone.
-import ./held_back { time_of }
 import ./masks { holds_back, open_before }
 import ./nesting { running_before }
-import ./trace { Trace }
+import ./trace { Trace, time_of }
 import ./waits { Wait }
 
 pub spec type Cause = masking | handler(Int) | unexplained

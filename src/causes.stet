@@ -1,10 +1,9 @@
 // Says what a wait's time went to.
 import ./blame { Cause, time_due_to, time_until }
 import ./findings { costs_to, is_costliest }
-import ./held_back { time_of }
 import ./masks { Charge, CostlyWindow, Window, delay_to, is_charged }
 import ./timeline { Period, Situation, are_cut_for, are_periods_of, reach, time_in }
-import ./trace { Time, Trace }
+import ./trace { Time, Trace, time_of }
 import ./waits { Wait, is_wait_of }
 
 const max_handlers = 5

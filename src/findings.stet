@@ -6,7 +6,7 @@ import ./masks { Charge, CostlyWindow, Window, cost_to, delays, is_charged, is_w
 import ./misses { Miss, is_miss }
 import ./nesting { UnmatchedExit, is_unmatched_exit, times_preempted }
 import ./timeline { Period, are_cut_for, are_periods_of }
-import ./trace { Line, Time, Trace }
+import ./trace { Line, Time, Trace, time_of }
 import ./waits { Wait, is_wait_of, raises_lost, stays_pending, waits_begun }
 
 pub data ExplainedWait { wait: Wait, causes: Causes }
@@ -88,7 +88,7 @@ pub spec fn no_gap_exceeds(trace: Trace, line: Int, limit: Int) -> Bool {
   every until in 1..=trace.events.size {
     every raised in 0..until {
       if stays_pending(trace, line, raised, until) {
-        (trace.events.get(until)?.time else trace.end) - trace.events[raised].time <= limit
+        time_of(trace, until) - trace.events[raised].time <= limit
       }
     }
   }

@@ -1,13 +1,8 @@
 // What a line's masked time has to come to, and a proof that its windows' costs add up to that.
 import ./findings { costs_to }
 import ./masks { Window, cost_to, delay_to, holds_back, is_window_of, open_before }
-import ./trace { Trace }
+import ./trace { Trace, time_of }
 import ./waits { Wait, is_pending_before, is_raise, is_wait_of }
-
-// One past the last event is the end of the trace.
-pub spec fn time_of(trace: Trace, index: Int) -> Int {
-  trace.events.get(index)?.time else trace.end
-}
 
 // Just before the event at `index`, the line is pending and some open mask holds it back.
 spec fn is_held_back(trace: Trace, line: Int, index: Int) -> Bool {

@@ -1,5 +1,5 @@
 // Finds the masked windows of a trace, and charges them to the lines that they delayed.
-import ./trace { Time, Trace }
+import ./trace { Time, Trace, time_of }
 import ./waits { Wait }
 
 // A window lasts while the level in force stays the same, so with nested masks an unmask may open
@@ -62,7 +62,7 @@ pub spec fn is_window_of(trace: Trace, window: Window) -> Bool {
   stays_masked(trace, window.level, window.opened, window.until)
     and not is_masked_after(trace, window.level, window.until)
     and window.start == trace.events[window.opened].time
-    and window.end == (trace.events.get(window.until)?.time else trace.end)
+    and window.end == time_of(trace, window.until)
 }
 
 pub spec fn are_in_order(windows: [Window]) -> Bool {

@@ -16,7 +16,7 @@ import ./misses
 import ./nesting { UnmatchedExit, is_unmatched_exit, times_preempted }
 import ./priorities { MostUrgent }
 import ./rejection { Rejection }
-import ./trace { Line, Time, Trace }
+import ./trace { Line, Time, Trace, time_of }
 import ./units { Unit }
 import ./waits { Wait, is_entry, is_raise, is_wait_of, raises_lost, stays_pending, waits_begun }
 
@@ -181,9 +181,7 @@ spec fn is_real_gap(trace: Trace, line: Int, worst: WorstWait) -> Bool {
     and (worst.entered is none or is_entry(trace, line, until))
     and is_place_of(trace, worst.raised, worst.raised.event_index)
     and is_end_at(trace, worst.entered, until)
-    and worst.latency
-      == (trace.events.get(until)?.time else trace.end)
-        - trace.events[worst.raised.event_index].time
+    and worst.latency == time_of(trace, until) - trace.events[worst.raised.event_index].time
 }
 
 spec fn is_true_of(trace: Trace, line: Int, reported: LineReport) -> Bool {

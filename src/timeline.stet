@@ -1,10 +1,9 @@
 // Adds up how long each mask and handler was in the way, between the points where some waits begin
 // and end. Those waits can then share one replay, however long they are.
 import ./blame { Cause, cause_before, time_until }
-import ./held_back { time_of }
 import ./masks { are_levels_of, holds_back, open_before }
 import ./nesting { running_before }
-import ./trace { Time, Trace }
+import ./trace { Time, Trace, time_of }
 import ./waits { Wait }
 
 // `mask` has the level that's in force, if any mask is open, and `handler` is the innermost that's

@@ -60,8 +60,13 @@ pub fn Trace.add(edit self, event: Event) -> Bool {
 pub fn Trace.extend_to(edit self, time: Time) { @end = max(@end, time) }
 
 // The time of the event at `index`. One past the last event stands for the end of the trace.
+pub spec fn time_of(trace: Trace, index: Int) -> Int {
+  trace.events.get(index)?.time else trace.end
+}
+
 pub fn Trace.time_at(self, index: Size) -> Time {
   require index <= @events.size
+  claim result == time_of(self, index)
 
   if index < @events.size { @events[index].time } else { @end }
 }

@@ -1,5 +1,5 @@
 // Finds the times when each line was pending.
-import ./trace { Time, Trace }
+import ./trace { Time, Trace, time_of }
 
 // A line is pending from a raise until its next entry, and further raises in between join that
 // wait. `raised` and `until` are events' indexes. If the handler never starts, `until` is the
@@ -29,7 +29,7 @@ pub spec fn is_wait_of(trace: Trace, line: Int, wait: Wait) -> Bool {
   stays_pending(trace, line, wait.raised, wait.until)
     and (wait.until == trace.events.size or is_entry(trace, line, wait.until))
     and wait.start == trace.events[wait.raised].time
-    and wait.end == (trace.events.get(wait.until)?.time else trace.end)
+    and wait.end == time_of(trace, wait.until)
 }
 
 // The line has been raised and not yet entered, just before the event at `index`.
