@@ -1,7 +1,8 @@
 // Says what a wait's time went to.
 import ./blame { Cause, time_due_to, time_until }
-import ./findings { costs_to, is_costliest }
-import ./masks { Charge, CostlyWindow, Window, delay_to, is_charged }
+import ./charges { Charge, are_charges_over, costliest_to_wait }
+import ./costs { costs_to, is_costliest }
+import ./masks { CostlyWindow, Window }
 import ./timeline { Period, Situation, are_cut_for, are_periods_of, reach, time_in }
 import ./trace { Time, Trace, time_of }
 import ./waits { Wait, is_wait_of }
@@ -72,23 +73,6 @@ pub spec fn is_explained(
     and if causes.window is some(costly) { costly.cost <= Int.max_value() }
 }
 
-// Each window that delayed the wait has a charge, which is at least that delay.
-pub spec fn are_charges_over(
-  charges: [Charge],
-  windows: [Window],
-  wait: Wait,
-  priority: Int,
-) -> Bool {
-  findings.are_in_order(charges)
-    and (every charge in charges {
-      charge.window < windows.size
-        and charge.delay >= delay_to(windows[charge.window], wait, priority)
-    })
-    and every at, window in windows {
-      delay_to(window, wait, priority) == 0 or is_charged(charges, at)
-    }
-}
-
 // `charges` may be for all of the line's waits, or for this one alone.
 pub fn explain(
   trace: Trace,
@@ -109,7 +93,7 @@ pub fn explain(
   handlers = longest_shares(tally.handlers)
   Causes {
     masked: tally.masked,
-    window: costliest_window(windows, charges, wait, priority),
+    window: costliest_to_wait(windows, charges, wait, priority),
     handlers,
     other_handlers: tally.handlers.sum() - handlers.sum(share => share.time),
     unexplained: tally.unexplained,
@@ -214,31 +198,4 @@ fn longest_shares(times: [Time]) -> List<Share> {
   shares.sort_by(share => -share.time)
   shares.truncate(max_handlers)
   shares
-}
-
-fn costliest_window(
-  windows: [Window],
-  charges: [Charge],
-  wait: Wait,
-  priority: Int,
-) -> CostlyWindow? {
-  proved require are_charges_over(charges, windows, wait, priority)
-  claim is_costliest(result, windows, costs_to(windows, [wait], priority))
-  claim if result is some(costly) { costly.cost <= Int.max_value() }
-
-  var costliest = 0, cost = 0
-  for done, charge in charges {
-    invariant cost >= 0
-      and (cost == 0
-        or 0 <= costliest < windows.size and cost == delay_to(windows[costliest], wait, priority))
-    invariant every i in 0..done { delay_to(windows[charges[i].window], wait, priority) <= cost }
-    invariant cost == 0 or every i in 0..costliest { delay_to(windows[i], wait, priority) < cost }
-
-    // A window can't have cost one wait more than its charge, so most needn't be looked at.
-    if charge.delay <= cost { continue }
-    delay = masks.delay_of(windows[charge.window], wait, priority)
-    if delay > cost { (costliest, cost) = (charge.window, delay) }
-  }
-
-  if cost > 0 { CostlyWindow { window: windows[costliest], cost } } else { none }
 }

@@ -1,12 +1,19 @@
 // Puts the parts of the replay together. The claims here are the spec's rules, in terms of the
 // trace's events alone.
-import ./causes { Causes, are_charges_over, is_explained }
+import ./causes { Causes, is_explained }
+import ./charges {
+  add_charges, are_charges_of, are_charges_over, charges_add_up, charges_cover_each_wait,
+  costliest_of, for_waits, is_charged, one_charge_each,
+}
+import ./costs {
+  costs_to, count_delaying, delayed_line, is_costliest, is_first_largest, total_cost, total_costs,
+}
 import ./held_back { time_held_back }
-import ./masks { Charge, CostlyWindow, Window, cost_to, delays, is_charged, is_window_of }
+import ./masks { CostlyWindow, Window }
 import ./misses { Miss, is_miss }
 import ./nesting { UnmatchedExit, is_unmatched_exit, times_preempted }
 import ./timeline { Period, are_cut_for, are_periods_of }
-import ./trace { Line, Time, Trace, time_of }
+import ./trace { Time, Trace, time_of }
 import ./waits { Wait, is_wait_of, raises_lost, stays_pending, waits_begun }
 
 pub data ExplainedWait { wait: Wait, causes: Causes }
@@ -32,55 +39,6 @@ pub data Findings {
   costliest: CostlyWindow?,
   conflicts: Int,
   first_conflict: Size?,
-}
-
-// The window is in the trace, and overlapped a time when this line was pending.
-pub spec fn delayed_line(trace: Trace, window: Window, line: Int) -> Bool {
-  0 <= line < trace.lines.size and is_window_of(trace, window) and any wait: Wait {
-    is_wait_of(trace, line, wait) and delays(window, wait, trace.lines[line].priority)
-  }
-}
-
-pub spec fn count_delaying(trace: Trace, windows: [Window], line: Int) -> Int {
-  windows.count(window => delayed_line(trace, window, line))
-}
-
-// What each window cost one line.
-pub spec fn costs_to(windows: [Window], line_waits: [Wait], priority: Int) -> [Int] {
-  claim result.size == windows.size
-  claim every at, cost in result { cost == cost_to(windows[at], line_waits, priority) }
-
-  windows.map(window => cost_to(window, line_waits, priority))
-}
-
-// What one window cost the first `count` lines together.
-spec fn total_cost(window: Window, lines: [Line], waits: [List<Wait>], count: Int) -> Int {
-  claim result >= 0
-
-  if not 0 < count <= min(lines.size, waits.size) { return 0 }
-  total_cost(window, lines, waits, count - 1)
-    + cost_to(window, waits[count - 1], lines[count - 1].priority)
-}
-
-pub spec fn total_costs(windows: [Window], lines: [Line], waits: [List<Wait>]) -> [Int] {
-  claim result.size == windows.size
-  claim every at, cost in result { cost == total_cost(windows[at], lines, waits, lines.size) }
-
-  windows.map(window => total_cost(window, lines, waits, lines.size))
-}
-
-// No window cost more than the one at `at`, and none before it cost as much.
-pub spec fn is_first_largest(costs: [Int], at: Int) -> Bool {
-  0 <= at < costs.size
-    and (every cost in costs { cost <= costs[at] })
-    and every i in 0..at { costs[i] < costs[at] }
-}
-
-pub spec fn is_costliest(found: CostlyWindow?, windows: [Window], costs: [Int]) -> Bool {
-  costly = found else return every cost in costs { cost == 0 }
-  costly.cost > 0 and any at, window in windows {
-    window == costly.window and is_first_largest(costs, at) and costs[at] == costly.cost
-  }
 }
 
 // No raise of this line waited longer than `limit`, up to its entry or the end of the trace.
@@ -220,7 +178,7 @@ pub fn of_trace(trace: Trace) -> Findings {
       }
     }
 
-    charges = masks.charges(windows, line_waits, trace.lines[line].priority)
+    charges = for_waits(windows, line_waits, trace.lines[line].priority)
     prove every at, window in windows {
       is_charged(charges, at) == delayed_line(trace, window, line)
     }
@@ -301,118 +259,9 @@ fn explain_miss(trace: Trace, windows: [Window], periods: [Period], miss: Miss) 
     are_cut_for(periods, miss.wait)
   claim result.miss == miss and is_explained(trace, windows, miss.line, miss.wait, result.causes)
 
-  charges = masks.charges(windows, [miss.wait], trace.lines[miss.line].priority)
+  charges = for_waits(windows, [miss.wait], trace.lines[miss.line].priority)
   ExplainedMiss {
     miss,
     causes: causes.explain(trace, windows, periods, charges, miss.line, miss.wait),
   }
-}
-
-fn costliest_of(windows: [Window], costs: [i128]) -> CostlyWindow? {
-  proved require costs.size == windows.size
-  claim (result is none) == every cost in costs { cost <= 0 }
-  claim if result is some(costly) {
-    any at, cost in costs {
-      windows[at] == costly.window
-        and cost == costly.cost
-        and cost > 0
-        and (every other in costs { other <= cost })
-        and every i in 0..at { costs[i] < cost }
-    }
-  }
-
-  at = try costs.find_max_by(cost => cost)
-  if costs[at] > 0 { CostlyWindow { window: windows[at], cost: costs[at] } } else { none }
-}
-
-// `largest` is the position of the first charge that no other exceeds.
-data Added { total: Time, largest: Size? }
-
-spec fn is_first_largest_charge(charges: [Charge], at: Int) -> Bool {
-  0 <= at < charges.size
-    and (every charge in charges { charge.delay <= charges[at].delay })
-    and every i in 0..at { charges[i].delay < charges[at].delay }
-}
-
-// A line may have millions of charges, so this does all that's needed of them in one pass.
-fn add_charges(edit costs: List<i128>, charges: [Charge]) -> Added {
-  proved require are_in_order(charges)
-  claim costs.size == (old costs).size
-  claim every charge in charges {
-    charge.window < costs.size and costs[charge.window] == (old costs)[charge.window] + charge.delay
-  }
-
-  claim every at, cost in costs { is_charged(charges, at) or cost == (old costs)[at] }
-  claim result.total == charges.sum(charge => charge.delay)
-  claim if result.largest is some(at) {
-    is_first_largest_charge(charges, at)
-  } else {
-    charges.size == 0
-  }
-
-  var total = 0, largest = 0, most = 0
-  for at, charge in charges {
-    invariant at == 0 and largest == 0 and most == 0
-      or is_first_largest_charge(charges[..at], largest) and most == charges[largest].delay
-
-    costs[charge.window] += charge.delay
-    total += charge.delay
-    if charge.delay > most { (largest, most) = (at, charge.delay) }
-  }
-
-  Added { total, largest: if charges.is_empty() { none } else { largest } }
-}
-
-pub spec fn are_in_order(charges: [Charge]) -> Bool {
-  every j in 0..charges.size {
-    every i in 0..j { charges[i].window < charges[j].window }
-  }
-}
-
-// The charges list just the costs that aren't 0.
-spec fn are_charges_of(charges: [Charge], costs: [Int]) -> Bool {
-  are_in_order(charges)
-    and (every charge in charges {
-      charge.window < costs.size and 0 < charge.delay and charge.delay == costs[charge.window]
-    })
-    and every at, cost in costs { cost == 0 or is_charged(charges, at) }
-}
-
-proof fn charges_add_up(charges: [Charge], costs: [Int]) {
-  require are_charges_of(charges, costs)
-  claim charges.sum(charge => charge.delay) == costs.sum()
-
-  if costs.size == 0 { return }
-  last = costs.size - 1
-  rest = if charges.last()?.window == last { charges[..charges.size - 1] } else { charges }
-  charges_add_up(rest, costs[..last])
-}
-
-proof fn charges_cover_each_wait(
-  charges: [Charge],
-  windows: [Window],
-  line_waits: [Wait],
-  wait: Wait,
-  priority: Int,
-) {
-  require are_charges_of(charges, costs_to(windows, line_waits, priority)), line_waits.has(wait)
-  claim are_charges_over(charges, windows, wait, priority)
-}
-
-proof fn one_charge_each(trace: Trace, windows: [Window], line: Int, charges: [Charge]) {
-  require every charge in charges { charge.window < windows.size }
-  require every j in 0..charges.size {
-    every i in 0..j { charges[i].window < charges[j].window }
-  }
-
-  require every at, window in windows {
-    is_charged(charges, at) == delayed_line(trace, window, line)
-  }
-
-  claim charges.size == count_delaying(trace, windows, line)
-
-  if windows.size == 0 { return }
-  last = windows.size - 1
-  rest = if charges.last()?.window == last { charges[..charges.size - 1] } else { charges }
-  one_charge_each(trace, windows[..last], line, rest)
 }

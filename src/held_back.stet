@@ -1,6 +1,6 @@
 // What a line's masked time has to come to, and a proof that its windows' costs add up to that.
-import ./findings { costs_to }
-import ./masks { Window, cost_to, delay_to, holds_back, is_window_of, open_before }
+import ./costs { cost_to, costs_to, delay_to }
+import ./masks { Window, holds_back, is_window_of, open_before }
 import ./trace { Trace, time_of }
 import ./waits { Wait, is_pending_before, is_raise, is_wait_of }
 

@@ -1,6 +1,5 @@
-// Finds the masked windows of a trace, and charges them to the lines that they delayed.
+// Finds the masked windows of a trace.
 import ./trace { Time, Trace, time_of }
-import ./waits { Wait }
 
 // A window lasts while the level in force stays the same, so with nested masks an unmask may open
 // one. `opened` and `until` are events' indexes, as in a Wait.
@@ -9,9 +8,6 @@ pub data Window { opened: Size, until: Size, start: Time, end: Time, level: Int?
 
 // A window's cost to several lines can add up to more than a Time.
 pub data CostlyWindow { window: Window, cost: i128 }
-
-// `window` is a position in the list of windows, and `delay` is how long it held one line back.
-pub data Charge { window: Size, delay: Time }
 
 // The levels of the masks that are open just before the event at `index`, with the latest last.
 pub spec fn open_before(trace: Trace, index: Int) -> [Int?] {
@@ -146,127 +142,4 @@ pub fn follow(edit levels: List<Int?>, trace: Trace, index: Size) {
 
 fn window_between(trace: Trace, opened: Size, until: Size, level: Int?) -> Window {
   Window { opened, until, start: trace.time_at(opened), end: trace.time_at(until), level }
-}
-
-// The window masks this priority, and shares some time with the wait. Touching isn't enough.
-pub spec fn delays(window: Window, wait: Wait, priority: Int) -> Bool {
-  max(window.start, wait.start) < min(window.end, wait.end) and holds_back(window.level, priority)
-}
-
-pub spec fn delay_to(window: Window, wait: Wait, priority: Int) -> Int {
-  if not delays(window, wait, priority) { return 0 }
-  min(window.end, wait.end) - max(window.start, wait.start)
-}
-
-pub fn delay_of(window: Window, wait: Wait, priority: Int) -> Time {
-  shared = min(window.end, wait.end) - max(window.start, wait.start)
-  if shared > 0 and applies_to(window.level, priority) { shared } else { 0 }
-}
-
-// How long the window held back a line with these waits and this priority.
-pub spec fn cost_to(window: Window, line_waits: [Wait], priority: Int) -> Int {
-  claim result >= 0
-  claim (result > 0) == any wait in line_waits { delays(window, wait, priority) }
-
-  last = line_waits.last() else return 0
-  cost_to(window, line_waits[..line_waits.size - 1], priority) + delay_to(window, last, priority)
-}
-
-pub spec fn is_charged(charges: [Charge], window: Int) -> Bool {
-  any charge in charges { charge.window == window }
-}
-
-// Returns one charge for each window that delayed a line with these waits and this priority.
-pub fn charges(windows: [Window], line_waits: [Wait], priority: Int) -> List<Charge> {
-  proved require are_in_order(windows), waits.are_in_order(line_waits)
-  claim every j in 0..result.size {
-    every i in 0..j { result[i].window < result[j].window }
-  }
-
-  claim every at, window in windows {
-    every wait in line_waits {
-      if delays(window, wait, priority) { is_charged(result, at) }
-    }
-  }
-
-  claim every charge in result {
-    charge.window < windows.size
-      and any wait in line_waits { delays(windows[charge.window], wait, priority) }
-  }
-
-  claim every charge in result {
-    charge.window < windows.size
-      and charge.delay == cost_to(windows[charge.window], line_waits, priority)
-  }
-
-  var found = List<Charge>()
-  for done, wait in line_waits {
-    // Each charge is its window's cost over the waits so far.
-    invariant every charge in found {
-      charge.window < windows.size
-        and charge.delay == cost_to(windows[charge.window], line_waits[..done], priority)
-    }
-
-    invariant every charge in found {
-      charge.window < windows.size
-        and any i in 0..done { delays(windows[charge.window], line_waits[i], priority) }
-    }
-
-    // Every window that delayed one of the waits so far has a charge.
-    invariant every at, window in windows {
-      every i in 0..done {
-        if delays(window, line_waits[i], priority) { is_charged(found, at) }
-      }
-    }
-
-    // This wait adds its own delay to each window's cost.
-    prove every window in windows {
-      cost_to(window, line_waits[..done + 1], priority)
-        == cost_to(window, line_waits[..done], priority) + delay_to(window, wait, priority)
-    }
-
-    prove every at, window in windows {
-      is_charged(found, at) or cost_to(window, line_waits[..done], priority) == 0
-    }
-
-    first = windows.partition_point(window => window.end <= wait.start)
-    for at in first..windows.size {
-      invariant every j in 0..found.size {
-        every i in 0..j { found[i].window < found[j].window }
-      }
-
-      invariant every charge in found { charge.window <= at }
-
-      // Only a window that delayed one of the waits is charged.
-      invariant every charge in found {
-        charge.window < windows.size
-          and any i in 0..=done { delays(windows[charge.window], line_waits[i], priority) }
-      }
-
-      // So a window's first charge starts from nothing.
-      invariant every other, window in windows {
-        is_charged(found, other) or cost_to(window, line_waits[..done], priority) == 0
-      }
-
-      invariant every charge in found {
-        charge.delay
-          == cost_to(windows[charge.window], line_waits[..done], priority)
-            + if charge.window < at { delay_to(windows[charge.window], wait, priority) } else { 0 }
-      }
-
-      window = windows[at]
-      if window.start >= wait.end { break }
-      delay = delay_of(window, wait, priority)
-      if delay == 0 { continue }
-
-      // A window spans two waits of a line if its handler started despite the mask.
-      if edit found.last() is some(last) and last.window == at {
-        last.delay += delay
-      } else {
-        found.push(Charge { window: at, delay })
-      }
-    }
-  }
-
-  found
 }

@@ -4,10 +4,8 @@ part harm, miss_claims
 import json { Json }
 import ./blame { time_due_to }
 import ./causes { Causes, Share, are_longest, handler_times, is_explained }
-import ./findings {
-  ExplainedMiss, LineFindings, costs_to, count_delaying, count_misses, delayed_line,
-  is_first_largest, no_gap_exceeds, total_costs,
-}
+import ./costs { costs_to, count_delaying, delayed_line, is_first_largest, total_costs }
+import ./findings { ExplainedMiss, LineFindings, count_misses, no_gap_exceeds }
 import ./formats { Format }
 import ./held_back { time_held_back }
 import ./layout { rows_of }

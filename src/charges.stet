@@ -1,0 +1,259 @@
+// Charges masked windows to the lines that they delayed, and finds those that cost the most.
+import ./costs { cost_to, costs_to, count_delaying, delay_to, delayed_line, delays, is_costliest }
+import ./masks { CostlyWindow, Window, applies_to }
+import ./trace { Time, Trace }
+import ./waits { Wait }
+
+// `window` is a position in the list of windows, and `delay` is how long it held one line back.
+pub data Charge { window: Size, delay: Time }
+
+pub spec fn are_in_order(charges: [Charge]) -> Bool {
+  every j in 0..charges.size {
+    every i in 0..j { charges[i].window < charges[j].window }
+  }
+}
+
+pub spec fn is_charged(charges: [Charge], window: Int) -> Bool {
+  any charge in charges { charge.window == window }
+}
+
+// The charges list just the costs that aren't 0.
+pub spec fn are_charges_of(charges: [Charge], costs: [Int]) -> Bool {
+  are_in_order(charges)
+    and (every charge in charges {
+      charge.window < costs.size and 0 < charge.delay and charge.delay == costs[charge.window]
+    })
+    and every at, cost in costs { cost == 0 or is_charged(charges, at) }
+}
+
+// Each window that delayed the wait has a charge, which is at least that delay.
+pub spec fn are_charges_over(
+  charges: [Charge],
+  windows: [Window],
+  wait: Wait,
+  priority: Int,
+) -> Bool {
+  are_in_order(charges)
+    and (every charge in charges {
+      charge.window < windows.size
+        and charge.delay >= delay_to(windows[charge.window], wait, priority)
+    })
+    and every at, window in windows {
+      delay_to(window, wait, priority) == 0 or is_charged(charges, at)
+    }
+}
+
+// Returns one charge for each window that delayed a line with these waits and this priority.
+pub fn for_waits(windows: [Window], line_waits: [Wait], priority: Int) -> List<Charge> {
+  proved require masks.are_in_order(windows), waits.are_in_order(line_waits)
+  claim are_in_order(result)
+
+  claim every at, window in windows {
+    every wait in line_waits {
+      if delays(window, wait, priority) { is_charged(result, at) }
+    }
+  }
+
+  claim every charge in result {
+    charge.window < windows.size
+      and any wait in line_waits { delays(windows[charge.window], wait, priority) }
+  }
+
+  claim every charge in result {
+    charge.window < windows.size
+      and charge.delay == cost_to(windows[charge.window], line_waits, priority)
+  }
+
+  var found = List<Charge>()
+  for done, wait in line_waits {
+    // Each charge is its window's cost over the waits so far.
+    invariant every charge in found {
+      charge.window < windows.size
+        and charge.delay == cost_to(windows[charge.window], line_waits[..done], priority)
+    }
+
+    invariant every charge in found {
+      charge.window < windows.size
+        and any i in 0..done { delays(windows[charge.window], line_waits[i], priority) }
+    }
+
+    // Every window that delayed one of the waits so far has a charge.
+    invariant every at, window in windows {
+      every i in 0..done {
+        if delays(window, line_waits[i], priority) { is_charged(found, at) }
+      }
+    }
+
+    // This wait adds its own delay to each window's cost.
+    prove every window in windows {
+      cost_to(window, line_waits[..done + 1], priority)
+        == cost_to(window, line_waits[..done], priority) + delay_to(window, wait, priority)
+    }
+
+    prove every at, window in windows {
+      is_charged(found, at) or cost_to(window, line_waits[..done], priority) == 0
+    }
+
+    first = windows.partition_point(window => window.end <= wait.start)
+    for at in first..windows.size {
+      invariant are_in_order(found)
+
+      invariant every charge in found { charge.window <= at }
+
+      // Only a window that delayed one of the waits is charged.
+      invariant every charge in found {
+        charge.window < windows.size
+          and any i in 0..=done { delays(windows[charge.window], line_waits[i], priority) }
+      }
+
+      // So a window's first charge starts from nothing.
+      invariant every other, window in windows {
+        is_charged(found, other) or cost_to(window, line_waits[..done], priority) == 0
+      }
+
+      invariant every charge in found {
+        charge.delay
+          == cost_to(windows[charge.window], line_waits[..done], priority)
+            + if charge.window < at { delay_to(windows[charge.window], wait, priority) } else { 0 }
+      }
+
+      window = windows[at]
+      if window.start >= wait.end { break }
+      delay = delay_of(window, wait, priority)
+      if delay == 0 { continue }
+
+      // A window spans two waits of a line if its handler started despite the mask.
+      if edit found.last() is some(last) and last.window == at {
+        last.delay += delay
+      } else {
+        found.push(Charge { window: at, delay })
+      }
+    }
+  }
+
+  found
+}
+
+fn delay_of(window: Window, wait: Wait, priority: Int) -> Time {
+  shared = min(window.end, wait.end) - max(window.start, wait.start)
+  if shared > 0 and applies_to(window.level, priority) { shared } else { 0 }
+}
+
+// `largest` is the position of the first charge that no other exceeds.
+pub data Added { total: Time, largest: Size? }
+
+spec fn is_first_largest_charge(charges: [Charge], at: Int) -> Bool {
+  0 <= at < charges.size
+    and (every charge in charges { charge.delay <= charges[at].delay })
+    and every i in 0..at { charges[i].delay < charges[at].delay }
+}
+
+// A line may have millions of charges, so this does all that's needed of them in one pass.
+pub fn add_charges(edit costs: List<i128>, charges: [Charge]) -> Added {
+  proved require are_in_order(charges)
+  claim costs.size == (old costs).size
+  claim every charge in charges {
+    charge.window < costs.size and costs[charge.window] == (old costs)[charge.window] + charge.delay
+  }
+
+  claim every at, cost in costs { is_charged(charges, at) or cost == (old costs)[at] }
+  claim result.total == charges.sum(charge => charge.delay)
+  claim if result.largest is some(at) {
+    is_first_largest_charge(charges, at)
+  } else {
+    charges.size == 0
+  }
+
+  var total = 0, largest = 0, most = 0
+  for at, charge in charges {
+    invariant at == 0 and largest == 0 and most == 0
+      or is_first_largest_charge(charges[..at], largest) and most == charges[largest].delay
+
+    costs[charge.window] += charge.delay
+    total += charge.delay
+    if charge.delay > most { (largest, most) = (at, charge.delay) }
+  }
+
+  Added { total, largest: if charges.is_empty() { none } else { largest } }
+}
+
+pub fn costliest_of(windows: [Window], costs: [i128]) -> CostlyWindow? {
+  proved require costs.size == windows.size
+  claim (result is none) == every cost in costs { cost <= 0 }
+  claim if result is some(costly) {
+    any at, cost in costs {
+      windows[at] == costly.window
+        and cost == costly.cost
+        and cost > 0
+        and (every other in costs { other <= cost })
+        and every i in 0..at { costs[i] < cost }
+    }
+  }
+
+  at = try costs.find_max_by(cost => cost)
+  if costs[at] > 0 { CostlyWindow { window: windows[at], cost: costs[at] } } else { none }
+}
+
+pub fn costliest_to_wait(
+  windows: [Window],
+  charges: [Charge],
+  wait: Wait,
+  priority: Int,
+) -> CostlyWindow? {
+  proved require are_charges_over(charges, windows, wait, priority)
+  claim is_costliest(result, windows, costs_to(windows, [wait], priority))
+  claim if result is some(costly) { costly.cost <= Int.max_value() }
+
+  var costliest = 0, cost = 0
+  for done, charge in charges {
+    invariant cost >= 0
+      and (cost == 0
+        or 0 <= costliest < windows.size and cost == delay_to(windows[costliest], wait, priority))
+    invariant every i in 0..done { delay_to(windows[charges[i].window], wait, priority) <= cost }
+    invariant cost == 0 or every i in 0..costliest { delay_to(windows[i], wait, priority) < cost }
+
+    // A window can't have cost one wait more than its charge, so most needn't be looked at.
+    if charge.delay <= cost { continue }
+    delay = delay_of(windows[charge.window], wait, priority)
+    if delay > cost { (costliest, cost) = (charge.window, delay) }
+  }
+
+  if cost > 0 { CostlyWindow { window: windows[costliest], cost } } else { none }
+}
+
+pub proof fn charges_add_up(charges: [Charge], costs: [Int]) {
+  require are_charges_of(charges, costs)
+  claim charges.sum(charge => charge.delay) == costs.sum()
+
+  if costs.size == 0 { return }
+  last = costs.size - 1
+  rest = if charges.last()?.window == last { charges[..charges.size - 1] } else { charges }
+  charges_add_up(rest, costs[..last])
+}
+
+pub proof fn charges_cover_each_wait(
+  charges: [Charge],
+  windows: [Window],
+  line_waits: [Wait],
+  wait: Wait,
+  priority: Int,
+) {
+  require are_charges_of(charges, costs_to(windows, line_waits, priority)), line_waits.has(wait)
+  claim are_charges_over(charges, windows, wait, priority)
+}
+
+pub proof fn one_charge_each(trace: Trace, windows: [Window], line: Int, charges: [Charge]) {
+  require every charge in charges { charge.window < windows.size }
+  require are_in_order(charges)
+
+  require every at, window in windows {
+    is_charged(charges, at) == delayed_line(trace, window, line)
+  }
+
+  claim charges.size == count_delaying(trace, windows, line)
+
+  if windows.size == 0 { return }
+  last = windows.size - 1
+  rest = if charges.last()?.window == last { charges[..charges.size - 1] } else { charges }
+  one_charge_each(trace, windows[..last], line, rest)
+}
