@@ -1,19 +1,21 @@
 // Charges masked windows to the lines that they delayed, and finds those that cost the most.
-import ./costs { cost_to, costs_to, count_delaying, delay_to, delayed_line, delays, is_costliest }
-import ./masks { CostlyWindow, Window, applies_to }
+import ./costs {
+  cost_to, costs_to, count_delaying, delay_to, delayed_line, delays, is_costliest, is_first_largest,
+}
+import ./masks { CostlyWindow, Window, applies_to, is_window_of }
 import ./trace { Time, Trace }
-import ./waits { Wait }
+import ./waits { Wait, are_all_waits }
 
 // `window` is a position in the list of windows, and `delay` is how long it held one line back.
 pub data Charge { window: Size, delay: Time }
 
-pub spec fn are_in_order(charges: [Charge]) -> Bool {
+spec fn are_in_order(charges: [Charge]) -> Bool {
   every j in 0..charges.size {
     every i in 0..j { charges[i].window < charges[j].window }
   }
 }
 
-pub spec fn is_charged(charges: [Charge], window: Int) -> Bool {
+spec fn is_charged(charges: [Charge], window: Int) -> Bool {
   any charge in charges { charge.window == window }
 }
 
@@ -41,6 +43,45 @@ pub spec fn are_charges_over(
     and every at, window in windows {
       delay_to(window, wait, priority) == 0 or is_charged(charges, at)
     }
+}
+
+// All of one line's charges, and what they come to.
+pub data Bill { charges: List<Charge>, total: Time, costliest: CostlyWindow? }
+
+// `costs` is what each window cost the line.
+pub spec fn is_bill_of(bill: Bill, windows: [Window], costs: [Int]) -> Bool {
+  are_charges_of(bill.charges, costs)
+    and bill.total == costs.sum()
+    and is_costliest(bill.costliest, windows, costs)
+    and (bill.charges.size > 0) == (bill.costliest is not none)
+    and if bill.costliest is some(costly) { costly.cost <= Int.max_value() }
+}
+
+// Charges a line with these waits and this priority, and adds each charge to its window's total.
+pub fn bill_line(
+  windows: [Window],
+  line_waits: [Wait],
+  priority: Int,
+  edit totals: List<i128>,
+) -> Bill {
+  proved require masks.are_in_order(windows), waits.are_in_order(line_waits)
+  proved require totals.size == windows.size
+  spec costs = costs_to(windows, line_waits, priority)
+  claim is_bill_of(result, windows, costs)
+  claim totals.size == windows.size
+    and every at, total in totals { total == (old totals)[at] + costs[at] }
+
+  charges = for_waits(windows, line_waits, priority)
+  prove are_charges_of(charges, costs)
+  proof charges_add_up(charges, costs)
+  added = add_charges(edit totals, charges)
+  prove if added.largest is some(at) { is_first_largest(costs, charges[at].window) }
+  costliest = added.largest.map(at => CostlyWindow {
+    window: windows[charges[at].window],
+    cost: charges[at].delay,
+  })
+
+  Bill { charges, total: added.total, costliest }
 }
 
 // Returns one charge for each window that delayed a line with these waits and this priority.
@@ -140,7 +181,7 @@ fn delay_of(window: Window, wait: Wait, priority: Int) -> Time {
 }
 
 // `largest` is the position of the first charge that no other exceeds.
-pub data Added { total: Time, largest: Size? }
+data Added { total: Time, largest: Size? }
 
 spec fn is_first_largest_charge(charges: [Charge], at: Int) -> Bool {
   0 <= at < charges.size
@@ -149,14 +190,14 @@ spec fn is_first_largest_charge(charges: [Charge], at: Int) -> Bool {
 }
 
 // A line may have millions of charges, so this does all that's needed of them in one pass.
-pub fn add_charges(edit costs: List<i128>, charges: [Charge]) -> Added {
-  proved require are_in_order(charges)
-  claim costs.size == (old costs).size
+fn add_charges(edit totals: List<i128>, charges: [Charge]) -> Added {
+  proved require are_in_order(charges), every charge in charges { charge.window < totals.size }
+  claim totals.size == (old totals).size
   claim every charge in charges {
-    charge.window < costs.size and costs[charge.window] == (old costs)[charge.window] + charge.delay
+    totals[charge.window] == (old totals)[charge.window] + charge.delay
   }
 
-  claim every at, cost in costs { is_charged(charges, at) or cost == (old costs)[at] }
+  claim every at, cost in totals { is_charged(charges, at) or cost == (old totals)[at] }
   claim result.total == charges.sum(charge => charge.delay)
   claim if result.largest is some(at) {
     is_first_largest_charge(charges, at)
@@ -169,7 +210,7 @@ pub fn add_charges(edit costs: List<i128>, charges: [Charge]) -> Added {
     invariant at == 0 and largest == 0 and most == 0
       or is_first_largest_charge(charges[..at], largest) and most == charges[largest].delay
 
-    costs[charge.window] += charge.delay
+    totals[charge.window] += charge.delay
     total += charge.delay
     if charge.delay > most { (largest, most) = (at, charge.delay) }
   }
@@ -221,7 +262,7 @@ pub fn costliest_to_wait(
   if cost > 0 { CostlyWindow { window: windows[costliest], cost } } else { none }
 }
 
-pub proof fn charges_add_up(charges: [Charge], costs: [Int]) {
+proof fn charges_add_up(charges: [Charge], costs: [Int]) {
   require are_charges_of(charges, costs)
   claim charges.sum(charge => charge.delay) == costs.sum()
 
@@ -231,18 +272,32 @@ pub proof fn charges_add_up(charges: [Charge], costs: [Int]) {
   charges_add_up(rest, costs[..last])
 }
 
-pub proof fn charges_cover_each_wait(
+pub proof fn cover_each_wait(
   charges: [Charge],
   windows: [Window],
   line_waits: [Wait],
-  wait: Wait,
   priority: Int,
 ) {
-  require are_charges_of(charges, costs_to(windows, line_waits, priority)), line_waits.has(wait)
-  claim are_charges_over(charges, windows, wait, priority)
+  require are_charges_of(charges, costs_to(windows, line_waits, priority))
+  claim every wait in line_waits { are_charges_over(charges, windows, wait, priority) }
 }
 
-pub proof fn one_charge_each(trace: Trace, windows: [Window], line: Int, charges: [Charge]) {
+pub proof fn count_the_delaying_windows(
+  trace: Trace,
+  line: Int,
+  windows: [Window],
+  line_waits: [Wait],
+  charges: [Charge],
+) {
+  require 0 <= line < trace.lines.size, are_all_waits(trace, line, line_waits)
+  require every window in windows { is_window_of(trace, window) }
+  require are_charges_of(charges, costs_to(windows, line_waits, trace.lines[line].priority))
+  claim charges.size == count_delaying(trace, windows, line)
+
+  one_charge_each(trace, windows, line, charges)
+}
+
+proof fn one_charge_each(trace: Trace, windows: [Window], line: Int, charges: [Charge]) {
   require every charge in charges { charge.window < windows.size }
   require are_in_order(charges)
 

@@ -33,6 +33,9 @@ pub spec fn costs_to(windows: [Window], line_waits: [Wait], priority: Int) -> [I
 // What one window cost the first `count` lines together.
 pub spec fn total_cost(window: Window, lines: [Line], waits: [List<Wait>], count: Int) -> Int {
   claim result >= 0
+  claim result == 0 or any line in 0..min(lines.size, waits.size) {
+    cost_to(window, waits[line], lines[line].priority) > 0
+  }
 
   if not 0 < count <= min(lines.size, waits.size) { return 0 }
   total_cost(window, lines, waits, count - 1)

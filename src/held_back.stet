@@ -1,8 +1,8 @@
 // What a line's masked time has to come to, and a proof that its windows' costs add up to that.
 import ./costs { cost_to, costs_to, delay_to }
-import ./masks { Window, holds_back, is_window_of, open_before }
+import ./masks { Window, are_all_windows, holds_back, is_window_of, open_before }
 import ./trace { Trace, time_of }
-import ./waits { Wait, is_pending_before, is_raise, is_wait_of }
+import ./waits { Wait, are_all_waits, is_pending_before, is_wait_of }
 
 // Just before the event at `index`, the line is pending and some open mask holds it back.
 spec fn is_held_back(trace: Trace, line: Int, index: Int) -> Bool {
@@ -16,22 +16,6 @@ pub spec fn time_held_back(trace: Trace, line: Int, index: Int) -> Int {
   if not 0 < index <= trace.events.size { return 0 }
   step = time_of(trace, index) - time_of(trace, index - 1)
   time_held_back(trace, line, index - 1) + if is_held_back(trace, line, index) { step } else { 0 }
-}
-
-spec fn are_all_windows(trace: Trace, windows: [Window]) -> Bool {
-  masks.are_apart(windows)
-    and (every window in windows { is_window_of(trace, window) })
-    and every index in 0..trace.events.size {
-      if open_before(trace, index + 1).size > 0 { masks.covers(windows, index) }
-    }
-}
-
-spec fn are_all_waits(trace: Trace, line: Int, line_waits: [Wait]) -> Bool {
-  waits.are_in_order(line_waits)
-    and (every wait in line_waits { is_wait_of(trace, line, wait) })
-    and every index in 0..trace.events.size {
-      if is_raise(trace, line, index) { waits.covers(line_waits, index) }
-    }
 }
 
 // The proof counts the costs only up to some event, and shows that moving on to the next adds the

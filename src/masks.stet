@@ -78,13 +78,16 @@ pub spec fn covers(windows: [Window], index: Int) -> Bool {
   any window in windows { window.opened <= index < window.until }
 }
 
-pub fn windows_of(trace: Trace) -> List<Window> {
-  claim every window in result { is_window_of(trace, window) }
-  claim every index in 0..trace.events.size {
-    if open_before(trace, index + 1).size > 0 { covers(result, index) }
-  }
+pub spec fn are_all_windows(trace: Trace, windows: [Window]) -> Bool {
+  are_apart(windows)
+    and (every window in windows { is_window_of(trace, window) })
+    and every index in 0..trace.events.size {
+      if open_before(trace, index + 1).size > 0 { covers(windows, index) }
+    }
+}
 
-  claim are_in_order(result) and are_apart(result)
+pub fn windows_of(trace: Trace) -> List<Window> {
+  claim are_all_windows(trace, result) and are_in_order(result)
 
   var windows = List<Window>(), open: (Size, Int?)? = none, levels = List<Int?>()
   for index in 0..trace.events.size {

@@ -64,24 +64,24 @@ pub spec fn are_in_order(waits: [Wait]) -> Bool {
   }
 }
 
+pub spec fn are_all_waits(trace: Trace, line: Int, line_waits: [Wait]) -> Bool {
+  are_in_order(line_waits)
+    and (every wait in line_waits { is_wait_of(trace, line, wait) })
+    and every index in 0..trace.events.size {
+      if is_raise(trace, line, index) { covers(line_waits, index) }
+    }
+}
+
 // Returns each line's waits.
 pub fn by_line(trace: Trace) -> List<List<Wait>> {
   claim result.size == trace.lines.size
-  claim every waits in result { are_in_order(waits) }
+  claim every line, waits in result { are_all_waits(trace, line, waits) }
   claim every line, waits in result { waits.size == waits_begun(trace, line, trace.events.size) }
-  claim every line, waits in result {
-    every wait in waits { is_wait_of(trace, line, wait) }
-  }
-
-  claim every line, waits in result {
-    every i in 0..trace.events.size {
-      if is_raise(trace, line, i) { covers(waits, i) }
-    }
-  }
 
   var found = List.filled(trace.lines.size, List<Wait>())
   var pending: List<Size?> = List.filled(trace.lines.size, none)
   for index, event in trace.events {
+    invariant every waits in found { are_in_order(waits) }
     invariant every line, waits in found {
       every wait in waits { wait.until < (pending[line] else index) }
     }
@@ -120,6 +120,8 @@ pub fn by_line(trace: Trace) -> List<List<Wait>> {
   }
 
   for line, since in pending {
+    invariant every waits in found { are_in_order(waits) }
+
     if since is some(raised) {
       found[line].push(wait_between(trace, raised, trace.events.size))
     }
