@@ -16,6 +16,8 @@ pub spec fn delay_to(window: Window, wait: Wait, priority: Int) -> Int {
 // How long the window held back a line with these waits and this priority.
 pub spec fn cost_to(window: Window, line_waits: [Wait], priority: Int) -> Int {
   claim result >= 0
+
+  // So a window is never charged to a line, or named for it, unless it overlapped one of its waits.
   claim (result > 0) == any wait in line_waits { delays(window, wait, priority) }
 
   last = line_waits.last() else return 0

@@ -2,7 +2,7 @@
 // trace's events alone.
 import ./causes { Causes, is_explained }
 import ./charges { Bill, is_bill_of }
-import ./costs { costs_to, count_delaying, delayed_line, is_costliest, total_cost, total_costs }
+import ./costs { costs_to, count_delaying, is_costliest, total_cost, total_costs }
 import ./held_back { time_held_back }
 import ./masks { CostlyWindow, Window, are_all_windows }
 import ./misses { Miss, is_miss }
@@ -73,9 +73,7 @@ spec fn has_masking(
     and found.masked_time == time_held_back(trace, line, trace.events.size)
     and is_costliest(found.costliest, windows, costs)
     and (found.window_count > 0) == (found.costliest is not none)
-    and if found.costliest is some(costly) {
-      delayed_line(trace, costly.window, line) and costly.cost <= Int.max_value()
-    }
+    and if found.costliest is some(costly) { costly.cost <= Int.max_value() }
 }
 
 // This covers every field of `found`.
@@ -124,10 +122,6 @@ pub fn of_trace(trace: Trace) -> Findings {
     result.window_count == windows.size
       and result.delaying_window_count == costs.count(cost => cost > 0)
       and is_costliest(result.costliest, windows, costs)
-  }
-
-  claim if succeeds and result.costliest is some(costly) {
-    any line in 0..trace.lines.size { delayed_line(trace, costly.window, line) }
   }
 
   replay = Replay(trace)

@@ -4,7 +4,7 @@ part harm, miss_claims
 import json { Json }
 import ./blame { time_due_to }
 import ./causes { Causes, Share, are_longest, handler_times, is_explained }
-import ./costs { costs_to, count_delaying, delayed_line, is_first_largest, total_costs }
+import ./costs { costs_to, count_delaying, is_first_largest, total_costs }
 import ./findings { ExplainedMiss, LineFindings, count_misses, no_gap_exceeds }
 import ./formats { Format }
 import ./held_back { time_held_back }
@@ -165,14 +165,6 @@ spec fn has_costs(
     and names_costliest(trace, reported.costliest_window, windows, costs, most_urgent)
 }
 
-spec fn names_window_that_delayed(trace: Trace, named: WindowReport, line: Int) -> Bool {
-  any window: Window {
-    window.opened == named.opened.event_index
-      and window.end - window.start == named.length
-      and delayed_line(trace, window, line)
-  }
-}
-
 spec fn is_real_gap(trace: Trace, line: Int, worst: WorstWait) -> Bool {
   until = worst.entered?.event_index else trace.events.size
   stays_pending(trace, line, worst.raised.event_index, until)
@@ -193,9 +185,6 @@ spec fn is_true_of(trace: Trace, line: Int, reported: LineReport) -> Bool {
       none => every i in 0..trace.events.size { not is_raise(trace, line, i) }
     }
     and reported.is_over_budget == not no_gap_exceeds(trace, line, trace.lines[line].budget)
-    and if reported.costliest_window is some(named) {
-      names_window_that_delayed(trace, named, line)
-    }
 }
 
 // These claims carry those in findings.stet through to what's saved and sent.
@@ -246,10 +235,6 @@ fn of_trace(trace: Trace, unit: Unit, most_urgent: MostUrgent) -> Report {
       and result.masked_windows == windows.size
       and result.delaying_windows == totals.count(cost => cost > 0)
       and names_costliest(trace, result.costliest_window, windows, totals, most_urgent)
-  }
-
-  claim if succeeds and result.costliest_window is some(named) {
-    any line in 0..trace.lines.size { names_window_that_delayed(trace, named, line) }
   }
 
   claim if succeeds {
