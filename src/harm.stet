@@ -83,7 +83,11 @@ pub proof fn no_wait_in_the_file_is_missed(
 
         prove every i in first..last { not is_entry(trace, line, i) }
         prove stays_pending(trace, line, first, last)
-        prove is_true_of(trace, line, report.lines[line])
+
+        // That gap is at least as long as the rows say, and the report's line has to cover it.
+        prove time_of(trace, last) - trace.events[first].time >= end - start
+        prove is_worst_wait(trace, line, report.lines[line].worst)
+        prove is_flagged_just_if_late(trace, line, trace.lines[line].budget, report.lines[line])
       }
     }
   }

@@ -1,5 +1,5 @@
 // Audits a team's files. The report is saved and sent as it is, with names in place of positions.
-part harm, miss_claims
+part harm, report_claims, report_proofs
 
 import json { Json }
 import ./blame { time_due_to }
@@ -107,86 +107,6 @@ pub fn of_files(format: Format, trace_file: [u8], table_file: [u8], budgets: [Te
   of_trace(format.trace.read(trace_file, lines, most_urgent), format.trace.unit.tick(), most_urgent)
 }
 
-spec fn is_place_of(trace: Trace, place: Place, index: Int) -> Bool {
-  0 <= index < trace.events.size
-    and place.event_index == index
-    and place.row == trace.events[index].row
-    and place.time == trace.events[index].time
-}
-
-spec fn is_end_at(trace: Trace, end: Place?, until: Int) -> Bool {
-  if end is some(place) { is_place_of(trace, place, until) } else { until == trace.events.size }
-}
-
-// A priority or a level, as the team wrote it.
-spec fn as_written(priority: Int, most_urgent: MostUrgent) -> Int {
-  if most_urgent is :smallest { -priority } else { priority }
-}
-
-spec fn describes(
-  trace: Trace,
-  named: WindowReport,
-  window: Window,
-  most_urgent: MostUrgent,
-) -> Bool {
-  is_place_of(trace, named.opened, window.opened)
-    and is_end_at(trace, named.closed, window.until)
-    and named.length == window.end - window.start
-    and match window.level {
-      some(level) => named.level is some(written) and written == as_written(level, most_urgent)
-      none => named.level is none
-    }
-}
-
-// A window is named unless none cost anything, and it's the first of those that cost the most.
-spec fn names_costliest(
-  trace: Trace,
-  found: WindowReport?,
-  windows: [Window],
-  costs: [Int],
-  most_urgent: MostUrgent,
-) -> Bool {
-  named = found else return every cost in costs { cost == 0 }
-  named.cost > 0 and any at, window in windows {
-    describes(trace, named, window, most_urgent)
-      and is_first_largest(costs, at)
-      and costs[at] == named.cost
-  }
-}
-
-spec fn has_costs(
-  trace: Trace,
-  reported: LineReport,
-  windows: [Window],
-  costs: [Int],
-  most_urgent: MostUrgent,
-) -> Bool {
-  reported.masked_time == costs.sum()
-    and names_costliest(trace, reported.costliest_window, windows, costs, most_urgent)
-}
-
-spec fn is_real_gap(trace: Trace, line: Int, worst: WorstWait) -> Bool {
-  until = worst.entered?.event_index else trace.events.size
-  stays_pending(trace, line, worst.raised.event_index, until)
-    and (worst.entered is none or is_entry(trace, line, until))
-    and is_place_of(trace, worst.raised, worst.raised.event_index)
-    and is_end_at(trace, worst.entered, until)
-    and worst.latency == time_of(trace, until) - trace.events[worst.raised.event_index].time
-}
-
-spec fn is_true_of(trace: Trace, line: Int, reported: LineReport) -> Bool {
-  0 <= line < trace.lines.size
-    and reported.name == trace.lines[line].name
-    and reported.budget == trace.lines[line].budget
-    and reported.waits == waits_begun(trace, line, trace.events.size)
-    and reported.preemptions == times_preempted(trace, line, trace.events.size)
-    and match reported.worst {
-      some(worst) => is_real_gap(trace, line, worst) and no_gap_exceeds(trace, line, worst.latency)
-      none => every i in 0..trace.events.size { not is_raise(trace, line, i) }
-    }
-    and reported.is_over_budget == not no_gap_exceeds(trace, line, trace.lines[line].budget)
-}
-
 // These claims carry those in findings.stet through to what's saved and sent.
 fn of_trace(trace: Trace, unit: Unit, most_urgent: MostUrgent) -> Report {
   spec windows = masks.windows_of(trace)
@@ -203,56 +123,23 @@ fn of_trace(trace: Trace, unit: Unit, most_urgent: MostUrgent) -> Report {
       and row == trace.events[index].row
   }
 
+  claim if succeeds { result.unit == unit and result.events == trace.events.size }
   claim if succeeds {
     result.lines.size == trace.lines.size and every line, reported in result.lines {
-      is_true_of(trace, line, reported)
-        and reported.masked_windows == count_delaying(trace, windows, line)
-        and reported.priority == as_written(trace.lines[line].priority, most_urgent)
+      is_report_of_line(trace, windows, line, all_waits[line], reported, most_urgent)
     }
   }
 
   claim if succeeds {
-    every line, reported in result.lines {
-      has_costs(
-        trace,
-        reported,
-        windows,
-        costs_to(windows, all_waits[line], trace.lines[line].priority),
-        most_urgent,
-      )
-    }
+    result.worst_misses is some(listed)
+      and are_worst_misses(trace, all_waits, listed)
+      and every miss in listed { is_real_miss(trace, windows, all_waits, miss, most_urgent) }
   }
 
   claim if succeeds {
-    every line, reported in result.lines {
-      reported.masked_time == time_held_back(trace, line, trace.events.size)
-    }
-  }
-
-  claim if succeeds {
-    result.unit == unit
-      and result.events == trace.events.size
-      and result.masked_windows == windows.size
+    result.masked_windows == windows.size
       and result.delaying_windows == totals.count(cost => cost > 0)
       and names_costliest(trace, result.costliest_window, windows, totals, most_urgent)
-  }
-
-  claim if succeeds {
-    every line, reported in result.lines { has_counts(trace, line, all_waits[line], reported) }
-  }
-
-  claim if succeeds {
-    result.worst_misses is some(listed) and are_worst_misses(trace, all_waits, listed)
-  }
-
-  claim if succeeds {
-    every line, reported in result.lines {
-      explains_worst(trace, windows, line, reported, most_urgent)
-    }
-  }
-
-  claim if succeeds and result.worst_misses is some(listed) {
-    every miss in listed { is_real_miss(trace, windows, all_waits, miss, most_urgent) }
   }
 
   found = findings.of_trace(trace) catch UnmatchedExit { index } {
@@ -267,15 +154,8 @@ fn of_trace(trace: Trace, unit: Unit, most_urgent: MostUrgent) -> Report {
   var lines = List<LineReport>()
   for at, line in found.lines {
     invariant lines.size == at
-
     invariant every done, reported in lines {
-      has_costs(
-        trace,
-        reported,
-        windows,
-        costs_to(windows, all_waits[done], trace.lines[done].priority),
-        most_urgent,
-      )
+      is_report_of_line(trace, windows, done, all_waits[done], reported, most_urgent)
     }
 
     lines.push(line_report(trace, trace.lines[at], line, most_urgent))
