@@ -67,13 +67,26 @@ pub fn State.engineers_of(self, team: Str) -> List<Text> {
   @seats.all_with_key(it => it.team, team).keys()
 }
 
+// An engineer who's in a team already leaves it.
 pub fn State.start_team(edit self, edit tx: Tx, engineer: Str) {
-  @seats.put(engineer, Seat { team: tx.new_id() })
+  @leave_team(engineer)
+  @seats.insert(engineer, Seat { team: tx.new_id() })
 }
 
-pub fn State.invite(edit self, team: Str, code: Str, expires: Moment, now: Moment) {
+// This is the one way out of a team. It withdraws all of the team's invitations, since whoever
+// leaves may have kept a code to get back in with.
+fn State.leave_team(edit self, engineer: Str) {
+  team = @team_of(engineer) else return
+  @seats.remove(engineer)
+  for hash in @invitations.all_with_key(it => it.team, team).keys() { @invitations.remove(hash) }
+}
+
+pub fn State.invite(edit self, tx: Tx, team: Str, code: Str, expires: Moment) {
+  // Leavers go first, or the new invitation would pass for one from before they left.
+  for engineer in @leavers_of(tx, team) { @leave_team(engineer) }
+
   for (hash, invitation) in @invitations.all_with_key(it => it.team, team).to_list() {
-    if invitation.expires <= now { @invitations.remove(hash) }
+    if invitation.expires <= tx.now { @invitations.remove(hash) }
   }
 
   @invitations.insert(sha256.sha256(code), Invitation { team, expires })
@@ -94,23 +107,10 @@ fn bad_invitation() -> error.Error {
   error.forbidden("that invitation is unknown, used or expired", code: "bad_invitation")
 }
 
-// Call this when anyone leaves a team, since they may have kept a code to get back in with.
-pub fn State.withdraw_invitations(edit self, team: Str) {
-  for hash in @invitations.all_with_key(it => it.team, team).keys() { @invitations.remove(hash) }
-}
-
 // The team's engineers whose accounts have been deleted, but for whom `remove_member` has yet to
 // run. While there are any, all of its invitations are from before they left.
 fn State.leavers_of(self, tx: Tx, team: Str) -> List<Text> {
   @engineers_of(team).filter(engineer => tx.members.get(engineer) is none)
-}
-
-// Call this before inviting anyone, or the new invitation would pass for one of the earlier ones.
-pub fn State.unseat_leavers(edit self, tx: Tx, team: Str) {
-  for engineer in @leavers_of(tx, team) {
-    @seats.remove(engineer)
-    @withdraw_invitations(team)
-  }
 }
 
 // Runs a moment after an account has been deleted, and the library calls it as that member. A
@@ -119,8 +119,7 @@ pub fn State.remove_member(edit self, edit tx: Tx, _member_id: Str) {
   // A new table won't compile until it's listed here.
   State { seats: _, invitations: _, formats: _, audits: _, outcomes: _ } = self
   team = @team_of(tx.user_id) else return
-  @seats.remove(tx.user_id)
-  @withdraw_invitations(team)
+  @leave_team(tx.user_id)
   if @seats.count_by(it => it.team, team) > 0 { return }
   @formats.remove(team)
   _ = @audits.remove_range(:under(team))

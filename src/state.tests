@@ -48,8 +48,9 @@ test "joining a team uses up one of its invitations" {
 }
 
 fn invite_to_red(edit state: State, count: Size) {
+  invitation = Invitation { team: "red", expires: Moment.epoch() + 1h }
   for code in 0..count {
-    state.invite("red", "{code}", Moment.epoch() + 1h, Moment.epoch())
+    state.invitations.insert(sha256.sha256("{code}"), invitation)
   }
 }
 
@@ -109,4 +110,17 @@ test "a team's audits go with its last engineer" {
   expect state.audits.size() == 2
   remove_account(edit state, "al")
   expect state.audits.size() == 0 and state.outcomes.size() == 0
+}
+
+test "however an engineer leaves, their own team's invitations are withdrawn" {
+  var state = two_teams(), tx = saved_state.fake_tx("ann", Moment.epoch())
+  invite_to_red(edit state, 2)
+  leaver = each("al", "bo")
+  if each(true, false) {
+    state.start_team(edit tx, leaver)
+  } else {
+    remove_account(edit state, leaver)
+  }
+
+  expect state.invitations.size() == if leaver == "al" { 0 } else { 2 }
 }

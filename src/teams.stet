@@ -43,8 +43,7 @@ fn invite(caller: SignedIn<Text>, request: Request) -> Response {
   database.write(request, caller, (state, tx) => {
     (code, expires) = (codec.hex(Random.bytes(32)), tx.now + invitation_lifetime)
     viewer = access.writer_for(state, tx)
-    state.unseat_leavers(tx, viewer.team())
-    state.invite(viewer.team(), code, expires, tx.now)
+    state.invite(tx, viewer.team(), code, expires)
     tx.mark_response_secret()
     http.json_of(201, InvitationReply { invitation: code, expires })
   })
@@ -62,7 +61,6 @@ fn remove_engineer(caller: SignedIn<Text>, request: Request, id: Str) -> Respons
     }
 
     state.start_team(edit tx, id)
-    state.withdraw_invitations(viewer.team())
     tx.withhold_stored_responses(id)
     http.empty(204)
   })
