@@ -7,7 +7,6 @@ import server/private_rows { Private }
 import server/verbs { Verbs }
 import ./access
 import ./formats { Format }
-import ./layout { Column }
 import ./state { database }
 
 pub fn add_routes(edit router: http.Router<Text>) {
@@ -72,27 +71,10 @@ fn show_format(caller: SignedIn<Text>, request: Request) -> Format {
 
 // Audits that were already uploaded keep the format that they came in.
 fn set_format(caller: SignedIn<Text>, request: Request, format: Format) -> Response {
-  // As `where` clauses, these would stop the store from loading a format that it already has.
-  error.check(
-    not format.trace.columns.overlap(),
-    "a trace's time and event each need a column of their own (level is in 3 by default)",
-  )
-
-  error.check(
-    not format.priorities.columns.overlap(),
-    "a table's budget needs a column of its own (it's in 3 by default)",
-  )
-
-  check_max_cells(format.trace.max_cells(), format.trace.columns.highest())
-  check_max_cells(format.priorities.max_cells(), format.priorities.columns.highest())
+  format.validate()
   database.write(request, caller, (state, tx) => {
     viewer = access.writer_for(state, tx)
     state.formats.put(viewer.team(), Private(viewer.team(), format))
     http.json_of(200, format.spelled_out())
   })
-}
-
-fn check_max_cells(max_cells: Column?, highest: Column) {
-  limit = max_cells else return
-  error.check(limit >= highest, "max_cells can't be below {highest}, its file's highest column")
 }
