@@ -46,7 +46,7 @@ pub fn add(edit tx: Tx, team: Str, id: Str) {
   Audits {}.add(edit tx, team, QueuedAudit { team, id })
 }
 
-// Returns none if the audit was deleted.
+// Returns none if the audit was deleted. If this fails, the queue tries it again.
 fn work(job: jobs.Job<QueuedAudit>) -> Outcome? {
   audit = try access.audit_for_job(database.state(), job)
 
@@ -56,21 +56,32 @@ fn work(job: jobs.Job<QueuedAudit>) -> Outcome? {
     limits: tasks.Limits { cpu: :total(max_cpu) },
     () => outcome_of(job.value, audit),
   ) catch e {
-    // Its files may have gone because it was deleted just now.
-    if access.audit_for_job(database.state(), job) is none { return none }
-
     failure = match e {
+      // This one isn't retried, since another try would only read the same damage.
+      DamagedCopy(_) => return give_up(job.value, "a copy in the spool differs from its upload")
+
+      // These are retried, until the last try.
       tasks.StopReport(stop) => error.other("the audit was stopped: {stop.reason}")
       io.Error(unread) => unread.error()
       error.Error(other) => other
     }
 
+    // Its files may have gone because it was deleted just now.
+    if access.audit_for_job(database.state(), job) is none { return none }
     if not job.is_last_try { fail failure }
-    log_failure(job.value, failure.detail())
-    Outcome.failed
+    give_up(job.value, failure.detail())
   }
 }
 
+fn give_up(queued: QueuedAudit, cause: LogLine) -> Outcome {
+  logging.error("audit failed", [("id", "{queued.id}"), ("cause", cause)])
+  :failed
+}
+
+// One of an audit's copies in the spool isn't what was uploaded.
+data DamagedCopy {}
+
+// Returns the audit's report or its rejection.
 fn outcome_of(queued: QueuedAudit, audit: Audit) -> Outcome {
   // An audit is only ever worked out from what was uploaded.
   claim before report.of_files(format, trace_file, table_file, budgets) {
@@ -83,9 +94,8 @@ fn outcome_of(queued: QueuedAudit, audit: Audit) -> Outcome {
   trace = spool.read(queued.team, queued.id, :trace)
   priorities = spool.read(queued.team, queued.id, :priorities)
   outcome = cores.compute(() => {
-    // Another try would only read the same damage.
     if not audit.trace.matches(trace) or not audit.priorities.matches(priorities) {
-      return Outcome.failed
+      fail DamagedCopy {}
     }
 
     Outcome.done(report.of_files(audit.format, trace, priorities, audit.budgets)) catch rejection {
@@ -93,15 +103,7 @@ fn outcome_of(queued: QueuedAudit, audit: Audit) -> Outcome {
     }
   })
 
-  if outcome is some(:failed) {
-    log_failure(queued, "a copy in the spool differs from its upload")
-  }
-
   outcome else fail error.unavailable("the audit was interrupted")
-}
-
-fn log_failure(queued: QueuedAudit, cause: LogLine) {
-  logging.error("audit failed", [("id", "{queued.id}"), ("cause", cause)])
 }
 
 fn save(edit state: State, edit _tx: Tx, queued: QueuedAudit, outcome: Outcome?) {
