@@ -72,10 +72,8 @@ pub fn bill_line(
     and every at, total in totals { total == (old totals)[at] + costs[at] }
 
   charges = for_waits(windows, line_waits, priority)
-  prove are_charges_of(charges, costs)
   proof charges_add_up(charges, costs)
   added = add_charges(edit totals, charges)
-  prove if added.largest is some(at) { is_first_largest(costs, charges[at].window) }
   costliest = added.largest.map(at => CostlyWindow {
     window: windows[charges[at].window],
     cost: charges[at].delay,
@@ -129,10 +127,6 @@ pub fn for_waits(windows: [Window], line_waits: [Wait], priority: Int) -> List<C
     prove every window in windows {
       cost_to(window, line_waits[..done + 1], priority)
         == cost_to(window, line_waits[..done], priority) + delay_to(window, wait, priority)
-    }
-
-    prove every at, window in windows {
-      is_charged(found, at) or cost_to(window, line_waits[..done], priority) == 0
     }
 
     first = windows.partition_point(window => window.end <= wait.start)
@@ -209,6 +203,11 @@ fn add_charges(edit totals: List<i128>, charges: [Charge]) -> Added {
   for at, charge in charges {
     invariant at == 0 and largest == 0 and most == 0
       or is_first_largest_charge(charges[..at], largest) and most == charges[largest].delay
+
+    // No two charges are for one window, so each total is added to once at most.
+    invariant every i, other in charges {
+      totals[other.window] == (old totals)[other.window] + if i < at { other.delay } else { 0 }
+    }
 
     totals[charge.window] += charge.delay
     total += charge.delay

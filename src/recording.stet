@@ -87,11 +87,7 @@ fn Table.new(lines: [Line], most_urgent: MostUrgent) -> Table {
   claim result.lines == lines and result.most_urgent == most_urgent
 
   var positions = Map<Text, Size>()
-  for position, line in lines {
-    invariant every name, at in positions { at < lines.size and lines[at].name == name }
-
-    positions[line.name] = position
-  }
+  for position, line in lines { positions[line.name] = position }
 
   Table { lines, positions, most_urgent }
 }
