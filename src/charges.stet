@@ -1,7 +1,5 @@
 // Charges masked windows to the lines that they delayed, and finds those that cost the most.
-import ./costs {
-  cost_to, costs_to, count_delaying, delay_to, delayed_line, delays, is_costliest, is_first_largest,
-}
+import ./costs { cost_to, costs_to, count_delaying, delay_to, delayed_line, delays, is_costliest }
 import ./masks { CostlyWindow, Window, applies_to, is_window_of }
 import ./trace { Time, Trace }
 import ./waits { Wait, are_all_waits }
@@ -185,13 +183,14 @@ spec fn is_first_largest_charge(charges: [Charge], at: Int) -> Bool {
 
 // A line may have millions of charges, so this does all that's needed of them in one pass.
 fn add_charges(edit totals: List<i128>, charges: [Charge]) -> Added {
-  proved require are_in_order(charges), every charge in charges { charge.window < totals.size }
+  proved require are_in_order(charges)
   claim totals.size == (old totals).size
   claim every charge in charges {
-    totals[charge.window] == (old totals)[charge.window] + charge.delay
+    charge.window < totals.size
+      and totals[charge.window] == (old totals)[charge.window] + charge.delay
   }
 
-  claim every at, cost in totals { is_charged(charges, at) or cost == (old totals)[at] }
+  claim every at, total in totals { is_charged(charges, at) or total == (old totals)[at] }
   claim result.total == charges.sum(charge => charge.delay)
   claim if result.largest is some(at) {
     is_first_largest_charge(charges, at)
@@ -205,8 +204,11 @@ fn add_charges(edit totals: List<i128>, charges: [Charge]) -> Added {
       or is_first_largest_charge(charges[..at], largest) and most == charges[largest].delay
 
     // No two charges are for one window, so each total is added to once at most.
+    invariant every done in charges[..at] { done.window < totals.size }
     invariant every i, other in charges {
-      totals[other.window] == (old totals)[other.window] + if i < at { other.delay } else { 0 }
+      if other.window < totals.size {
+        totals[other.window] == (old totals)[other.window] + if i < at { other.delay } else { 0 }
+      }
     }
 
     totals[charge.window] += charge.delay
@@ -217,6 +219,7 @@ fn add_charges(edit totals: List<i128>, charges: [Charge]) -> Added {
   Added { total, largest: if charges.is_empty() { none } else { largest } }
 }
 
+// `costs` is what each window cost all of the lines together.
 pub fn costliest_of(windows: [Window], costs: [i128]) -> CostlyWindow? {
   proved require costs.size == windows.size
   claim (result is none) == every cost in costs { cost <= 0 }
@@ -234,6 +237,7 @@ pub fn costliest_of(windows: [Window], costs: [i128]) -> CostlyWindow? {
   if costs[at] > 0 { CostlyWindow { window: windows[at], cost: costs[at] } } else { none }
 }
 
+// Returns the window that cost this one wait the most. `charges` may be for other waits too.
 pub fn costliest_to_wait(
   windows: [Window],
   charges: [Charge],

@@ -228,7 +228,7 @@ fn TraceFormat.has_time_and_word(self, row: Str) -> Bool {
 
 // Returns the time as it's written, with no wraps added.
 fn TraceFormat.read_time(self, cell: Str) -> Time {
-  claim if succeeds { @reading_in(cell) == result }
+  claim if succeeds { @reading_in(cell) == result } else { @reading_in(cell) is none }
 
   match @unit.parse_below(cell, @wraps_at) {
     :time(reading) => reading
